@@ -1,0 +1,85 @@
+// Names each cube by one integer, so that a step to a neighbor is one addition, and finding a
+// cube's block is one mask. Lengths and positions here are in cubes.
+import vectors { Vec3, vec3 }
+
+import ./cube { Cube, unobserved }
+
+pub const block_side = 8
+pub const cubes_per_block = block_side * block_side * block_side
+
+pub type Block = [Cube; cubes_per_block]
+
+pub const empty_block: Block = [unobserved; cubes_per_block]
+
+const axis_bits = 21
+const axis_mask = (1 << axis_bits) - 1
+const bias = 1 << (axis_bits - 1)
+
+// How far a position may be from the origin on each axis. Addresses go about 48,000 cubes further,
+// which leaves room for the band around a surface at the very edge.
+pub const reach = 1_000_000.0
+
+pub type Coordinate = Int where -bias <= it < bias
+
+// The cube that spans from (x, y, z) to (x + 1, y + 1, z + 1).
+pub data Cell { x: Coordinate, y: Coordinate, z: Coordinate }
+
+// A cell's three coordinates, in 21 bits each. A block's key is the address of its lowest cube.
+pub type Address = Int where it >= 0
+
+// What a step of one cube along each axis adds to an address.
+pub const x_stride = 1
+pub const y_stride = 1 << axis_bits
+pub const z_stride = 1 << (2 * axis_bits)
+
+const bits_within_block = (block_side - 1) * (x_stride + y_stride + z_stride)
+
+// This is false for a NaN.
+pub inline fn is_in_reach(point: Vec3<F64>) -> Bool {
+  point.x.abs() <= reach and point.y.abs() <= reach and point.z.abs() <= reach
+}
+
+pub inline fn coordinate_of(position: F64) -> Coordinate {
+  position.floor().to_int(-bias, bias - 1) else panic("positions are checked where they come in")
+}
+
+pub inline fn Cell.around(point: Vec3<F64>) -> Cell {
+  Cell { x: coordinate_of(point.x), y: coordinate_of(point.y), z: coordinate_of(point.z) }
+}
+
+pub inline fn Cell.center(self) -> Vec3<F64> { vec3(F64(@x) + 0.5, F64(@y) + 0.5, F64(@z) + 0.5) }
+
+pub inline fn Cell.address(self) -> Address {
+  (@x + bias) * x_stride + (@y + bias) * y_stride + (@z + bias) * z_stride
+}
+
+pub inline fn Cell.at(address: Address) -> Cell {
+  Cell {
+    x: (address & axis_mask) - bias,
+    y: ((address >> axis_bits) & axis_mask) - bias,
+    z: (address >> (2 * axis_bits)) - bias,
+  }
+}
+
+pub inline fn block_key(address: Address) -> Address { address & ~bits_within_block }
+
+pub type CubeIndex = Int where 0 <= it < cubes_per_block
+
+// Returns where a cube is kept in its block.
+pub inline fn index_in_block(address: Address) -> CubeIndex {
+  (address & 0o7)
+    | ((address >> (axis_bits - 3)) & 0o70)
+    | ((address >> (2 * axis_bits - 6)) & 0o700)
+}
+
+pub inline fn address_in_block(key: Address, index: CubeIndex) -> Address {
+  key
+    | (index & 0o7)
+    | ((index & 0o70) << (axis_bits - 3))
+    | ((index & 0o700) << (2 * axis_bits - 6))
+}
+
+// A cell can be recovered from its block's key and its index there, so no two share a place.
+pub proof fn each_cube_has_its_own_place(cell: Cell) {
+  claim Cell.at(address_in_block(block_key(cell.address()), index_in_block(cell.address()))) == cell
+}
