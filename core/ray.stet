@@ -1,0 +1,93 @@
+// Walks along a straight line, through every cube or block that it passes. Lengths are in cubes.
+//
+// Progress along a ray is a "time", which is an integer. Each axis crosses a cube's face at exactly
+// regular times, and the low two bits of those times are the axis, so no two crossings tie. A walk
+// that starts partway along therefore meets the very same cubes as one that came all the way, even
+// through a corner. With floats, a query could step around the cubes that a reading had filled.
+import vectors { Vec3 }
+
+import ./grid { Address, Cell, coordinate_of, x_stride, y_stride, z_stride }
+
+const ticks_per_cube = 4_294_967_296.0
+
+// This is longer than any walk, so an axis that the ray doesn't move along is never crossed.
+const max_period = 1 << 56
+
+// Time starts a cube before the origin, since a surface at the origin lies between that cube and
+// the next.
+pub const lead_in = 1.0
+
+pub type Time = Int where 0 <= it <= max_period
+
+pub inline fn time_at(distance: F64) -> Time {
+  ((distance + lead_in) * ticks_per_cube).to_int(0, max_period)
+    else panic("a walk stays within the map's reach")
+}
+
+// The crossings of one axis: when the next one is, how often they come, and what each adds to the
+// address.
+data Axis { next: Int, period: Int, stride: Int }
+
+inline fn Axis.new(position: F64, direction: F64, stride: Int, tag: Int) -> Axis {
+  offset = position - F64(coordinate_of(position))
+  gap = if direction < 0.0 { offset } else { 1.0 - offset }
+  period = ticks_per_cube / direction.abs()
+  Axis {
+    next: (whole_ticks(gap * period) & ~3) | tag,
+    period: whole_ticks(period) & ~3,
+    stride: if direction < 0.0 { -stride } else { stride },
+  }
+}
+
+// A direction with no part along an axis gives an infinite time there. If the ray also starts on a
+// face, it gives a NaN, which becomes 0.
+inline fn whole_ticks(ticks: F64) -> Time { ticks.to_int_clamped(0, max_period) }
+
+// Makes every crossing before `time`, and returns what they add to the address.
+inline fn Axis.skip_to(edit self, time: Int) -> Int {
+  crossings = max(time - @next + @period - 1, 0) / @period
+  @next += crossings * @period
+  crossings * @stride
+}
+
+// Makes the next crossing if it's at `time`. A branch here would be mispredicted on most steps.
+inline fn Axis.cross_at(edit self, time: Int) -> Int {
+  mask = -Int(@next == time)
+  @next += @period & mask
+  @stride & mask
+}
+
+// A position on a ray. `entered` is when the walk came to `address`, or else when it started there.
+pub type Walk {
+  x: Axis,
+  y: Axis,
+  z: Axis,
+  pub readonly address: Address,
+  pub readonly entered: Int,
+}
+
+// Returns a walk by cubes, at time 0. The direction's length is 1.
+pub inline fn Walk.new(origin: Vec3<F64>, direction: Vec3<F64>) -> Walk {
+  start = origin - direction * lead_in
+  Walk {
+    x: Axis.new(start.x, direction.x, x_stride, 0),
+    y: Axis.new(start.y, direction.y, y_stride, 1),
+    z: Axis.new(start.z, direction.z, z_stride, 2),
+    address: Cell.around(start).address(),
+    entered: 0,
+  }
+}
+
+// Returns the walk as it will be once it has made every crossing before `time`.
+pub inline fn Walk.skipped_to(self, time: Int) -> Walk {
+  var x = @x, y = @y, z = @z
+  address = @address + x.skip_to(time) + y.skip_to(time) + z.skip_to(time)
+  Walk { x, y, z, address, entered: time }
+}
+
+// Moves to a neighbor that shares a face.
+pub inline fn Walk.step(edit self) {
+  time = min(@x.next, min(@y.next, @z.next))
+  @address += @x.cross_at(time) + @y.cross_at(time) + @z.cross_at(time)
+  @entered = time
+}
