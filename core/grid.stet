@@ -39,6 +39,11 @@ pub inline fn is_in_reach(point: Vec3<F64>) -> Bool {
   point.x.abs() <= reach and point.y.abs() <= reach and point.z.abs() <= reach
 }
 
+// Whether a cell has this point in it. That goes a little beyond the reach.
+pub inline fn has_cell(point: Vec3<F64>) -> Bool {
+  point.is_finite() and point.max_abs_component() < F64(bias)
+}
+
 pub inline fn coordinate_of(position: F64) -> Coordinate {
   position.floor().to_int(-bias, bias - 1) else panic("positions are checked where they come in")
 }

@@ -1,0 +1,95 @@
+import random
+import vectors { vec3 }
+
+import seabed_map { Flaw, Reading, Refused, SeabedMap, Settings }
+
+import ./helpers { center_of, contents, east, origin, point_within, reading_of }
+import ./model { Model }
+
+test "a reading is recorded on both sides of its echo, and nowhere else" {
+  var map = SeabedMap(Settings { cube_size: 0.1, band: 3 })
+  expect map.sample(east * 10.0) is none
+  map.fuse(vec3(0.0, 0.05, 0.05), [Reading { direction: east * 7.0, range: 10.02 }])
+
+  expect map.sample(vec3(9.85, 0.05, 0.05)) is some(water) and water.distance.is_near(0.17, 1e-4)
+  expect map.sample(vec3(10.15, 0.05, 0.05)) is some(hull) and hull.distance.is_near(-0.13, 1e-4)
+  expect contents(map).keys().sorted() == List.filled_by(7, i => (97 + i, 0, 0))
+
+  // These are open water, the next cube in the same block, and the far side of the band.
+  expect map.sample(vec3(5.0, 0.05, 0.05)) is none
+  expect map.sample(vec3(9.85, 0.15, 0.05)) is none
+  expect map.sample(vec3(10.45, 0.05, 0.05)) is none
+}
+
+test "readings are averaged by their weights" {
+  var map = SeabedMap(Settings { cube_size: 1.0 })
+  map.fuse(origin, [
+    Reading { direction: east, range: 20.0 },
+    Reading { direction: east, range: 22.0, weight: 3 },
+  ])
+
+  expect map.sample(east * 19.5) is some(sample)
+    and sample.distance.is_near(2.0, 1e-3)
+    and sample.weight == 4
+}
+
+type SmallBand = Int where 1 <= it <= 5
+
+test "every cube agrees with the plain model" (seed: u32, band: SmallBand, is_capped: Bool) {
+  settings = Settings { cube_size: 0.25, band, max_weight: if is_capped { 6 } else { 1000 } }
+  var map = SeabedMap(settings), model = Model { settings }, rng = random.new(seed)
+  for _ in 0..12 {
+    position = point_within(edit rng, 3.0)
+    reading = Reading {
+      ..reading_of(position, point_within(edit rng, 0.5)),
+      weight: rng.between(1, 9),
+    }
+
+    map.fuse(position, [reading])
+    model.fuse(position, reading)
+  }
+
+  // Each reading can add one level of rounding.
+  level = 0.25 * F64(band) / 32_767.0
+  expect contents(map).keys().sorted() == model.cubes.keys().sorted()
+  for key, expected in model.cubes {
+    expect map.sample(center_of(key, 0.25)) is some(sample)
+      and sample.weight == expected.weight
+      and sample.distance.is_near(expected.distance, level * F64(expected.readings))
+  }
+}
+
+test "a ping with one bad reading is refused whole" {
+  (direction, range, flaw) = each(
+    (origin, 1.0, Flaw.bad_direction),
+    (east * 1e-160, 1.0, Flaw.bad_direction),
+    (east * F64.infinity(), 1.0, Flaw.bad_direction),
+    (vec3(1.0, F64.nan(), 0.0), 1.0, Flaw.bad_direction),
+    (east, 0.0, Flaw.bad_range),
+    (east, -1.0, Flaw.bad_range),
+    (east, F64.nan(), Flaw.bad_range),
+    (east, F64.infinity(), Flaw.out_of_reach),
+    (east, 50_001.0, Flaw.out_of_reach),
+  )
+
+  var map = SeabedMap()
+  ping = [Reading { direction: east, range: 2.0 }, Reading { direction, range }]
+  expect map.fuse(origin, ping) fails Refused { flaw, reading: 1 }
+  expect contents(map).is_empty()
+}
+
+test "a position that's out of reach is refused, and is unknown" {
+  far = vec3(0.0, 0.0, each(-50_001.0, 1e300, F64.infinity(), F64.nan()))
+  var map = SeabedMap()
+  expect map.fuse(far, []) fails Refused { flaw: :out_of_reach, reading: none }
+  expect map.sample(far) is none
+}
+
+test "the deepest band fits beyond the edge of the map's reach" {
+  outward = east * each(1.0, -1.0)
+  var map = SeabedMap(Settings { cube_size: 1.0, band: 256 })
+  map.fuse(outward * -1e6, [Reading { direction: outward, range: 2e6 }])
+  expect map.sample(outward * 1_000_255.5) is some(sample) and sample.distance.is_near(-255.5, 0.01)
+}
+
+expect "{Refused { flaw: :bad_range, reading: 3 }}" == "reading 3: a range isn't a positive number"

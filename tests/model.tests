@@ -1,0 +1,44 @@
+// A slow, plain map to compare the package with. It has no blocks, no walk and no rounding, and it
+// finds the cubes on a line by testing every cube nearby.
+import vectors { vec3 }
+
+import seabed_map { Point, Reading, Settings }
+
+import ./helpers { Key, center_of, key_of }
+
+pub data Average { distance: F64 = 0.0, weight: Int = 0, readings: Int = 0 }
+
+pub data Model { settings: Settings, cubes: Map<Key, Average> = Map() }
+
+pub fn Model.fuse(edit self, position: Point, reading: Reading) {
+  size = @settings.cube_size
+  depth = F64(@settings.band) * size
+  direction = reading.direction / reading.direction.length()
+  near = position + direction * max(reading.range - depth, 0.0)
+  far = position + direction * (reading.range + depth)
+  (low, high) = (key_of(near.min(far), size), key_of(near.max(far), size))
+  for x in low.0..=high.0 {
+    for y in low.1..=high.1 {
+      for z in low.2..=high.2 {
+        center = center_of((x, y, z), size)
+        if not passes_through(near, far, center, size) { continue }
+        measured = (reading.range - (center - position).dot(direction)).clamp(-depth, depth)
+        edit cube = @cubes.get_or_insert((x, y, z), Average {})
+        total = cube.weight + reading.weight
+        cube.distance += (measured - cube.distance) * F64(reading.weight) / F64(total)
+        cube.weight = min(total, @settings.max_weight)
+        cube.readings += 1
+      }
+    }
+  }
+}
+
+// Whether the line between two points passes through a cube.
+fn passes_through(from: Point, to: Point, center: Point, size: F64) -> Bool {
+  half = vec3(size, size, size) / 2.0
+  a = (center - half - from) / (to - from)
+  b = (center + half - from) / (to - from)
+  (enters, leaves) = (a.min(b), a.max(b))
+  max(max(enters.x, enters.y), max(enters.z, 0.0))
+    < min(min(leaves.x, leaves.y), min(leaves.z, 1.0))
+}
