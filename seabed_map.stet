@@ -8,10 +8,11 @@ pub module
 
 import vectors { Vec3 }
 
-import ./core/cube { Cube, full_level }
+import ./core/bounds { Bounds }
+import ./core/cube { Cube, full_level, surface_between, unobserved }
 import ./core/grid { Cell, block_key, empty_block, index_in_block, is_in_reach }
 import ./core/pool { Pool }
-import ./core/ray { Walk, time_at }
+import ./core/ray { Walk, lead_in, time_at }
 
 pub type Point = Vec3<F64>
 
@@ -39,6 +40,9 @@ pub data Reading { direction: Point, range: F64, weight: Weight = 1 }
 // What a cube holds. The distance is positive in the water, and negative behind the surface.
 pub data Sample { distance: F64, weight: Weight }
 
+// There's no case for "clear". Open water isn't recorded, so the map never vouches for it.
+pub type Sighting = surface(F64) | unknown
+
 pub table Flaw  | meaning: Str {
   out_of_reach  | "a point isn't within 1,000,000 cubes of the map's origin"
   bad_direction | "a direction is zero, or can't be scaled to a length of 1"
@@ -54,10 +58,11 @@ Refused is Shown {
   }
 }
 
-pub type SeabedMap { pub readonly settings: Settings, blocks: Pool }
+// `echoes` is a box around the end of every reading so far, in cubes.
+pub type SeabedMap { pub readonly settings: Settings, blocks: Pool, echoes: Bounds }
 
 pub fn SeabedMap.new(settings: Settings = Settings {}) -> SeabedMap {
-  SeabedMap { settings, blocks: Pool.new(0) }
+  SeabedMap { settings, blocks: Pool.new(0), echoes: Bounds.empty() }
 }
 
 // Adds the readings that the robot took at one position. Leave out any beam that had no echo.
@@ -79,6 +84,24 @@ pub fn SeabedMap.sample(self, point: Point) -> Sample? {
   address = Cell.around(in_cubes).address()
   slot = try @blocks.find(block_key(address))
   @sample_of(@blocks.block(slot)[index_in_block(address)])
+}
+
+// Returns the distance to the nearest known surface along a ray, whichever side of it the ray
+// meets. The ray may have crossed unknown space on its way there.
+pub fn SeabedMap.cast_ray(
+  self,
+  position: Point,
+  direction: Point,
+  max_range: F64 = F64.infinity(),
+) -> Sighting fails Refused {
+  origin = @locate(position)
+  if not has_direction(direction) { fail Refused { flaw: :bad_direction } }
+  if not max_range > 0.0 { fail Refused { flaw: :bad_range } }
+
+  found =
+    @first_surface(origin, unit(direction), max_range / @settings.cube_size) else return :unknown
+  distance = found * @settings.cube_size
+  if distance <= max_range { :surface(distance) } else { :unknown }
 }
 
 // Visits the center of every observed cube, in no particular order.
@@ -114,6 +137,7 @@ fn SeabedMap.fuse_one(edit self, origin: Point, reading: Reading) {
   band = F64(@settings.band)
   levels_per_cube = F64(full_level) / band
   max_weight = @settings.max_weight
+  @echoes.include(echo)
 
   var walk = Walk(origin, direction).skipped_to(time_at(max(range - band, 0.0)))
   end = time_at(range + band)
@@ -130,6 +154,42 @@ fn SeabedMap.fuse_one(edit self, origin: Point, reading: Reading) {
       walk.step()
     }
   }
+}
+
+// Returns where the distance first changes sign between two observed cubes in a row. It may look up
+// to two cubes beyond `range`. Lengths are in cubes.
+fn SeabedMap.first_surface(self, origin: Point, direction: Point, range: F64) -> F64? {
+  // No part of an observed cube is further than this from an echo, on any axis.
+  margin = F64(@settings.band) + 2.0
+  (near, far) = try @echoes.clip(origin, direction, margin, -lead_in, range + 1.0)
+  end = time_at(far)
+
+  start = Walk(origin, direction)
+  var blocks = start.skipped_to(time_at(near)).by_blocks()
+  var previous = unobserved, previous_address = start.address
+  while blocks.entered < end {
+    if @blocks.find(blocks.address) is some(slot) {
+      block = @blocks.block(slot)
+      var walk = start.skipped_to(blocks.entered + 1)
+      while walk.entered < end and block_key(walk.address) == blocks.address {
+        cube = block[index_in_block(walk.address)]
+        if surface_between(previous, cube) is some(fraction) {
+          point = Cell.at(previous_address).center().mix(Cell.at(walk.address).center(), fraction)
+          distance = (point - origin).dot(direction)
+          if distance >= 0.0 { return distance }
+        }
+
+        (previous, previous_address) = (cube, walk.address)
+        walk.step()
+      }
+    } else {
+      previous = unobserved
+    }
+
+    blocks.step()
+  }
+
+  none
 }
 
 fn SeabedMap.sample_of(self, cube: Cube) -> Sample? {

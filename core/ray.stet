@@ -6,7 +6,7 @@
 // through a corner. With floats, a query could step around the cubes that a reading had filled.
 import vectors { Vec3 }
 
-import ./grid { Address, Cell, coordinate_of, x_stride, y_stride, z_stride }
+import ./grid { Address, Cell, block_key, block_side, coordinate_of, x_stride, y_stride, z_stride }
 
 const ticks_per_cube = 4_294_967_296.0
 
@@ -57,6 +57,17 @@ inline fn Axis.cross_at(edit self, time: Int) -> Int {
   @stride & mask
 }
 
+// Keeps only the crossings that leave a block, for a walk that's now at this coordinate.
+inline fn Axis.by_blocks(self, coordinate: Int) -> Axis {
+  within = coordinate.floor_mod(block_side)
+  cubes_ahead = if @stride < 0 { within } else { block_side - 1 - within }
+  Axis {
+    next: @next + cubes_ahead * @period,
+    period: block_side * @period,
+    stride: block_side * @stride,
+  }
+}
+
 // A position on a ray. `entered` is when the walk came to `address`, or else when it started there.
 pub type Walk {
   x: Axis,
@@ -83,6 +94,18 @@ pub inline fn Walk.skipped_to(self, time: Int) -> Walk {
   var x = @x, y = @y, z = @z
   address = @address + x.skip_to(time) + y.skip_to(time) + z.skip_to(time)
   Walk { x, y, z, address, entered: time }
+}
+
+// Turns a walk by cubes into one by whole blocks, whose address is a block's key.
+pub inline fn Walk.by_blocks(self) -> Walk {
+  cell = Cell.at(@address)
+  Walk {
+    x: @x.by_blocks(cell.x),
+    y: @y.by_blocks(cell.y),
+    z: @z.by_blocks(cell.z),
+    address: block_key(@address),
+    entered: @entered,
+  }
 }
 
 // Moves to a neighbor that shares a face.

@@ -41,6 +41,16 @@ test "skipping ahead arrives where stepping does" (line: Line) {
   }
 }
 
+test "a walk by blocks enters each block just when a walk by cubes does" (line: Line) {
+  var cubes = line.walk(), blocks = line.walk().by_blocks()
+  for _ in 0..60 {
+    cubes.step()
+    if block_key(cubes.address) == blocks.address { continue }
+    blocks.step()
+    expect blocks.address == block_key(cubes.address) and blocks.entered == cubes.entered
+  }
+}
+
 test "a walk across the whole map stays on its line" {
   origin = vec3(-999_999.5, -999_999.5, 0.999)
   direction = vec3(0.6, 0.8, each(0.0, -0.0, 1e-300, 1e-9, -1e-9, 0.0000123))

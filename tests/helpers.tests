@@ -32,3 +32,10 @@ pub fn point_within(edit rng: Rng, radius: F64) -> Point {
 pub fn reading_of(position: Point, echo: Point) -> Reading {
   Reading { direction: echo - position, range: (echo - position).length() }
 }
+
+// Scans a square patch of the plane x = `at`, from y, z = -0.5 to 0.5, with beams 4 cm apart.
+pub fn scan_wall(edit map: SeabedMap, position: Point, at: F64) {
+  map.fuse(position, List.filled_by(26 * 26, i => {
+    reading_of(position, vec3(at, F64(i % 26) * 0.04 - 0.5, F64(i / 26) * 0.04 - 0.5))
+  }))
+}

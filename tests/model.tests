@@ -33,6 +33,27 @@ pub fn Model.fuse(edit self, position: Point, reading: Reading) {
   }
 }
 
+// Returns the distance to the first change of sign between two observed cubes that follow each
+// other on a ray. The model's cubes have to be within 1000 m.
+pub fn Model.cast_ray(self, position: Point, direction: Point) -> F64? {
+  size = @settings.cube_size
+  unit = direction / direction.length()
+  (from, to) = (position - unit * (5.0 * size), position + unit * 1000.0)
+  along = @cubes.keys()
+    .filter(key => passes_through(from, to, center_of(key, size), size))
+    .sorted_by(key => center_of(key, size).dot(unit))
+
+  for i in 1..along.size {
+    (near, far) = (center_of(along[i - 1], size), center_of(along[i], size))
+    (a, b) = (@cubes[along[i - 1]].distance, @cubes[along[i]].distance)
+    if (far - near).length() > 1.01 * size or (a < 0.0) == (b < 0.0) { continue }
+    distance = (near + (far - near) * (a / (a - b)) - position).dot(unit)
+    if distance >= 0.0 { return distance }
+  }
+
+  none
+}
+
 // Whether the line between two points passes through a cube.
 fn passes_through(from: Point, to: Point, center: Point, size: F64) -> Bool {
   half = vec3(size, size, size) / 2.0

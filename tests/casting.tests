@@ -1,0 +1,126 @@
+import random
+import vectors { vec3 }
+
+import seabed_map { Point, Reading, Refused, SeabedMap, Settings, Sighting }
+
+import ./helpers { contents, east, origin, point_within, reading_of, scan_wall }
+import ./model { Average, Model }
+
+fn is_at(sighting: Sighting, expected: F64, tolerance: F64) -> Bool {
+  sighting is :surface(distance) and distance.is_near(expected, tolerance)
+}
+
+test "a ray stops at the nearest of two walls, from either side" {
+  var map = SeabedMap()
+  expect map.cast_ray(origin, east) == :unknown
+  scan_wall(edit map, origin, 3.0)
+  scan_wall(edit map, east * 4.0, 7.03)
+
+  expect is_at(map.cast_ray(origin, east), 3.0, 0.005)
+  expect is_at(map.cast_ray(east * 4.0, east), 3.03, 0.005)
+  expect is_at(map.cast_ray(east * 4.0, east * -1.0), 1.0, 0.005)
+
+  // A slanting ray sees the wall where it lies between two cubes' centers, which is at y = -0.025.
+  expect is_at(map.cast_ray(vec3(1.0, 1.5, 0.0), vec3(4.0, -3.0, 0.0)), 2.5 + 0.6 * 0.025, 0.005)
+
+  // These go away from the walls, past their edges, and along the band in front of one.
+  expect map.cast_ray(origin, east * -1.0) == :unknown
+  expect map.cast_ray(vec3(0.0, 0.8, 0.0), east) == :unknown
+  expect map.cast_ray(vec3(2.9, -2.0, 0.0), vec3(0.0, 1.0, 0.0)) == :unknown
+}
+
+test "a surface counts right up to both ends of a ray, and not beyond" {
+  wall = each(2.001, 2.02, 2.03, 2.049)
+  var map = SeabedMap()
+  map.fuse(origin, [Reading { direction: east, range: wall }])
+  expect is_at(map.cast_ray(origin, east, max_range: wall + 0.001), wall, 1e-4)
+  expect map.cast_ray(origin, east, max_range: wall - 0.001) == :unknown
+  expect is_at(map.cast_ray(east * (wall - 0.001), east), 0.001, 1e-4)
+  expect map.cast_ray(east * (wall + 0.001), east) == :unknown
+}
+
+test "no surface is made up across unobserved space" {
+  // One beam's band ends behind its surface, and the next one's begins in the water. The gap
+  // between them is one cube, or exactly one block.
+  second = each(9.0, 16.0)
+  var map = SeabedMap(Settings { cube_size: 1.0, band: 2 })
+  map.fuse(origin, [
+    Reading { direction: east, range: 5.5 },
+    Reading { direction: east, range: second + 2.5 },
+  ])
+
+  expect is_at(map.cast_ray(east * 6.0, east), second + 2.5 - 6.0, 1e-3)
+}
+
+// Small whole numbers send beams exactly along faces, and through edges and corners.
+type Small = Int where -9 <= it <= 9
+type Eighths = Int where 8 <= it <= 800
+type SmallBand = Int where 1 <= it <= 4
+
+fn point_of(parts: [Small; 3]) -> Point { vec3(F64(parts[0]), F64(parts[1]), F64(parts[2])) }
+
+test "a ray along a lone beam finds its echo" (
+  from: [Small; 3],
+  toward: [Small; 3],
+  eighths: Eighths,
+  band: SmallBand,
+) {
+  if toward == [0, 0, 0] { return }
+  (position, direction, range) = (point_of(from) / 2.0, point_of(toward), F64(eighths) / 8.0)
+  var map = SeabedMap(Settings { cube_size: 1.0, band })
+  map.fuse(position, [Reading { direction, range }])
+  expect is_at(map.cast_ray(position, direction), range, 1e-3)
+}
+
+test "rays through a tangle of readings agree with the plain model" {
+  var map = SeabedMap(Settings { cube_size: 0.25, band: 2 }), rng = random.new(each(0..40))
+  for _ in 0..60 {
+    position = point_within(edit rng, 4.0)
+    map.fuse(position, [reading_of(position, point_within(edit rng, 0.6))])
+  }
+
+  // The model starts from the map's cubes, so that rounding can't give one a different sign.
+  var model = Model { settings: map.settings }
+  for key, sample in contents(map) { model.cubes[key] = Average { distance: sample.distance } }
+
+  var hits = 0
+  for i in 0..20 {
+    position = point_within(edit rng, if i % 2 == 0 { 9.0 } else { 0.6 })
+    direction = point_within(edit rng, 0.8) - position
+    if model.cast_ray(position, direction) is some(expected) {
+      expect is_at(map.cast_ray(position, direction), expected, 1e-9)
+      hits += 1
+    } else {
+      expect map.cast_ray(position, direction) == :unknown
+    }
+  }
+
+  expect hits > 0
+}
+
+test "a ray finds a surface in the far corner of the map" {
+  corner = vec3(999_999.0, -999_999.0, 999_999.0)
+  var map = SeabedMap(Settings { cube_size: 1.0 })
+  map.fuse(corner * -1.0, [reading_of(corner * -1.0, corner)])
+  expect is_at(map.cast_ray(corner * -1.0, corner), 2.0 * corner.length(), 1e-3)
+  expect map.cast_ray(corner * -1.0, corner * -1.0) == :unknown
+}
+
+test "a ray that makes no sense is refused, and isn't called unknown" {
+  map = SeabedMap()
+  expect map.cast_ray(east * F64.nan(), east) fails Refused { flaw: :out_of_reach, reading: none }
+  expect map.cast_ray(origin, origin) fails Refused { flaw: :bad_direction, reading: none }
+  expect map.cast_ray(origin, east, each(0.0, -1.0, F64.nan())) fails Refused {
+    flaw: :bad_range,
+    reading: none,
+  }
+}
+
+// Generated floats include NaNs, infinities and the extremes.
+test "no numbers make a call panic" (position: Point, direction: Point, range: F64) {
+  var map = SeabedMap()
+  map.fuse(origin, [Reading { direction: east, range: 1.0 }])
+  map.fuse(position, [Reading { direction, range }]) catch _ {}
+  _ = map.sample(position)
+  _ = map.cast_ray(position, direction, range) catch _ { return }
+}
