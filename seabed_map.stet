@@ -10,9 +10,9 @@ import vectors { Vec3 }
 
 import ./core/bounds { Bounds }
 import ./core/cube { Cube, full_level, surface_between, unobserved }
-import ./core/grid { Cell, block_key, empty_block, index_in_block, is_in_reach }
-import ./core/pool { Pool }
+import ./core/grid { Address, Cell, block_key, index_in_block, is_in_reach }
 import ./core/ray { Walk, lead_in, time_at }
+import ./core/storage { Storage }
 
 pub type Point = Vec3<F64>
 
@@ -24,7 +24,16 @@ pub type Band = Int where 1 <= it <= 256
 // A weight is kept in 16 bits.
 pub type Weight = Int where 1 <= it <= 65_535
 
+// A block's place in memory is kept in 32 bits.
+pub type MaxBlocks = Int where 1 <= it < 1 << 32
+
+// The most onboard memory that each of `max_blocks` takes: 2048 bytes of cubes, up to four entries
+// of 16 bytes in the hash table, 16 bytes to rank it by distance, and 4 to list its slot as free.
+pub const bytes_per_block = 2132
+
 pub data Settings {
+  // How many blocks fit in onboard memory. It's all reserved when the map is made.
+  max_blocks: MaxBlocks = 16_384,
   // The length of a cube's side.
   cube_size: CubeSize = 0.05,
   // How many cubes deep a reading is recorded, on each side of the surface. It should be more than
@@ -43,6 +52,9 @@ pub data Sample { distance: F64, weight: Weight }
 // There's no case for "clear". Open water isn't recorded, so the map never vouches for it.
 pub type Sighting = surface(F64) | unknown
 
+pub type Residence = storage.Residence
+pub type Usage = storage.Usage
+
 pub table Flaw  | meaning: Str {
   out_of_reach  | "a point isn't within 1,000,000 cubes of the map's origin"
   bad_direction | "a direction is zero, or can't be scaled to a length of 1"
@@ -59,10 +71,10 @@ Refused is Shown {
 }
 
 // `echoes` is a box around the end of every reading so far, in cubes.
-pub type SeabedMap { pub readonly settings: Settings, blocks: Pool, echoes: Bounds }
+pub type SeabedMap { pub readonly settings: Settings, blocks: Storage, echoes: Bounds }
 
 pub fn SeabedMap.new(settings: Settings = Settings {}) -> SeabedMap {
-  SeabedMap { settings, blocks: Pool.new(0), echoes: Bounds.empty() }
+  SeabedMap { settings, blocks: Storage.new(settings.max_blocks), echoes: Bounds.empty() }
 }
 
 // Adds the readings that the robot took at one position. Leave out any beam that had no echo.
@@ -74,16 +86,15 @@ pub fn SeabedMap.fuse(edit self, position: Point, readings: [Reading]) fails Ref
     if @flaw_in(origin, reading) is some(flaw) { fail Refused { flaw, reading: index } }
   }
 
+  @blocks.move_robot(origin)
   for reading in readings { @fuse_one(origin, reading) }
 }
 
 // Returns what the cube around a point holds, or none if that's unknown.
 pub fn SeabedMap.sample(self, point: Point) -> Sample? {
-  in_cubes = point / @settings.cube_size
-  if not grid.has_cell(in_cubes) { return none }
-  address = Cell.around(in_cubes).address()
-  slot = try @blocks.find(block_key(address))
-  @sample_of(@blocks.block(slot)[index_in_block(address)])
+  address = try @address_of(point)
+  block = try @blocks.get(block_key(address))
+  @sample_of(block[index_in_block(address)])
 }
 
 // Returns the distance to the nearest known surface along a ray, whichever side of it the ray
@@ -115,6 +126,18 @@ pub fn SeabedMap.each_sample(self, visit: fn(Point, Sample)) {
   })
 }
 
+// Returns where the block around a point is kept, or none if there's no such block.
+pub fn SeabedMap.residence(self, point: Point) -> Residence? {
+  @blocks.residence(block_key(try @address_of(point)))
+}
+
+pub fn SeabedMap.usage(self) -> Usage { @blocks.usage() }
+
+fn SeabedMap.address_of(self, point: Point) -> Address? {
+  in_cubes = point / @settings.cube_size
+  if grid.has_cell(in_cubes) { Cell.around(in_cubes).address() } else { none }
+}
+
 // Converts a position from meters to cubes.
 fn SeabedMap.locate(self, position: Point) -> Point fails Refused {
   in_cubes = position / @settings.cube_size
@@ -143,7 +166,7 @@ fn SeabedMap.fuse_one(edit self, origin: Point, reading: Reading) {
   end = time_at(range + band)
   while walk.entered < end {
     key = block_key(walk.address)
-    edit block = @blocks.block(@blocks.find(key) else { @blocks.add(key, empty_block) })
+    edit block = @blocks.open(key)
     while walk.entered < end and block_key(walk.address) == key {
       distance = (echo - Cell.at(walk.address).center()).dot(direction)
 
@@ -168,8 +191,7 @@ fn SeabedMap.first_surface(self, origin: Point, direction: Point, range: F64) ->
   var blocks = start.skipped_to(time_at(near)).by_blocks()
   var previous = unobserved, previous_address = start.address
   while blocks.entered < end {
-    if @blocks.find(blocks.address) is some(slot) {
-      block = @blocks.block(slot)
+    if @blocks.get(blocks.address) is some(block) {
       var walk = start.skipped_to(blocks.entered + 1)
       while walk.entered < end and block_key(walk.address) == blocks.address {
         cube = block[index_in_block(walk.address)]

@@ -1,0 +1,104 @@
+// Keeps each block in exactly one of two places: the onboard memory, which has a fixed size, or the
+// store. The store is simulated by a second pool that can grow, and its traffic is counted.
+import vectors { Vec3 }
+
+import ./grid { Address, Block, empty_block }
+import ./pool { Pool }
+import ./ranking { Ranking, Spot }
+import ./table { Slot }
+
+pub type Residence = memory | store
+
+pub data Usage {
+  blocks_in_memory: Int,
+  blocks_in_store: Int,
+  // The rest are counts since the map was made.
+  moved_out: Int,
+  brought_back: Int,
+  // How often a reading changed a block in the store, because memory was full of nearer ones.
+  store_updates: Int,
+}
+
+// `ranking` has exactly the blocks that are in `memory`.
+pub type Storage {
+  max_blocks: Size,
+  memory: Pool,
+  ranking: Ranking,
+  store: Pool,
+  moved_out: Int = 0,
+  brought_back: Int = 0,
+  store_updates: Int = 0,
+}
+
+pub fn Storage.new(max_blocks: Size) -> Storage {
+  Storage {
+    max_blocks,
+    memory: Pool.new(max_blocks),
+    ranking: Ranking.new(max_blocks),
+    store: Pool.new(0),
+  }
+}
+
+// The position is in cubes.
+pub fn Storage.move_robot(edit self, position: Vec3<F64>) {
+  @ranking.move_robot(Spot.near(position))
+}
+
+// Returns a block to read, wherever it is, without moving it.
+pub inline fn Storage.get(self, key: Address) -> read Block? {
+  if @memory.find(key) is some(slot) { return @memory.block(slot) }
+  @store.block(try @store.find(key))
+}
+
+// Returns a block to change, which is made if it's new. It's in memory, unless that's full of
+// blocks that are at least as near to the robot.
+pub inline fn Storage.open(edit self, key: Address) -> edit Block {
+  if @memory.find(key) is some(slot) { return @memory.block(slot) }
+  if @bring_in(key) is some(slot) { return @memory.block(slot) }
+
+  @store_updates += 1
+  slot = @store.find(key) else { @store.add(key, empty_block) }
+  @store.block(slot)
+}
+
+pub fn Storage.residence(self, key: Address) -> Residence? {
+  if @memory.find(key) is not none { return :memory }
+  if @store.find(key) is not none { :store } else { none }
+}
+
+// Visits the blocks in both places, in no particular order.
+pub fn Storage.each(self, visit: fn(Address, Block)) {
+  @memory.each(visit)
+  @store.each(visit)
+}
+
+pub fn Storage.usage(self) -> Usage {
+  Usage {
+    blocks_in_memory: @memory.size(),
+    blocks_in_store: @store.size(),
+    moved_out: @moved_out,
+    brought_back: @brought_back,
+    store_updates: @store_updates,
+  }
+}
+
+// Gives a slot to a block that isn't in memory, and fills it from the store if the block is there.
+// Returns none if memory is full, and no block in it is farther than this one.
+fn Storage.bring_in(edit self, key: Address) -> Slot? {
+  if @memory.size() >= @max_blocks and not @move_out_farthest(@ranking.distance_to(key)) {
+    return none
+  }
+
+  @ranking.add(key)
+  slot = @store.move(key, edit @memory) else return @memory.add(key, empty_block)
+  @brought_back += 1
+  slot
+}
+
+// This is the only way for a block to leave memory. Returns false if none is beyond the limit.
+fn Storage.move_out_farthest(edit self, limit: Int) -> Bool {
+  key = @ranking.take_farthest_beyond(limit) else return false
+  if @memory.move(key, edit @store) is none { panic("a ranked block is in memory") }
+  @moved_out += 1
+  true
+}

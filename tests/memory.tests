@@ -1,0 +1,124 @@
+import random
+import vectors { vec3 }
+
+import seabed_map { Point, Reading, Residence, SeabedMap, Settings, Usage }
+
+import ./helpers { Key, center_of, contents, east, key_of, origin, point_within, reading_of }
+
+// With cubes of 1 m and a band of 1, an echo in the middle of a block touches no other.
+fn small_map(max_blocks: Int) -> SeabedMap {
+  SeabedMap(Settings { cube_size: 1.0, band: 1, max_blocks })
+}
+
+// The middle of the nth block to the east.
+fn block(n: Int) -> Point { center_of((n, 0, 0), 8.0) }
+
+fn ping(edit map: SeabedMap, from: Int, at: [Int]) {
+  map.fuse(block(from), at.map(n => reading_of(block(from), block(n))))
+}
+
+fn kept_in(map: SeabedMap, place: Residence) -> List<Int> {
+  List.filled_by(41, i => i - 20).filter(n => map.residence(block(n)) == place)
+}
+
+test "open water takes no blocks, however far a beam goes" {
+  var map = small_map(100)
+  ping(edit map, from: 0, at: [100_000])
+  expect map.usage().blocks_in_memory == 1 and map.usage().blocks_in_store == 0
+  expect map.residence(block(1)) is none and map.residence(block(100_000)) == :memory
+}
+
+test "the block that leaves is the farthest from where the robot is now" {
+  var map = small_map(3)
+  ping(edit map, from: 0, at: [1, 9, -4])
+  expect kept_in(map, :store) == []
+  ping(edit map, from: 0, at: [2])
+  expect kept_in(map, :store) == [9]
+  ping(edit map, from: -5, at: [-6])
+  expect kept_in(map, :store) == [2, 9] and kept_in(map, :memory) == [-6, -4, 1]
+}
+
+test "a block that's no nearer than the rest goes straight to the store" {
+  var map = small_map(2)
+  ping(edit map, from: 0, at: [1, 3, 7, -3, 7])
+  expect kept_in(map, :memory) == [1, 3] and kept_in(map, :store) == [-3, 7]
+  expect map.sample(block(7))?.weight == 2
+  expect map.usage() == Usage {
+    blocks_in_memory: 2,
+    blocks_in_store: 2,
+    moved_out: 0,
+    brought_back: 0,
+    store_updates: 3,
+  }
+}
+
+test "a stored surface still stops a ray, and a new reading brings it back" {
+  var map = small_map(1)
+  ping(edit map, from: 0, at: [5])
+  sighting = map.cast_ray(block(0), east)
+  ping(edit map, from: 0, at: [-1])
+  expect kept_in(map, :store) == [5]
+  expect sighting != :unknown and map.cast_ray(block(0), east) == sighting
+
+  ping(edit map, from: 4, at: [5])
+  expect kept_in(map, :memory) == [5] and map.usage().brought_back == 1
+  expect map.sample(block(5))?.weight == 2
+}
+
+test "a refused ping moves no block" {
+  var map = small_map(1)
+  ping(edit map, from: 0, at: [5])
+  readings = [reading_of(block(0), block(1)), Reading { direction: origin, range: 1.0 }]
+  expect map.fuse(block(0), readings) fails _
+  expect kept_in(map, :memory) == [5] and kept_in(map, :store) == []
+}
+
+// Where each block that has an observed cube is kept.
+fn places(map: SeabedMap) -> Map<Key, Residence> {
+  var found = Map<Key, Residence>()
+  map.each_sample((center, _) => {
+    found[key_of(center, 8.0)] = map.residence(center) else panic("a sample is in a block")
+  })
+
+  found
+}
+
+type Room = Int where 1 <= it <= 12
+type Near = Int where -20 <= it <= 20
+data Ping { from: [Near; 3], seed: u8 }
+
+test "a cramped map has the same values as a roomy one, and keeps its nearest blocks" (
+  room: Room,
+  pings: List<Ping>,
+) {
+  settings = Settings { cube_size: 1.0, band: 3, max_blocks: 512 }
+  var roomy = SeabedMap(settings), cramped = SeabedMap(Settings { ..settings, max_blocks: room })
+  for step in pings {
+    var rng = random.new(step.seed)
+    robot = vec3(F64(step.from[0]), F64(step.from[1]), F64(step.from[2]))
+    readings = List.filled_by(3, _ => reading_of(robot, point_within(edit rng, 7.0)))
+    before = places(cramped)
+    roomy.fuse(robot, readings)
+    cramped.fuse(robot, readings)
+
+    expect contents(cramped) == contents(roomy)
+    probe = point_within(edit rng, 20.0)
+    for reading in readings {
+      expect cramped.cast_ray(robot, reading.direction) == roomy.cast_ray(robot, reading.direction)
+    }
+
+    expect cramped.cast_ray(probe, probe * -1.0) == roomy.cast_ray(probe, probe * -1.0)
+
+    // Memory is filled before the store is used, and there's no block without an observed cube.
+    after = places(cramped)
+    expect cramped.usage().blocks_in_memory == min(after.size, room)
+    expect cramped.usage().blocks_in_store == max(after.size - room, 0)
+
+    // Whatever just went to the store is as far as anything in memory, to a 256th of a cube.
+    for gone, place in after {
+      if place == :memory or before.get(gone) == :store { continue }
+      limit = (center_of(gone, 8.0) - robot).length() + 1.0 / 256.0
+      expect after.all((key, at) => at == :store or (center_of(key, 8.0) - robot).length() < limit)
+    }
+  }
+}
