@@ -58,7 +58,7 @@ pub type Usage = storage.Usage
 pub table Flaw  | meaning: Str {
   out_of_reach  | "a point isn't within 1,000,000 cubes of the map's origin"
   bad_direction | "a direction is zero, or can't be scaled to a length of 1"
-  bad_range     | "a range isn't a positive number"
+  bad_range     | "a range or a radius isn't a positive number"
 }
 
 // `reading` is the index of the reading that's at fault, if one is.
@@ -124,6 +124,27 @@ pub fn SeabedMap.each_sample(self, visit: fn(Point, Sample)) {
       }
     }
   })
+}
+
+// Moves to the store every block whose center is more than `radius` from the robot's position.
+pub fn SeabedMap.move_out_beyond(edit self, position: Point, radius: F64) fails Refused {
+  claim if fails { identical(self, old self) }
+
+  origin = @locate(position)
+  if not radius > 0.0 { fail Refused { flaw: :bad_range } }
+  @blocks.move_robot(origin)
+  @blocks.move_out_beyond(radius / @settings.cube_size)
+}
+
+// Brings back the blocks whose centers are within `radius` of the robot's position. If they don't
+// all fit, memory ends up with the nearest. It looks at every stored block's key.
+pub fn SeabedMap.bring_back_within(edit self, position: Point, radius: F64) fails Refused {
+  claim if fails { identical(self, old self) }
+
+  origin = @locate(position)
+  if not radius > 0.0 { fail Refused { flaw: :bad_range } }
+  @blocks.move_robot(origin)
+  @blocks.bring_back_within(radius / @settings.cube_size)
 }
 
 // Returns where the block around a point is kept, or none if there's no such block.

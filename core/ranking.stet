@@ -8,7 +8,7 @@ import vectors { Vec3 }
 import ./grid { Address, Cell, block_side }
 
 // Distances are whole numbers of 256ths of a cube, so that the bounds are exact.
-pub const fine_per_cube = 256
+const fine_per_cube = 256
 
 type Fine = Int where -(1 << 29) <= it <= 1 << 29
 
@@ -41,6 +41,9 @@ pub inline fn distance(a: Spot, b: Spot) -> Int {
   root = squared.isqrt()
   root + Int(root * root < squared)
 }
+
+// Returns the greatest distance that's within a radius in cubes, which may be infinite.
+pub fn limit_for(radius: F64) -> Int { (radius * F64(fine_per_cube)).floor().to_int_clamped() }
 
 // The block is no further from the robot than `bound` plus all that the robot has traveled.
 data Entry { bound: Int, key: Address }

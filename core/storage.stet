@@ -61,6 +61,24 @@ pub inline fn Storage.open(edit self, key: Address) -> edit Block {
   @store.block(slot)
 }
 
+// Moves out every block whose center is more than `radius` cubes from the robot.
+pub fn Storage.move_out_beyond(edit self, radius: F64) {
+  limit = ranking.limit_for(radius)
+  while @move_out_farthest(limit) {}
+}
+
+// Brings back the stored blocks whose centers are within `radius` cubes of the robot. The nearest
+// come first, so that none is brought back only to make way for another.
+pub fn Storage.bring_back_within(edit self, radius: F64) {
+  limit = ranking.limit_for(radius)
+  var wanted = List<Address>()
+  @store.each((key, _) => if @ranking.distance_to(key) <= limit { wanted.push(key) })
+  wanted.sort_by_int(key => @ranking.distance_to(key))
+  for key in wanted {
+    if @bring_in(key) is none { break }
+  }
+}
+
 pub fn Storage.residence(self, key: Address) -> Residence? {
   if @memory.find(key) is not none { return :memory }
   if @store.find(key) is not none { :store } else { none }

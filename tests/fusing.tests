@@ -92,4 +92,5 @@ test "the deepest band fits beyond the edge of the map's reach" {
   expect map.sample(outward * 1_000_255.5) is some(sample) and sample.distance.is_near(-255.5, 0.01)
 }
 
-expect "{Refused { flaw: :bad_range, reading: 3 }}" == "reading 3: a range isn't a positive number"
+expect "{Refused { flaw: :bad_range, reading: 3 }}"
+  == "reading 3: a range or a radius isn't a positive number"

@@ -1,7 +1,7 @@
 import random
 import vectors { vec3 }
 
-import seabed_map { Point, Reading, Residence, SeabedMap, Settings, Usage }
+import seabed_map { Point, Reading, Refused, Residence, SeabedMap, Settings, Usage }
 
 import ./helpers { Key, center_of, contents, east, key_of, origin, point_within, reading_of }
 
@@ -73,6 +73,32 @@ test "a refused ping moves no block" {
   expect kept_in(map, :memory) == [5] and kept_in(map, :store) == []
 }
 
+test "blocks beyond a radius move out, and those within one come back" {
+  var map = small_map(10)
+  ping(edit map, from: 0, at: [-3, 1, 2, 3, 6])
+  map.move_out_beyond(block(0), 16.0)
+  expect kept_in(map, :memory) == [1, 2] and kept_in(map, :store) == [-3, 3, 6]
+  map.bring_back_within(block(5), 16.0)
+  expect kept_in(map, :memory) == [1, 2, 3, 6] and kept_in(map, :store) == [-3]
+  map.move_out_beyond(block(5), F64.infinity())
+  map.bring_back_within(block(5), F64.infinity())
+  expect kept_in(map, :store) == [] and map.usage().moved_out == 3 and map.usage().brought_back == 3
+}
+
+test "if they don't all fit, only the nearest come back" {
+  var map = small_map(2)
+  ping(edit map, from: 0, at: [1, 2, 5, 6, 7, 8, 9])
+  map.bring_back_within(block(10), 100.0)
+  expect kept_in(map, :memory) == [8, 9] and map.usage().brought_back == 2
+}
+
+test "a radius that isn't positive is refused" {
+  radius = each(0.0, -1.0, F64.nan())
+  var map = small_map(1)
+  expect map.move_out_beyond(origin, radius) fails Refused { flaw: :bad_range, reading: none }
+  expect map.bring_back_within(origin, radius) fails Refused { flaw: :bad_range, reading: none }
+}
+
 // Where each block that has an observed cube is kept.
 fn places(map: SeabedMap) -> Map<Key, Residence> {
   var found = Map<Key, Residence>()
@@ -119,6 +145,33 @@ test "a cramped map has the same values as a roomy one, and keeps its nearest bl
       if place == :memory or before.get(gone) == :store { continue }
       limit = (center_of(gone, 8.0) - robot).length() + 1.0 / 256.0
       expect after.all((key, at) => at == :store or (center_of(key, 8.0) - robot).length() < limit)
+    }
+  }
+}
+
+data Trip { to: [Near; 3], radius: Room, is_return: Bool }
+
+test "no series of moves out and back changes a value" (room: Room, seed: u8, trips: List<Trip>) {
+  var map = SeabedMap(Settings { cube_size: 1.0, max_blocks: room }), rng = random.new(seed)
+  map.fuse(origin, List.filled_by(12, _ => reading_of(origin, point_within(edit rng, 14.0))))
+  original = contents(map)
+  for trip in trips {
+    robot = vec3(F64(trip.to[0]), F64(trip.to[1]), F64(trip.to[2]))
+    radius = 3.0 * F64(trip.radius)
+    if trip.is_return {
+      map.bring_back_within(robot, radius)
+    } else {
+      map.move_out_beyond(robot, radius)
+    }
+
+    expect contents(map) == original
+    expect map.usage().blocks_in_memory <= room
+    for key, place in places(map) {
+      is_near = (center_of(key, 8.0) - robot).length() <= radius
+      if not trip.is_return and not is_near { expect place == :store }
+      if trip.is_return and is_near and map.usage().blocks_in_memory < room {
+        expect place == :memory
+      }
     }
   }
 }
