@@ -27,8 +27,9 @@ pub type Weight = Int where 1 <= it <= 65_535
 // A block's place in memory is kept in 32 bits.
 pub type MaxBlocks = Int where 1 <= it < 1 << 32
 
-// The most onboard memory that each of `max_blocks` takes: 2048 bytes of cubes, up to four entries
-// of 16 bytes in the hash table, 16 bytes to rank it by distance, and 4 to list its slot as free.
+// The most onboard memory that each of `max_blocks` takes: 2048 bytes of cubes, up to 48 in the
+// hash table, 16 to rank it by distance, 16 in the filter for open water, and 4 to list its slot as
+// free.
 pub const bytes_per_block = 2132
 
 pub data Settings {

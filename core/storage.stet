@@ -4,6 +4,7 @@ import vectors { Vec3 }
 
 import ./grid { Address, Block, empty_block }
 import ./pool { Pool }
+import ./presence { Presence }
 import ./ranking { Ranking, Spot }
 import ./table { Slot }
 
@@ -19,12 +20,13 @@ pub data Usage {
   store_updates: Int,
 }
 
-// `ranking` has exactly the blocks that are in `memory`.
+// `ranking` has exactly the blocks that are in `memory`. `presence` has those in the store as well.
 pub type Storage {
   max_blocks: Size,
   memory: Pool,
   ranking: Ranking,
   store: Pool,
+  presence: Presence,
   moved_out: Int = 0,
   brought_back: Int = 0,
   store_updates: Int = 0,
@@ -36,6 +38,7 @@ pub fn Storage.new(max_blocks: Size) -> Storage {
     memory: Pool.new(max_blocks),
     ranking: Ranking.new(max_blocks),
     store: Pool.new(0),
+    presence: Presence.new(2 * max_blocks),
   }
 }
 
@@ -46,6 +49,7 @@ pub fn Storage.move_robot(edit self, position: Vec3<F64>) {
 
 // Returns a block to read, wherever it is, without moving it.
 pub inline fn Storage.get(self, key: Address) -> read Block? {
+  if not @presence.may_have(key) { return none }
   if @memory.find(key) is some(slot) { return @memory.block(slot) }
   @store.block(try @store.find(key))
 }
@@ -54,6 +58,7 @@ pub inline fn Storage.get(self, key: Address) -> read Block? {
 // blocks that are at least as near to the robot.
 pub inline fn Storage.open(edit self, key: Address) -> edit Block {
   if @memory.find(key) is some(slot) { return @memory.block(slot) }
+  @presence.add(key)
   if @bring_in(key) is some(slot) { return @memory.block(slot) }
 
   @store_updates += 1

@@ -73,17 +73,19 @@ inline fn Table.position_for(self, key: Address) -> Int {
   at
 }
 
-// The keys of a wall or a floor are evenly spaced, and one multiplication would leave some of those
-// shapes in long runs. So the bits are mixed twice.
-inline fn Table.home_of(self, key: Int) -> Int {
-  golden: u64 = 0x9e37_79b9_7f4a_7c15
-  mixed = (u64.wrap(key) *% golden) ^ u64.wrap(key).mul_high(golden)
-  Int((mixed *% golden).mul_high(u64(@entries.size)))
-}
+inline fn Table.home_of(self, key: Int) -> Int { hash_below(key, @entries.size) }
 
 fn Table.grow(edit self) {
   old_entries = replace(edit @entries, List.filled(2 * @entries.size, vacant))
   for entry in old_entries {
     if entry.key != vacant.key { @entries[@position_for(entry.key)] = entry }
   }
+}
+
+// The keys of a wall or a floor are evenly spaced, and one multiplication would leave some of those
+// shapes in long runs. So the bits are mixed twice.
+pub inline fn hash_below(key: Int, limit: Size) -> Int {
+  golden: u64 = 0x9e37_79b9_7f4a_7c15
+  mixed = (u64.wrap(key) *% golden) ^ u64.wrap(key).mul_high(golden)
+  Int((mixed *% golden).mul_high(u64(limit)))
 }
