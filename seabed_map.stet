@@ -11,6 +11,7 @@ import vectors { Vec3 }
 import ./core/bounds { Bounds }
 import ./core/cube { Cube, full_level, surface_between, unobserved }
 import ./core/grid { Address, Cell, block_key, index_in_block, is_in_reach }
+import ./core/ramp { Ramp }
 import ./core/ray { Walk, lead_in, time_at }
 import ./core/storage { Storage }
 
@@ -180,23 +181,19 @@ fn SeabedMap.fuse_one(edit self, origin: Point, reading: Reading) {
   range = reading.range / @settings.cube_size
   echo = origin + direction * range
   band = F64(@settings.band)
-  levels_per_cube = F64(full_level) / band
-  max_weight = @settings.max_weight
+  (weight, max_weight) = (reading.weight, @settings.max_weight)
   @echoes.include(echo)
 
   var walk = Walk(origin, direction).skipped_to(time_at(max(range - band, 0.0)))
+  var ramp = Ramp(Cell.at(walk.address).center(), echo, direction, band)
   end = time_at(range + band)
   while walk.entered < end {
     key = block_key(walk.address)
     edit block = @blocks.open(key)
     while walk.entered < end and block_key(walk.address) == key {
-      distance = (echo - Cell.at(walk.address).center()).dot(direction)
-
-      // The center of the first or last cube can be a little outside the band.
-      level = (distance * levels_per_cube).round().to_int_clamped(-full_level, full_level)
       edit cube = block[index_in_block(walk.address)]
-      cube = cube.blend(level, reading.weight, max_weight)
-      walk.step()
+      cube = cube.blend(ramp.level(), weight, max_weight)
+      ramp.step(walk.step())
     }
   }
 }

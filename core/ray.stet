@@ -24,11 +24,14 @@ pub inline fn time_at(distance: F64) -> Time {
     else panic("a walk stays within the map's reach")
 }
 
+// The low two bits of a crossing's time, which are 0, 1 or 2 for x, y or z.
+pub type Tag = Int where 0 <= it <= 3
+
 // The crossings of one axis: when the next one is, how often they come, and what each adds to the
 // address.
 data Axis { next: Int, period: Int, stride: Int }
 
-inline fn Axis.new(position: F64, direction: F64, stride: Int, tag: Int) -> Axis {
+inline fn Axis.new(position: F64, direction: F64, stride: Int, tag: Tag) -> Axis {
   offset = position - F64(coordinate_of(position))
   gap = if direction < 0.0 { offset } else { 1.0 - offset }
   period = ticks_per_cube / direction.abs()
@@ -108,9 +111,10 @@ pub inline fn Walk.by_blocks(self) -> Walk {
   }
 }
 
-// Moves to a neighbor that shares a face.
-pub inline fn Walk.step(edit self) {
+// Moves to a neighbor that shares a face, and returns the axis that it moved along.
+pub inline fn Walk.step(edit self) -> ignorable Tag {
   time = min(@x.next, min(@y.next, @z.next))
   @address += @x.cross_at(time) + @y.cross_at(time) + @z.cross_at(time)
   @entered = time
+  time & 3
 }
