@@ -9,7 +9,8 @@ pub module
 import vectors { Vec3 }
 
 import ./core/bounds { Bounds }
-import ./core/cube { Cube, full_level, surface_between, unobserved }
+import ./core/cast { Probe }
+import ./core/cube { Cube, full_level }
 import ./core/grid { Address, Cell, block_key, index_in_block, is_in_reach }
 import ./core/ramp { Ramp }
 import ./core/ray { Walk, lead_in, time_at }
@@ -198,39 +199,13 @@ fn SeabedMap.fuse_one(edit self, origin: Point, reading: Reading) {
   }
 }
 
-// Returns where the distance first changes sign between two observed cubes in a row. It may look up
-// to two cubes beyond `range`. Lengths are in cubes.
+// Lengths are in cubes. The surface that it finds may be a little beyond `range`.
 fn SeabedMap.first_surface(self, origin: Point, direction: Point, range: F64) -> F64? {
-  // No part of an observed cube is further than this from an echo, on any axis.
+  // Every observed cube is at least a cube inside this margin around the echoes.
   margin = F64(@settings.band) + 2.0
   (near, far) = try @echoes.clip(origin, direction, margin, -lead_in, range + 1.0)
-  end = time_at(far)
-
-  start = Walk(origin, direction)
-  var blocks = start.skipped_to(time_at(near)).by_blocks()
-  var previous = unobserved, previous_address = start.address
-  while blocks.entered < end {
-    if @blocks.get(blocks.address) is some(block) {
-      var walk = start.skipped_to(blocks.entered + 1)
-      while walk.entered < end and block_key(walk.address) == blocks.address {
-        cube = block[index_in_block(walk.address)]
-        if surface_between(previous, cube) is some(fraction) {
-          point = Cell.at(previous_address).center().mix(Cell.at(walk.address).center(), fraction)
-          distance = (point - origin).dot(direction)
-          if distance >= 0.0 { return distance }
-        }
-
-        (previous, previous_address) = (cube, walk.address)
-        walk.step()
-      }
-    } else {
-      previous = unobserved
-    }
-
-    blocks.step()
-  }
-
-  none
+  probe = Probe { origin, direction, touching: full_level.ceil_div(2 * @settings.band) }
+  probe.first_surface(@blocks, near, far)
 }
 
 fn SeabedMap.sample_of(self, cube: Cube) -> Sample? {

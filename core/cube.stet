@@ -38,17 +38,25 @@ pub inline fn Cube.blend(self, level: Level, weight: Weight, max_weight: Weight)
   Cube { level: i16((sum + total / 2) / total - offset), weight: u16(min(total, max_weight)) }
 }
 
-// Returns how far the surface is from one cube to its neighbor, as a fraction of the way, or none
-// if no surface is known to lie between them.
-pub inline fn surface_between(from: Cube, to: Cube) -> F64? {
-  claim (result is not none)
-    == (from.weight > 0
-      and to.weight > 0
-      and (from.level < 0 <= to.level or to.level < 0 <= from.level))
+// Returns where a ray meets a surface between one cube's center and the next one's, as a fraction
+// of the way, or none if it's not known to.
+//
+// Usually that's where the sign changes. But a lone or a grazing beam may have observed only one
+// side. So a cube whose level is within `touching` of zero stops the ray too, unless the next one
+// comes as close or closer.
+pub inline fn surface_between(from: Cube, to: Cube, touching: Level) -> F64? {
+  spec changes_sign = to.weight > 0 and (from.level < 0 <= to.level or to.level < 0 <= from.level)
+  spec is_closest = Int(from.level).abs() <= touching
+    and (to.weight == 0 or Int(to.level).abs() > Int(from.level).abs())
 
-  if (from.level < 0) == (to.level < 0) or not from.is_observed() or not to.is_observed() {
-    return none
+  claim (result is not none) == (from.weight > 0 and (changes_sign or is_closest))
+
+  if not from.is_observed() { return none }
+  (here, next) = (Int(from.level), Int(to.level))
+  if to.is_observed() and (here < 0) != (next < 0) { return F64(here) / F64(here - next) }
+  if here.abs() <= touching and (not to.is_observed() or next.abs() > here.abs()) {
+    0.0
+  } else {
+    none
   }
-
-  F64(from.level) / F64(Int(from.level) - Int(to.level))
 }

@@ -36,7 +36,12 @@ test "a surface counts right up to both ends of a ray, and not beyond" {
   expect is_at(map.cast_ray(origin, east, max_range: wall + 0.001), wall, 1e-4)
   expect map.cast_ray(origin, east, max_range: wall - 0.001) == :unknown
   expect is_at(map.cast_ray(east * (wall - 0.001), east), 0.001, 1e-4)
-  expect map.cast_ray(east * (wall + 0.001), east) == :unknown
+
+  // From just behind the wall, a ray still meets the cube that the wall is in, if its center is
+  // ahead.
+  behind = map.cast_ray(east * (wall + 0.001), east)
+  expect if wall < 2.025 { is_at(behind, 2.025 - wall - 0.001, 1e-9) } else { behind == :unknown }
+  expect map.cast_ray(east * 2.051, east) == :unknown
 }
 
 test "no surface is made up across unobserved space" {
@@ -123,4 +128,34 @@ test "no numbers make a call panic" (position: Point, direction: Point, range: F
   map.fuse(position, [Reading { direction, range }]) catch _ {}
   _ = map.sample(position)
   _ = map.cast_ray(position, direction, range) catch _ { return }
+}
+
+// Such beams stay in one layer of cubes for the whole of their band, so no sign changes from above.
+test "a ray doesn't fall through a seabed that was scanned at a grazing angle" {
+  floor = each(0.001, 0.015, 0.025, 0.035, 0.049)
+  sonar = vec3(-15.0, 0.0, 1.0)
+  var map = SeabedMap()
+  map.fuse(
+    sonar,
+    List.filled_by(200, i => reading_of(sonar, vec3(0.01 * F64(i) - 1.0, 0.0, floor))),
+  )
+  for i in -10..10 {
+    expect is_at(
+      map.cast_ray(vec3(0.05 * F64(i), 0.0, 2.0), vec3(0.0, 0.0, -1.0)),
+      2.0 - floor,
+      0.025,
+    )
+  }
+}
+
+test "a ray across a lone beam stops at its echo, and at no other cube of it" {
+  // The beam is along the edge of its blocks, so one ray leaves it for open water.
+  var map = SeabedMap(Settings { cube_size: 1.0 })
+  map.fuse(origin, [Reading { direction: east, range: 20.3 }])
+  for north in [1.0, -1.0] {
+    for x in 14..27 {
+      sighting = map.cast_ray(vec3(F64(x) + 0.5, 0.5 - 9.0 * north, 0.5), vec3(0.0, north, 0.0))
+      expect sighting == if x == 20 { :surface(9.0) } else { :unknown }
+    }
+  }
 }

@@ -33,8 +33,9 @@ pub fn Model.fuse(edit self, position: Point, reading: Reading) {
   }
 }
 
-// Returns the distance to the first change of sign between two observed cubes that follow each
-// other on a ray. The model's cubes have to be within 1000 m.
+// Returns the distance to the first place on a ray where the sign changes from one observed cube to
+// its neighbor, or where the ray has come within half a cube of a surface and gets no closer. The
+// model's cubes have to be within 1000 m.
 pub fn Model.cast_ray(self, position: Point, direction: Point) -> F64? {
   size = @settings.cube_size
   unit = direction / direction.length()
@@ -43,12 +44,22 @@ pub fn Model.cast_ray(self, position: Point, direction: Point) -> F64? {
     .filter(key => passes_through(from, to, center_of(key, size), size))
     .sorted_by(key => center_of(key, size).dot(unit))
 
-  for i in 1..along.size {
-    (near, far) = (center_of(along[i - 1], size), center_of(along[i], size))
-    (a, b) = (@cubes[along[i - 1]].distance, @cubes[along[i]].distance)
-    if (far - near).length() > 1.01 * size or (a < 0.0) == (b < 0.0) { continue }
-    distance = (near + (far - near) * (a / (a - b)) - position).dot(unit)
-    if distance >= 0.0 { return distance }
+  for i, key in along {
+    (center, here) = (center_of(key, size), @cubes[key].distance)
+    var surface = if here.abs() <= 0.5001 * size { some(center) } else { none }
+    if along.get(i + 1) is some(after)
+        and (center_of(after, size) - center).length() < 1.01 * size {
+      next = @cubes[after].distance
+      if (here < 0.0) != (next < 0.0) {
+        surface = center + (center_of(after, size) - center) * (here / (here - next))
+      } else if next.abs() <= here.abs() {
+        surface = none
+      }
+    }
+
+    if surface is some(point) and (point - position).dot(unit) >= 0.0 {
+      return (point - position).dot(unit)
+    }
   }
 
   none
