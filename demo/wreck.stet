@@ -27,6 +27,18 @@ pub fn true_range(position: Point, direction: Point) -> F64 {
   nearest
 }
 
+// Returns the signed distance from a point to the scene. It's accurate close to a surface.
+pub fn clearance(point: Point) -> F64 {
+  var nearest = point.z
+  for part in parts {
+    scaled = (point - part.center) / part.radii
+    nearest =
+      min(nearest, (scaled.length() - 1.0) * scaled.length() / (scaled / part.radii).length())
+  }
+
+  nearest
+}
+
 // One ping of a multibeam sonar: a fan of beams across the x axis, 90 degrees wide, with 1 cm of
 // noise.
 pub fn ping(position: Point, beams: Size, edit rng: Rng) -> List<Reading> {
