@@ -36,6 +36,9 @@ pub inline fn Spot.center_of_block(key: Address) -> Spot {
 
 // It's rounded up, because then a detour is still never shorter than the direct way.
 pub inline fn distance(a: Spot, b: Spot) -> Int {
+  claim 0 <= result < 1 << 31 and squared_distance(a, b) <= result * result
+  claim result == 0 or (result - 1) * (result - 1) < squared_distance(a, b)
+
   (x, y, z) = (a.x - b.x, a.y - b.y, a.z - b.z)
   squared = x * x + y * y + z * z
   root = squared.isqrt()
@@ -51,6 +54,10 @@ data Entry { bound: Int, key: Address }
 fn is_farther(a: Entry, b: Entry) -> Bool { a.bound > b.bound }
 
 pub type Ranking { heap: Heap<Entry>, robot: Spot, traveled: Int }
+  claim is_heap(@heap.items(), is_farther)
+  claim every entry in @heap.items() {
+    distance(@robot, Spot.center_of_block(entry.key)) <= entry.bound + @traveled
+  }
 
 // Returns a ranking that won't allocate again until it has more than `room` blocks.
 pub fn Ranking.new(room: Size) -> Ranking {
@@ -60,6 +67,13 @@ pub fn Ranking.new(room: Size) -> Ranking {
 }
 
 pub fn Ranking.move_robot(edit self, to: Spot) {
+  prove every entry in @heap.items() {
+    distance(to, Spot.center_of_block(entry.key))
+      <= distance(@robot, to) + distance(@robot, Spot.center_of_block(entry.key))
+  } by {
+    detour_is_no_shorter(to, @robot, Spot.center_of_block(entry.key))
+  }
+
   @traveled += distance(@robot, to)
   @robot = to
 }
@@ -73,7 +87,24 @@ pub fn Ranking.add(edit self, key: Address) { @heap.push(@measure(key), is_farth
 
 // Removes and returns the farthest block, provided that its distance is more than `limit`.
 pub fn Ranking.take_farthest_beyond(edit self, limit: Int) -> Address? {
+  claim if result is some(key) {
+    @distance_to(key) > limit
+      and (any entry in (old self).heap.items() { entry.key == key })
+      and every entry in @heap.items() { @distance_to(entry.key) <= @distance_to(key) }
+  } else {
+    every entry in @heap.items() { @distance_to(entry.key) <= limit }
+  }
+
   while @heap.peek() is some(top) and top.bound + @traveled > limit {
+    invariant is_heap(@heap.items(), is_farther)
+    invariant every entry in @heap.items() {
+      distance(@robot, Spot.center_of_block(entry.key)) <= entry.bound + @traveled
+    }
+
+    invariant every entry in @heap.items() {
+      any first in (old self).heap.items() { first.key == entry.key }
+    }
+
     measured = @measure(top.key)
     if measured.bound == top.bound {
       @heap.pop(is_farther)
@@ -88,4 +119,53 @@ pub fn Ranking.take_farthest_beyond(edit self, limit: Int) -> Address? {
 
 inline fn Ranking.measure(self, key: Address) -> Entry {
   Entry { bound: @distance_to(key) - @traveled, key }
+}
+
+spec fn squared_distance(a: Spot, b: Spot) -> Int {
+  (a.x - b.x) * (a.x - b.x) + (a.y - b.y) * (a.y - b.y) + (a.z - b.z) * (a.z - b.z)
+}
+
+proof fn detour_is_no_shorter(from: Spot, via: Spot, to: Spot) {
+  claim distance(from, to) <= distance(via, from) + distance(via, to)
+
+  (a, b, c) = (from.x - via.x, from.y - via.y, from.z - via.z)
+  (x, y, z) = (via.x - to.x, via.y - to.y, via.z - to.z)
+  (p, q) = (distance(via, from), distance(via, to))
+  dot_is_at_most_product(a, b, c, x, y, z, p, q)
+  prove squared_distance(from, to) <= (p + q) * (p + q)
+}
+
+// The Cauchy-Schwarz inequality, for vectors that are no longer than p and q.
+proof fn dot_is_at_most_product(a: Int, b: Int, c: Int, x: Int, y: Int, z: Int, p: Int, q: Int) {
+  require p >= 0, a * a + b * b + c * c <= p * p
+  require q >= 0, x * x + y * y + z * z <= q * q
+  claim a * x + b * y + c * z <= p * q
+
+  dot = a * x + b * y + c * z
+  (first, second) = (a * a + b * b + c * c, x * x + y * y + z * z)
+  (u, v, w) = (a * y - b * x, a * z - c * x, b * z - c * y)
+  prove first * second == dot * dot + u * u + v * v + w * w
+  squares_are_not_negative(u, v, w)
+  root_of_product(dot, first, second, p, q)
+}
+
+proof fn squares_are_not_negative(u: Int, v: Int, w: Int) { claim u * u + v * v + w * w >= 0 }
+
+proof fn root_of_product(n: Int, first: Int, second: Int, p: Int, q: Int) {
+  require p >= 0, q >= 0, 0 <= first <= p * p, 0 <= second <= q * q, n * n <= first * second
+  claim n <= p * q
+
+  products_keep_order(first, p * p, second, q * q)
+  prove (p * p) * (q * q) == (p * q) * (p * q)
+  roots_keep_order(n, p * q)
+}
+
+proof fn products_keep_order(a: Int, above_a: Int, b: Int, above_b: Int) {
+  require 0 <= a <= above_a, 0 <= b <= above_b
+  claim a * b <= above_a * above_b
+}
+
+proof fn roots_keep_order(a: Int, b: Int) {
+  require b >= 0, a * a <= b * b
+  claim a <= b
 }
