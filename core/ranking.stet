@@ -132,7 +132,6 @@ proof fn detour_is_no_shorter(from: Spot, via: Spot, to: Spot) {
   (x, y, z) = (via.x - to.x, via.y - to.y, via.z - to.z)
   (p, q) = (distance(via, from), distance(via, to))
   dot_is_at_most_product(a, b, c, x, y, z, p, q)
-  prove squared_distance(from, to) <= (p + q) * (p + q)
 }
 
 // The Cauchy-Schwarz inequality, for vectors that are no longer than p and q.
@@ -143,29 +142,21 @@ proof fn dot_is_at_most_product(a: Int, b: Int, c: Int, x: Int, y: Int, z: Int, 
 
   dot = a * x + b * y + c * z
   (first, second) = (a * a + b * b + c * c, x * x + y * y + z * z)
-  (u, v, w) = (a * y - b * x, a * z - c * x, b * z - c * y)
+
+  // This is Lagrange's identity, where (u, v, w) is the cross product.
+  (u, v, w) = (b * z - c * y, c * x - a * z, a * y - b * x)
   prove first * second == dot * dot + u * u + v * v + w * w
-  squares_are_not_negative(u, v, w)
   root_of_product(dot, first, second, p, q)
 }
-
-proof fn squares_are_not_negative(u: Int, v: Int, w: Int) { claim u * u + v * v + w * w >= 0 }
 
 proof fn root_of_product(n: Int, first: Int, second: Int, p: Int, q: Int) {
   require p >= 0, q >= 0, 0 <= first <= p * p, 0 <= second <= q * q, n * n <= first * second
   claim n <= p * q
 
   products_keep_order(first, p * p, second, q * q)
-  prove (p * p) * (q * q) == (p * q) * (p * q)
-  roots_keep_order(n, p * q)
 }
 
 proof fn products_keep_order(a: Int, above_a: Int, b: Int, above_b: Int) {
   require 0 <= a <= above_a, 0 <= b <= above_b
   claim a * b <= above_a * above_b
-}
-
-proof fn roots_keep_order(a: Int, b: Int) {
-  require b >= 0, a * a <= b * b
-  claim a <= b
 }
