@@ -1,67 +1,80 @@
-// Times a survey of 100 x 100 m around the demo's wreck, with cubes of 5 cm, and then rays through
-// the map. The argument is how many blocks fit in memory.
+// Times a survey of 100 x 100 m around the demo's wreck, with queries after each ping. The argument
+// is how many blocks fit in memory. Only the calls to the package are timed. The times are logged,
+// and a digest of the answers is printed, so that two builds can be compared.
 import random { Rng }
 import vectors { vec3 }
 
-import seabed_map { MaxBlocks, Point, SeabedMap, Settings }
+import seabed_map { MaxBlocks, Point, Reading, SeabedMap, Settings }
 
 import ../demo/wreck
+import ./job { Job }
 
 const lanes = 10
 const pings_per_lane = 2500
 const beams = 512
-const rays = 1_000_000
+const rays_of_each_kind = 40
+const samples = 20
+const pings_between_moves = 500
 
-fn report(what: Str, count: Int, time: Duration) {
-  each_ns = time.float_seconds() * 1e9 / F64(count)
-  Console.print("{what}: {count.with_commas()} in {time.ms()} ms, {each_ns.to_fixed(0)} ns each")
+type Survey {
+  map: SeabedMap,
+  rng: Rng,
+  fusing: Job = Job("readings fused"),
+  slanting: Job = Job("rays to the seabed"),
+  level: Job = Job("nearly level rays"),
+  sampling: Job = Job("samples"),
+  moving: Job = Job("moves out and back"),
 }
 
-fn time_survey(edit map: SeabedMap, edit rng: Rng) {
-  var spent = 0s, slowest = 0s
+// Returns directions all around, whose slopes are between two limits.
+fn directions(edit rng: Rng, lowest: F64, highest: F64) -> List<Point> {
+  List.filled_by(rays_of_each_kind, _ => {
+    heading = (360.0 * rng.float()).to_radians()
+    vec3(heading.cos(), heading.sin(), lowest + (highest - lowest) * rng.float())
+  })
+}
+
+fn points_near_echoes(edit rng: Rng, position: Point, readings: [Reading]) -> List<Point> {
+  List.filled_by(samples, _ => {
+    reading = readings[rng.below(readings.size)]
+    offset = vec3(rng.float() - 0.5, rng.float() - 0.5, rng.float() - 0.5) * 0.2
+    position + reading.direction * reading.range + offset
+  })
+}
+
+fn Survey.ping(edit self, position: Point) {
+  readings = wreck.ping(position, beams, edit @rng)
+  (down, ahead) = (directions(edit @rng, -1.2, -0.8), directions(edit @rng, -0.15, 0.05))
+  points = points_near_echoes(edit @rng, position, readings)
+
+  @fusing.fuse(edit @map, position, readings)
+  @slanting.cast_rays(@map, position, down)
+  @level.cast_rays(@map, position, ahead)
+  @sampling.sample(@map, points)
+}
+
+fn Survey.run(edit self) {
   for lane in 0..lanes {
     for step in 0..pings_per_lane {
       x = (0.04 * F64(step) - 50.0) * (if lane % 2 == 0 { 1.0 } else { -1.0 })
       position = vec3(x, 10.0 * F64(lane) - 45.0, 7.0)
-      readings = wreck.ping(position, beams, edit rng)
-      start = Clock.monotonic()
-      map.fuse(position, readings)
-      time = Clock.monotonic() - start
-      spent += time
-      slowest = max(slowest, time)
+      @ping(position)
+      if (step + 1) % pings_between_moves == 0 { @moving.move(edit @map, position, 25.0, 15.0) }
     }
   }
 
-  report("readings fused", lanes * pings_per_lane * beams, spent)
-  Console.print("  the slowest ping took {slowest}")
-}
-
-fn time_rays(map: SeabedMap, what: Str, edit rng: Rng, height: F64, dip: F64) {
-  queries: List<(Point, Point)> = List.filled_by(rays, _ => {
-    heading = (360.0 * rng.float()).to_radians()
-    position = vec3(60.0 * rng.float() - 30.0, 60.0 * rng.float() - 30.0, height)
-    (position, vec3(heading.cos(), heading.sin(), -dip))
-  })
-
-  var hits = 0
-  start = Clock.monotonic()
-  for (position, direction) in queries {
-    hits += Int(map.cast_ray(position, direction, max_range: 30.0) is :surface(_))
-  }
-
-  report(what, rays, Clock.monotonic() - start)
-  Console.print("  {hits.with_commas()} met a surface")
+  var exporting = Job("cubes exported")
+  exporting.visit_all(@map)
+  job.report([@fusing, @slanting, @level, @sampling, @moving, exporting])
+  Console.print("{@map.usage()}")
 }
 
 fn main() -> u8 {
   [argument] = Env.args() else return usage()
   max_blocks = MaxBlocks.of(argument.to_int() else return usage()) else return usage()
 
-  var map = SeabedMap(Settings { max_blocks }), rng = random.new(1)
-  time_survey(edit map, edit rng)
-  Console.print("  {map.usage()}")
-  time_rays(map, "rays to the seabed, 10 m away", edit rng, height: 7.0, dip: 1.0)
-  time_rays(map, "rays through 30 m of water", edit rng, height: 2.0, dip: 0.0)
+  var survey = Survey { map: SeabedMap(Settings { max_blocks }), rng: random.new(1) }
+  survey.run()
   0
 }
 
