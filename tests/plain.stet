@@ -1,0 +1,75 @@
+// The package as it was before it was tuned, with a Map in place of its blocks. It takes one
+// reading and one cube at a time, and skips nothing. The tuned code has to give the same answers,
+// to the last bit.
+import vectors { Vec3 }
+
+import seabed_map { Point, Reading, Sample, SeabedMap, Settings, Sighting }
+
+import ../core/cube { Cube, full_level, surface_between, unobserved }
+import ../core/grid { Address, Cell }
+import ../core/ramp { Ramp }
+import ../core/ray { Walk, time_at }
+
+pub data PlainMap { settings: Settings, cubes: Map<Address, Cube> = Map() }
+
+pub fn PlainMap.fuse(edit self, position: Point, readings: [Reading]) {
+  origin = position / @settings.cube_size
+  band = F64(@settings.band)
+  for reading in readings {
+    direction = unit(reading.direction)
+    range = reading.range / @settings.cube_size
+    var walk = Walk(origin, direction).skipped_to(time_at(max(range - band, 0.0)))
+    var ramp = Ramp(Cell.at(walk.address).center(), origin + direction * range, direction, band)
+    while walk.entered < time_at(range + band) {
+      edit cube = @cubes.get_or_insert(walk.address, unobserved)
+      cube = cube.blend(ramp.level(), reading.weight, @settings.max_weight)
+      ramp.step(walk.step())
+    }
+  }
+}
+
+// It visits every cube as far as `max_range`, so that has to be modest.
+pub fn PlainMap.cast_ray(self, position: Point, toward: Point, max_range: F64) -> Sighting {
+  size = @settings.cube_size
+  (origin, direction) = (position / size, unit(toward))
+  touching = full_level.ceil_div(2 * @settings.band)
+  var walk = Walk(origin, direction)
+  while walk.entered < time_at(max_range / size + 1.0) {
+    from = walk.address
+    walk.step()
+    fraction = surface_between(@cube_at(from), @cube_at(walk.address), touching) else continue
+    point = Cell.at(from).center().mix(Cell.at(walk.address).center(), fraction)
+    distance = (point - origin).dot(direction)
+    if distance >= 0.0 {
+      return if distance * size <= max_range { :surface(distance * size) } else { :unknown }
+    }
+  }
+
+  :unknown
+}
+
+// Whether a map has exactly these cubes, both in an export and when each is sampled.
+pub fn PlainMap.has_same_cubes_as(self, map: SeabedMap) -> Bool {
+  var seen = Set<Address>(), is_same = true
+  map.each_sample((center, sample) => {
+    cell = Cell.around(center / @settings.cube_size)
+    is_same = is_same
+      and not seen.has(cell.address())
+      and center == cell.center() * @settings.cube_size
+      and @sample_at(cell.address()) == sample
+      and map.sample(center) == sample
+    seen.add(cell.address())
+  })
+
+  is_same and seen.size == @cubes.size
+}
+
+fn PlainMap.sample_at(self, address: Address) -> Sample? {
+  cube = try @cubes.get(address)
+  depth = F64(@settings.band) * @settings.cube_size
+  Sample { distance: F64(cube.level) / F64(full_level) * depth, weight: cube.weight }
+}
+
+fn PlainMap.cube_at(self, address: Address) -> Cube { @cubes.get(address) else unobserved }
+
+fn unit(vector: Vec3<F64>) -> Vec3<F64> { vector * (1.0 / vector.length()) }

@@ -1,0 +1,78 @@
+// Compares the package with its plain version, on generated dives.
+import random { Rng }
+import vectors { vec3 }
+
+import seabed_map { Point, Reading, SeabedMap, Settings }
+
+import ./helpers { point_within }
+import ./plain { PlainMap }
+
+fn pick<T: Copy + Owned>(edit rng: Rng, choices: [T]) -> T { choices[rng.below(choices.size)] }
+
+// Half of these have whole or tiny parts, so that lines go exactly along faces and through corners.
+fn any_vector(edit rng: Rng) -> Point {
+  if rng.below(2) == 0 { return point_within(edit rng, 1.0) }
+  parts = [0.0, 0.0, -0.0, 1.0, -1.0, 0.5, -0.5, 1e-9, -1e-9, 1e-20, -1e-20, -1e-310]
+  vec3(pick(edit rng, parts), pick(edit rng, parts), pick(edit rng, parts))
+}
+
+fn any_direction(edit rng: Rng) -> Point {
+  loop {
+    direction = any_vector(edit rng)
+    if direction.length() > 0.1 { return direction }
+  }
+}
+
+// Beams that are side by side, as a sonar's are, and now and then one that's astray. Lengths are
+// in cubes.
+fn any_fan(edit rng: Rng, range: F64, size: F64) -> List<Reading> {
+  var direction = any_direction(edit rng)
+  turn = any_vector(edit rng) * (pick(edit rng, [0.0, 0.02, 0.5, 3.0]) / max(range, 5.0))
+  (noise, heaviest) = (pick(edit rng, [0.0, 0.3, 4.0]), pick(edit rng, [1, 1, 1, 9, 65_535]))
+  List.filled_by(pick(edit rng, [1, 5, 16, 37, 64]), _ => {
+    if (direction + turn).length() > 0.1 { direction += turn }
+    Reading {
+      direction: if rng.below(100) == 0 { any_direction(edit rng) } else { direction },
+      range: (range + noise * rng.float()) * size,
+      weight: rng.between(1, heaviest),
+    }
+  })
+}
+
+fn any_settings(edit rng: Rng) -> Settings {
+  Settings {
+    max_blocks: pick(edit rng, [1, 3, 20, 300]),
+    cube_size: pick(edit rng, [1.0, 0.25, 0.05]),
+    band: pick(edit rng, [1, 2, 4, 4, 9, 40]),
+    max_weight: pick(edit rng, [1, 7, 1000, 1000, 65_535]),
+  }
+}
+
+test "every cube and every ray is exactly what the plain version gives" (seed: u32) {
+  var rng = random.new(seed)
+  settings = any_settings(edit rng)
+  size = settings.cube_size
+  site = any_vector(edit rng) * pick(edit rng, [0.0, 0.0, 500.0, 990_000.0])
+  var map = SeabedMap(settings), plain = PlainMap { settings }
+  for _ in 0..4 {
+    position = (site + any_vector(edit rng) * 8.0) * size
+    range = pick(edit rng, [0.5, 3.0, 12.0, 12.0, 40.0, 700.0])
+    readings = any_fan(edit rng, range, size)
+    map.fuse(position, readings)
+    plain.fuse(position, readings)
+    if rng.below(3) == 0 { map.move_out_beyond(position, 10.0 * size) }
+    if rng.below(3) == 0 { map.bring_back_within(position, 30.0 * size) }
+
+    for _ in 0..8 {
+      reading = pick(edit rng, readings)
+      echo = position + reading.direction * (reading.range / reading.direction.length())
+      direction = any_direction(edit rng)
+      back = pick(edit rng, [0.0, 1.0, 6.0, 90.0])
+      from = echo + (any_vector(edit rng) - direction * back) * size
+      reach = (back + 20.0) * pick(edit rng, [0.5, 1.0, 2.0]) * size
+      expect map.cast_ray(from, direction, reach) == plain.cast_ray(from, direction, reach)
+    }
+  }
+
+  expect plain.has_same_cubes_as(map)
+}
