@@ -11,9 +11,10 @@ import vectors { Vec3 }
 import ./core/bounds { Bounds }
 import ./core/cast { Probe }
 import ./core/cube { Cube, full_level }
+import ./core/fan { fans_of }
+import ./core/fusion { Fusion }
 import ./core/grid { Address, Cell, block_key, index_in_block, is_in_reach }
-import ./core/ramp { Ramp }
-import ./core/ray { Walk, lead_in, time_at }
+import ./core/ray { has_direction, lead_in, unit }
 import ./core/storage { Storage }
 
 pub type Point = Vec3<F64>
@@ -73,11 +74,21 @@ Refused is Shown {
   }
 }
 
-// `echoes` is a box around the end of every reading so far, in cubes.
-pub type SeabedMap { pub readonly settings: Settings, blocks: Storage, echoes: Bounds }
+// `echoes` is a box around every observed cube, in cubes.
+pub type SeabedMap {
+  pub readonly settings: Settings,
+  blocks: Storage,
+  echoes: Bounds,
+  fusion: Fusion,
+}
 
 pub fn SeabedMap.new(settings: Settings = Settings {}) -> SeabedMap {
-  SeabedMap { settings, blocks: Storage.new(settings.max_blocks), echoes: Bounds.empty() }
+  SeabedMap {
+    settings,
+    blocks: Storage.new(settings.max_blocks),
+    echoes: Bounds.empty(),
+    fusion: Fusion(settings.band, settings.max_weight),
+  }
 }
 
 // Adds the readings that the robot took at one position. Leave out any beam that had no echo.
@@ -85,19 +96,19 @@ pub fn SeabedMap.fuse(edit self, position: Point, readings: [Reading]) fails Ref
   claim if fails { identical(self, old self) }
 
   origin = @locate(position)
-  for index, reading in readings {
-    if @flaw_in(origin, reading) is some(flaw) { fail Refused { flaw, reading: index } }
-  }
+  fans = fans_of(readings, origin, @settings.cube_size, F64(@settings.band))
+    else fail @first_flaw(origin, readings)
 
   @blocks.move_robot(origin)
-  for reading in readings { @fuse_one(origin, reading) }
+  for fan in fans { @echoes.include(fan.band_box) }
+  @fusion.fuse(edit @blocks, origin, fans)
 }
 
 // Returns what the cube around a point holds, or none if that's unknown.
 pub fn SeabedMap.sample(self, point: Point) -> Sample? {
   address = try @address_of(point)
   block = try @blocks.get(block_key(address))
-  @sample_of(block[index_in_block(address)])
+  @sample_of(Cube.unpack(block[index_in_block(address)]))
 }
 
 // Returns the distance to the nearest known surface along a ray, whichever side of it the ray
@@ -122,7 +133,7 @@ pub fn SeabedMap.cast_ray(
 pub fn SeabedMap.each_sample(self, visit: fn(Point, Sample)) {
   @blocks.each((key, block) => {
     for index, cube in block {
-      if @sample_of(cube) is some(sample) {
+      if @sample_of(Cube.unpack(cube)) is some(sample) {
         visit(Cell.at(grid.address_in_block(key, index)).center() * @settings.cube_size, sample)
       }
     }
@@ -169,6 +180,14 @@ fn SeabedMap.locate(self, position: Point) -> Point fails Refused {
   in_cubes
 }
 
+fn SeabedMap.first_flaw(self, origin: Point, readings: [Reading]) -> Refused {
+  for index, reading in readings {
+    if @flaw_in(origin, reading) is some(flaw) { return Refused { flaw, reading: index } }
+  }
+
+  panic("a ping is only refused if it has a flaw")
+}
+
 fn SeabedMap.flaw_in(self, origin: Point, reading: Reading) -> Flaw? {
   if not has_direction(reading.direction) { return :bad_direction }
   if not reading.range > 0.0 { return :bad_range }
@@ -176,33 +195,9 @@ fn SeabedMap.flaw_in(self, origin: Point, reading: Reading) -> Flaw? {
   if is_in_reach(echo) { none } else { :out_of_reach }
 }
 
-// Updates each cube that the beam passes through, within the band on either side of its echo.
-fn SeabedMap.fuse_one(edit self, origin: Point, reading: Reading) {
-  direction = unit(reading.direction)
-  range = reading.range / @settings.cube_size
-  echo = origin + direction * range
-  band = F64(@settings.band)
-  (weight, max_weight) = (reading.weight, @settings.max_weight)
-  @echoes.include(echo)
-
-  var walk = Walk(origin, direction).skipped_to(time_at(max(range - band, 0.0)))
-  var ramp = Ramp(Cell.at(walk.address).center(), echo, direction, band)
-  end = time_at(range + band)
-  while walk.entered < end {
-    key = block_key(walk.address)
-    edit block = @blocks.open(key)
-    while walk.entered < end and block_key(walk.address) == key {
-      edit cube = block[index_in_block(walk.address)]
-      cube = cube.blend(ramp.level(), weight, max_weight)
-      ramp.step(walk.step())
-    }
-  }
-}
-
 // Lengths are in cubes. The surface that it finds may be a little beyond `range`.
 fn SeabedMap.first_surface(self, origin: Point, direction: Point, range: F64) -> F64? {
-  // Every observed cube is at least a cube inside this margin around the echoes.
-  margin = F64(@settings.band) + 2.0
+  margin = 2.0
   (near, far) = try @echoes.clip(origin, direction, margin, -lead_in, range + 1.0)
   probe = Probe { origin, direction, touching: full_level.ceil_div(2 * @settings.band) }
   probe.first_surface(@blocks, near, far)
@@ -215,10 +210,3 @@ fn SeabedMap.sample_of(self, cube: Cube) -> Sample? {
   depth = F64(@settings.band) * @settings.cube_size
   Sample { distance: F64(cube.level) / F64(full_level) * depth, weight: cube.weight }
 }
-
-// Outside this range, the squares that make up a length have overflowed or lost their digits.
-inline fn has_direction(vector: Point) -> Bool {
-  F64.smallest_normal() <= vector.length_squared() <= F64.max_value()
-}
-
-inline fn unit(vector: Point) -> Point { vector * (1.0 / vector.length()) }

@@ -1,6 +1,8 @@
 // A box that lines up with the axes. It lets a ray start where the map does, and end there too.
 import vectors { Vec3, vec3 }
 
+import ./grid { CellBox }
+
 pub type Bounds { low: Vec3<F64>, high: Vec3<F64> }
 
 pub fn Bounds.empty() -> Bounds {
@@ -8,9 +10,9 @@ pub fn Bounds.empty() -> Bounds {
   Bounds { low: corner, high: corner * -1.0 }
 }
 
-pub inline fn Bounds.include(edit self, point: Vec3<F64>) {
-  @low = @low.min(point)
-  @high = @high.max(point)
+pub inline fn Bounds.include(edit self, box: CellBox) {
+  @low = @low.min(vec3(F64(box.low[0]), F64(box.low[1]), F64(box.low[2])))
+  @high = @high.max(vec3(F64(box.high[0] + 1), F64(box.high[1] + 1), F64(box.high[2] + 1)))
 }
 
 // Narrows a stretch of a ray, between the distances `from` and `to`, to the part that's inside the

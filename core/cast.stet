@@ -20,7 +20,11 @@ pub fn Probe.first_surface(self, storage: Storage, near: F64, far: F64) -> F64? 
     if storage.get(blocks.address) is some(block) {
       var walk = start.skipped_to(blocks.entered + 1)
       while walk.entered < end and block_key(walk.address) == blocks.address {
-        next = Visit { address: walk.address, cube: block[index_in_block(walk.address)] }
+        next = Visit {
+          address: walk.address,
+          cube: Cube.unpack(block[index_in_block(walk.address)]),
+        }
+
         if @surface_from(last, next) is some(distance) { return distance }
         last = next
         walk.step()

@@ -15,6 +15,21 @@ pub const unobserved = Cube { level: 0, weight: 0 }
 
 pub inline fn Cube.is_observed(self) -> Bool { @weight > 0 }
 
+// Adding this to a level makes it positive.
+pub const lift = full_level + 1
+
+// A cube in one word, with its weight in the high half and its lifted level in the low half. It's 0
+// until it's observed.
+pub type Packed = u32
+
+pub inline fn Cube.pack(self) -> Packed { u32(Int(@weight) * 65_536 + (Int(@level) + lift)) }
+
+pub inline fn Cube.unpack(packed: Packed) -> Cube {
+  Cube { level: i16(Int(packed & 0xffff) - lift), weight: u16(weight_of(packed)) }
+}
+
+pub inline fn weight_of(packed: Packed) -> Int { Int(packed >> 16) }
+
 // Returns the cube with one more measurement in its average.
 pub inline fn Cube.blend(self, level: Level, weight: Weight, max_weight: Weight) -> Cube {
   spec exact_total = Int(@weight) + weight
@@ -32,10 +47,46 @@ pub inline fn Cube.blend(self, level: Level, weight: Weight, max_weight: Weight)
 
   total = Int(@weight) + weight
 
-  // The offset keeps the sum from being negative, so that both signs are rounded alike.
-  offset = full_level + 1
-  sum = (Int(@level) + offset) * Int(@weight) + (level + offset) * weight
-  Cube { level: i16((sum + total / 2) / total - offset), weight: u16(min(total, max_weight)) }
+  // Lifting keeps the sum from being negative, so that both signs are rounded alike.
+  sum = (Int(@level) + lift) * Int(@weight) + (level + lift) * weight
+  Cube { level: i16((sum + total / 2) / total - lift), weight: u16(min(total, max_weight)) }
+}
+
+// A cube is light if it weighs less than this.
+pub const light_weights = 1024
+
+// Blends a lifted level of weight 1 into a light cube, just as `blend` would if there were no cap
+// on its weight. It multiplies instead of dividing, and never takes the word apart.
+pub inline fn blend_lightly(packed: Packed, lifted: u16) -> Packed {
+  require weight_of(packed) < light_weights
+
+  weight = weight_of(packed)
+  change = (Int(lifted) - Int(packed)) * shares.scale[weight] + shares.offset[weight]
+  u32.wrap(Int(packed) + (change >> share_bits))
+}
+
+const share_bits = 30
+
+type Scale = Int where 0 <= it <= 1 << share_bits
+type Offset = Int where 0 <= it <= 1 << (share_bits + 18)
+
+data Shares { scale: [Scale; light_weights], offset: [Offset; light_weights] }
+
+const shares = make_shares()
+
+fn make_shares() -> Shares {
+  var all = Shares { scale: [0; light_weights], offset: [0; light_weights] }
+  for weight in 0..light_weights {
+    scale = (1 << share_bits) / (weight + 1)
+    all.scale[weight] = scale
+
+    // The terms put back the weight that was subtracted with the level, add 1 to it, round to the
+    // nearest level, and make up for the fraction that `scale` has lost.
+    all.offset[weight] =
+      weight * 65_536 * scale + (65_536 << share_bits) + (1 << (share_bits - 1)) + 65_536
+  }
+
+  all
 }
 
 // Returns where a ray meets a surface between one cube's center and the next one's, as a fraction

@@ -22,3 +22,21 @@ test "a cube that touches a surface stops a ray, unless the next one is as close
   expect surface_between(close, unobserved, 50) == 0.0 and surface_between(close, far, 50) == 0.0
   expect surface_between(close, close, 50) is none and surface_between(far, unobserved, 50) is none
 }
+
+test "packing a cube loses nothing" (cube: Cube) { expect Cube.unpack(cube.pack()) == cube }
+
+test "the quick way to blend gives the same cube, at the extremes and at every kind of tie" {
+  for weight in 0..light_weights {
+    half = (weight + 1) / 2
+    far = 65_534 - 65_534 % (weight + 1) - half
+    for gap in [0, half - 1, half, half + 1, far - 1, far, min(far + 1, 65_534), 65_534] {
+      for side in [1, -1] {
+        cube = Cube { level: i16(side * full_level), weight: u16(weight) }
+        level = side * (full_level - gap.abs())
+        expect blend_lightly(cube.pack(), u16(level + lift)) == cube.blend(level, 1, 65_535).pack()
+      }
+    }
+  }
+
+  expect blend_lightly(0, u16(lift - 5)) == unobserved.blend(-5, 1, 9).pack()
+}

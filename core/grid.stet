@@ -2,14 +2,14 @@
 // cube's block is one mask. Lengths and positions here are in cubes.
 import vectors { Vec3, vec3 }
 
-import ./cube { Cube, unobserved }
+import ./cube { Packed }
 
 pub const block_side = 8
 pub const cubes_per_block = block_side * block_side * block_side
 
-pub type Block = [Cube; cubes_per_block]
+pub type Block = [Packed; cubes_per_block]
 
-pub const empty_block: Block = [unobserved; cubes_per_block]
+pub const empty_block: Block = [0; cubes_per_block]
 
 const axis_bits = 21
 const axis_mask = (1 << axis_bits) - 1
@@ -23,6 +23,14 @@ pub type Coordinate = Int where -bias <= it < bias
 
 // The cube that spans from (x, y, z) to (x + 1, y + 1, z + 1).
 pub data Cell { x: Coordinate, y: Coordinate, z: Coordinate }
+
+// The cells from `low` to `high` on each axis, including both.
+pub data CellBox { low: [i32; 3], high: [i32; 3] }
+
+// Returns how many blocks the box reaches into along an axis.
+pub inline fn CellBox.blocks_along(self, axis: Int) -> Int {
+  Int(@high[axis] >> 3) - Int(@low[axis] >> 3) + 1
+}
 
 // A cell's three coordinates, in 21 bits each. A block's key is the address of its lowest cube.
 pub type Address = Int where it >= 0

@@ -5,7 +5,7 @@ import vectors { Vec3 }
 import ./cube { Level, full_level }
 import ./ray { Tag }
 
-const fraction_bits = 24
+pub const fraction_bits = 24
 
 pub type Ramp { height: Int, drops: [Int; 4] }
 

@@ -8,14 +8,18 @@ import vectors { Vec3 }
 
 import ./grid { Address, Cell, block_key, block_side, coordinate_of, x_stride, y_stride, z_stride }
 
-const ticks_per_cube = 4_294_967_296.0
+pub const ticks_per_cube = 4_294_967_296.0
 
 // This is longer than any walk, so an axis that the ray doesn't move along is never crossed.
-const max_period = 1 << 56
+pub const max_period = 1 << 56
 
 // Time starts a cube before the origin, since a surface at the origin lies between that cube and
 // the next.
 pub const lead_in = 1.0
+
+// A walk's crossings are rounded to ticks, but even across the whole map that keeps it well within
+// this distance of its true line.
+pub const slack = 1.0 / 64.0
 
 pub type Time = Int where 0 <= it <= max_period
 
@@ -118,3 +122,10 @@ pub inline fn Walk.step(edit self) -> ignorable Tag {
   @entered = time
   time & 3
 }
+
+// Outside this range, the squares that make up a length have overflowed or lost their digits.
+pub inline fn has_direction(vector: Vec3<F64>) -> Bool {
+  F64.smallest_normal() <= vector.length_squared() <= F64.max_value()
+}
+
+pub inline fn unit(vector: Vec3<F64>) -> Vec3<F64> { vector * (1.0 / vector.length()) }

@@ -2,7 +2,9 @@
 // store. The store is simulated by a second pool that can grow, and its traffic is counted.
 import vectors { Vec3 }
 
-import ./grid { Address, Block, empty_block }
+import ./cube { Packed }
+import ./window { Pane, Window }
+import ./grid { Address, empty_block }
 import ./pool { Pool }
 import ./presence { Presence }
 import ./ranking { Ranking, Spot }
@@ -21,12 +23,14 @@ pub data Usage {
 }
 
 // `ranking` has exactly the blocks that are in `memory`. `presence` has those in the store as well.
+// `window` has some of those in `memory`.
 pub type Storage {
   max_blocks: Size,
   memory: Pool,
   ranking: Ranking,
   store: Pool,
   presence: Presence,
+  pub window: Window = Window.new(),
   moved_out: Int = 0,
   brought_back: Int = 0,
   store_updates: Int = 0,
@@ -48,7 +52,7 @@ pub fn Storage.move_robot(edit self, position: Vec3<F64>) {
 }
 
 // Returns a block to read, wherever it is, without moving it.
-pub inline fn Storage.get(self, key: Address) -> read Block? {
+pub inline fn Storage.get(self, key: Address) -> [Packed]? {
   if not @presence.may_have(key) { return none }
   if @memory.find(key) is some(slot) { return @memory.block(slot) }
   @store.block(try @store.find(key))
@@ -56,7 +60,7 @@ pub inline fn Storage.get(self, key: Address) -> read Block? {
 
 // Returns a block to change, which is made if it's new. It's in memory, unless that's full of
 // blocks that are at least as near to the robot.
-pub inline fn Storage.open(edit self, key: Address) -> edit Block {
+pub inline fn Storage.open(edit self, key: Address) -> edit [Packed] {
   if @memory.find(key) is some(slot) { return @memory.block(slot) }
   @presence.add(key)
   if @bring_in(key) is some(slot) { return @memory.block(slot) }
@@ -64,6 +68,18 @@ pub inline fn Storage.open(edit self, key: Address) -> edit Block {
   @store_updates += 1
   slot = @store.find(key) else { @store.add(key, empty_block) }
   @store.block(slot)
+}
+
+// Returns the memory's cubes, as far as the window can point.
+pub inline fn Storage.cubes(self) -> edit [Packed] {
+  @memory.cubes[..min(@memory.cubes.size, window.max_cubes)]
+}
+
+// Tells the window where a pane's block is. Returns false if it isn't in memory.
+pub fn Storage.note(edit self, pane: Pane) -> Bool {
+  slot = @memory.find(@window.key_of(pane)) else return false
+  @window.note(pane, pool.start_of(slot))
+  true
 }
 
 // Moves out every block whose center is more than `radius` cubes from the robot.
@@ -90,7 +106,7 @@ pub fn Storage.residence(self, key: Address) -> Residence? {
 }
 
 // Visits the blocks in both places, in no particular order.
-pub fn Storage.each(self, visit: fn(Address, Block)) {
+pub fn Storage.each(self, visit: fn(Address, [Packed])) {
   @memory.each(visit)
   @store.each(visit)
 }
@@ -122,6 +138,7 @@ fn Storage.bring_in(edit self, key: Address) -> Slot? {
 fn Storage.move_out_farthest(edit self, limit: Int) -> Bool {
   key = @ranking.take_farthest_beyond(limit) else return false
   if @memory.move(key, edit @store) is none { panic("a ranked block is in memory") }
+  @window.forget(key)
   @moved_out += 1
   true
 }

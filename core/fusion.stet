@@ -1,0 +1,156 @@
+// Blends beams into the cubes that they pass through. An average is rounded after each reading, so
+// the beams go in one at a time and in order, though they're traced sixteen at a time. Lengths are
+// in cubes.
+import hint
+import vectors { Vec3 }
+import cpu/simd512
+
+import ./cube { Cube, Level, Packed, Weight, blend_lightly, light_weights, lift, weight_of }
+import ./fan { Fan, Lane, all_lanes, lanes }
+import ./grid { Cell, block_key, index_in_block }
+import ./ramp { Ramp }
+import ./ray { Walk, time_at }
+import ./storage { Storage }
+import ./trace { Step, can_trace, fewest_steps, most_steps, trace }
+import ./window { index_of, nowhere, pane_of }
+
+// `steps` is scratch space.
+pub type Fusion { band: F64, max_weight: Weight, steps: List<Step> }
+
+pub fn Fusion.new(band: Size, max_weight: Weight) -> Fusion {
+  Fusion { band: F64(band), max_weight, steps: List.filled(max(most_steps(band), 16), Step {}) }
+}
+
+pub simd fn Fusion.fuse(edit self, edit storage: Storage, origin: Vec3<F64>, fans: [Fan]) {
+  simd512.enable()
+  for fan in fans {
+    if fan.count > 1 and can_trace(fan) and storage.window.cover(fan.band_box) {
+      count = trace(fan, origin, @band, storage.window.corner(), edit @steps)
+      @blend_traced(edit storage, fan, count)
+    } else {
+      for lane in 0..fan.count { @walk_beam(edit storage, origin, fan, lane) }
+    }
+  }
+}
+
+// Blends in the first `count` steps of each beam.
+inline fn Fusion.blend_traced(edit self, edit storage: Storage, fan: Fan, count: Size) {
+  limit = if all_lanes(k => fan.weight[k] == 1) { min(@max_weight, light_weights) } else { 0 }
+  var next = 0, is_located = false
+  while next < fan.count {
+    if not is_located { storage.window.locate(fan.band_box, edit @steps[..count]) }
+    edit cubes = storage.cubes()
+    cubes[..lanes].fill(0)  // Or else the spare cubes would grow too heavy for the quick way.
+    (lane, done) = blend_light_beams(edit cubes, @steps, count, next, fan.count, limit) else return
+    is_located = not @finish_beam(edit storage, @steps[done..count], lane, fan.weight[lane])
+    next = lane + 1
+  }
+}
+
+// This is where fusing spends most of its time. It blends in the lanes from `first` to `end`, until
+// it comes to a cube that wasn't located or whose weight has reached `limit`. Then it returns that
+// cube's lane and step.
+fn blend_light_beams(
+  edit cubes: [Packed],
+  steps: [Step],
+  count: Size,
+  first: Lane,
+  end: Int,
+  limit: Int,
+) -> (Lane, Size)? {
+  require fewest_steps <= count <= steps.size, steps.size >= 16
+  require end <= lanes, limit <= light_weights
+
+  hint.no_inline()  // It needs all the registers.
+  for lane in first..end {
+    done = count_while(count, i => {
+      at = steps[i].at[lane]
+      if at >= cubes.size or weight_of(cubes[at]) >= limit { return false }
+      cubes[at] = blend_lightly(cubes[at], steps[i].level[lane])
+      true
+    })
+
+    if done < count { return (lane, done) }
+  }
+
+  none
+}
+
+// Returns the first of `0..count` that `attempt` is false for, or else `count`. The first sixteen
+// are written out, which saves a seventh of the time that fusing takes.
+inline fn count_while(count: Size, attempt: fn(Size) -> Bool) -> Size {
+  require count >= fewest_steps
+
+  if four_from(0, count, attempt) is some(done) { return done }
+  if four_from(4, count, attempt) is some(done) { return done }
+  if four_from(8, count, attempt) is some(done) { return done }
+  if four_from(12, count, attempt) is some(done) { return done }
+  for i in 16..count {
+    if not attempt(i) { return i }
+  }
+
+  count
+}
+
+inline fn four_from(i: Size, count: Size, attempt: fn(Size) -> Bool) -> Size? {
+  may_end = i + 4 > fewest_steps
+  if (may_end and i >= count) or not attempt(i) { return i }
+  if (may_end and i + 1 >= count) or not attempt(i + 1) { return i + 1 }
+  if (may_end and i + 2 >= count) or not attempt(i + 2) { return i + 2 }
+  if (may_end and i + 3 >= count) or not attempt(i + 3) { return i + 3 }
+  none
+}
+
+// Blends in the rest of one beam, whatever its weight and wherever its blocks are. Returns true if
+// that may have changed the window.
+fn Fusion.finish_beam(
+  self,
+  edit storage: Storage,
+  steps: [Step],
+  lane: Lane,
+  weight: Weight,
+) -> Bool {
+  var done = 0, has_changed = false
+  edit cubes = storage.cubes()
+  for step in steps {
+    if step.at[lane] >= cubes.size { break }
+    @blend(edit cubes[step.at[lane]], Int(step.level[lane]) - lift, weight)
+    done += 1
+  }
+
+  // Opening one block can move another out, so from here on each is looked up by its key.
+  while done < steps.size and steps[done].place[lane] != nowhere {
+    pane = pane_of(steps[done].place[lane])
+    edit block = storage.open(storage.window.key_of(pane))
+    for step in steps[done..] {
+      place = step.place[lane]
+      if place == nowhere or pane_of(place) != pane { break }
+      @blend(edit block[index_of(place)], Int(step.level[lane]) - lift, weight)
+      done += 1
+    }
+
+    has_changed = storage.note(pane) or has_changed
+  }
+
+  has_changed
+}
+
+// Walks one beam and blends it in, without the window.
+fn Fusion.walk_beam(self, edit storage: Storage, origin: Vec3<F64>, fan: Fan, lane: Lane) {
+  (direction, range) = (fan.direction(lane), fan.range[lane])
+  var walk = Walk(origin, direction).skipped_to(time_at(max(range - @band, 0.0)))
+  var ramp = Ramp(Cell.at(walk.address).center(), origin + direction * range, direction, @band)
+  end = time_at(range + @band)
+  while walk.entered < end {
+    key = block_key(walk.address)
+    edit block = storage.open(key)
+    while walk.entered < end and block_key(walk.address) == key {
+      @blend(edit block[index_in_block(walk.address)], ramp.level(), fan.weight[lane])
+      ramp.step(walk.step())
+    }
+  }
+}
+
+inline fn Fusion.blend(self, edit cube: Packed, level: Level, weight: Weight) {
+  cube = Cube.unpack(cube).blend(level, weight, @max_weight).pack()
+}
