@@ -107,8 +107,8 @@ pub fn SeabedMap.fuse(edit self, position: Point, readings: [Reading]) fails Ref
 // Returns what the cube around a point holds, or none if that's unknown.
 pub fn SeabedMap.sample(self, point: Point) -> Sample? {
   address = try @address_of(point)
-  block = try @blocks.get(block_key(address))
-  @sample_of(Cube.unpack(block[index_in_block(address)]))
+  home = try @blocks.find(block_key(address))
+  @sample_of(Cube.unpack(@blocks.get(home, index_in_block(address))))
 }
 
 // Returns the distance to the nearest known surface along a ray, whichever side of it the ray
@@ -131,8 +131,8 @@ pub fn SeabedMap.cast_ray(
 
 // Visits the center of every observed cube, in no particular order.
 pub fn SeabedMap.each_sample(self, visit: fn(Point, Sample)) {
-  @blocks.each((key, block) => {
-    for index, cube in block {
+  @blocks.each_layer((key, layer) => {
+    for index, cube in layer {
       if @sample_of(Cube.unpack(cube)) is some(sample) {
         visit(Cell.at(grid.address_in_block(key, index)).center() * @settings.cube_size, sample)
       }
@@ -163,7 +163,7 @@ pub fn SeabedMap.bring_back_within(edit self, position: Point, radius: F64) fail
 
 // Returns where the block around a point is kept, or none if there's no such block.
 pub fn SeabedMap.residence(self, point: Point) -> Residence? {
-  @blocks.residence(block_key(try @address_of(point)))
+  @blocks.find(block_key(try @address_of(point)))?.residence
 }
 
 pub fn SeabedMap.usage(self) -> Usage { @blocks.usage() }

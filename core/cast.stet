@@ -17,12 +17,12 @@ pub fn Probe.first_surface(self, storage: Storage, near: F64, far: F64) -> F64? 
   var blocks = start.skipped_to(time_at(near)).by_blocks()
   var last = Visit { address: start.address, cube: unobserved }
   while blocks.entered < end {
-    if storage.get(blocks.address) is some(block) {
+    if storage.find(blocks.address) is some(home) {
       var walk = start.skipped_to(blocks.entered + 1)
       while walk.entered < end and block_key(walk.address) == blocks.address {
         next = Visit {
           address: walk.address,
-          cube: Cube.unpack(block[index_in_block(walk.address)]),
+          cube: Cube.unpack(storage.get(home, index_in_block(walk.address))),
         }
 
         if @surface_from(last, next) is some(distance) { return distance }

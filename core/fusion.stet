@@ -8,6 +8,7 @@ import cpu/simd512
 import ./cube { Cube, Level, Packed, Weight, blend_lightly, light_weights, lift, weight_of }
 import ./fan { Fan, Lane, all_lanes, lanes }
 import ./grid { Cell, block_key, index_in_block }
+import ./pool
 import ./ramp { Ramp }
 import ./ray { Walk, time_at }
 import ./storage { Storage }
@@ -114,22 +115,30 @@ fn Fusion.finish_beam(
   edit cubes = storage.cubes()
   for step in steps {
     if step.at[lane] >= cubes.size { break }
-    @blend(edit cubes[step.at[lane]], Int(step.level[lane]) - lift, weight)
+    edit cube = cubes[step.at[lane]]
+    cube = @blend(cube, Int(step.level[lane]) - lift, weight)
     done += 1
   }
 
   // Opening one block can move another out, so from here on each is looked up by its key.
   while done < steps.size and steps[done].place[lane] != nowhere {
     pane = pane_of(steps[done].place[lane])
-    edit block = storage.open(storage.window.key_of(pane))
+    home = storage.open(storage.window.key_of(pane))
     for step in steps[done..] {
       place = step.place[lane]
       if place == nowhere or pane_of(place) != pane { break }
-      @blend(edit block[index_of(place)], Int(step.level[lane]) - lift, weight)
+      storage.update(
+        home,
+        index_of(place),
+        cube => @blend(cube, Int(step.level[lane]) - lift, weight),
+      )
       done += 1
     }
 
-    has_changed = storage.note(pane) or has_changed
+    if home.residence == :memory {
+      storage.window.note(pane, pool.start_of(home.slot))
+      has_changed = true
+    }
   }
 
   has_changed
@@ -143,14 +152,19 @@ fn Fusion.walk_beam(self, edit storage: Storage, origin: Vec3<F64>, fan: Fan, la
   end = time_at(range + @band)
   while walk.entered < end {
     key = block_key(walk.address)
-    edit block = storage.open(key)
+    home = storage.open(key)
     while walk.entered < end and block_key(walk.address) == key {
-      @blend(edit block[index_in_block(walk.address)], ramp.level(), fan.weight[lane])
+      level = ramp.level()
+      storage.update(
+        home,
+        index_in_block(walk.address),
+        cube => @blend(cube, level, fan.weight[lane]),
+      )
       ramp.step(walk.step())
     }
   }
 }
 
-inline fn Fusion.blend(self, edit cube: Packed, level: Level, weight: Weight) {
-  cube = Cube.unpack(cube).blend(level, weight, @max_weight).pack()
+inline fn Fusion.blend(self, cube: Packed, level: Level, weight: Weight) -> Packed {
+  Cube.unpack(cube).blend(level, weight, @max_weight).pack()
 }

@@ -5,11 +5,13 @@ import vectors { Vec3, vec3 }
 import ./cube { Packed }
 
 pub const block_side = 8
-pub const cubes_per_block = block_side * block_side * block_side
+pub const cubes_per_layer = block_side * block_side
+pub const cubes_per_block = block_side * cubes_per_layer
 
-pub type Block = [Packed; cubes_per_block]
+// The cubes of a block that are at one height. A block keeps its layers in order, from the lowest.
+pub type Layer = [Packed; cubes_per_layer]
 
-pub const empty_block: Block = [0; cubes_per_block]
+pub type LayerNumber = Int where 0 <= it < block_side
 
 const axis_bits = 21
 const axis_mask = (1 << axis_bits) - 1

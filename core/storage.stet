@@ -1,16 +1,20 @@
 // Keeps each block in exactly one of two places: the onboard memory, which has a fixed size, or the
-// store. The store is simulated by a second pool that can grow, and its traffic is counted.
+// store, which can grow. The traffic between them is counted.
 import vectors { Vec3 }
 
 import ./cube { Packed }
-import ./window { Pane, Window }
-import ./grid { Address, empty_block }
+import ./grid { Address, CubeIndex, block_side, cubes_per_layer, z_stride }
 import ./pool { Pool }
 import ./presence { Presence }
 import ./ranking { Ranking, Spot }
+import ./store { Store }
 import ./table { Slot }
+import ./window { Window }
 
 pub type Residence = memory | store
+
+// Where a block is kept. It's good until the next block is opened or moved.
+pub data Home { residence: Residence, slot: Slot }
 
 pub data Usage {
   blocks_in_memory: Int,
@@ -28,7 +32,7 @@ pub type Storage {
   max_blocks: Size,
   memory: Pool,
   ranking: Ranking,
-  store: Pool,
+  store: Store,
   presence: Presence,
   pub window: Window = Window.new(),
   moved_out: Int = 0,
@@ -41,7 +45,7 @@ pub fn Storage.new(max_blocks: Size) -> Storage {
     max_blocks,
     memory: Pool.new(max_blocks),
     ranking: Ranking.new(max_blocks),
-    store: Pool.new(0),
+    store: Store.new(),
     presence: Presence.new(2 * max_blocks),
   }
 }
@@ -51,35 +55,49 @@ pub fn Storage.move_robot(edit self, position: Vec3<F64>) {
   @ranking.move_robot(Spot.near(position))
 }
 
-// Returns a block to read, wherever it is, without moving it.
-pub inline fn Storage.get(self, key: Address) -> [Packed]? {
+// Finds a block to read, wherever it is, without moving it.
+pub inline fn Storage.find(self, key: Address) -> Home? {
   if not @presence.may_have(key) { return none }
-  if @memory.find(key) is some(slot) { return @memory.block(slot) }
-  @store.block(try @store.find(key))
+  if @memory.find(key) is some(slot) { return Home { residence: :memory, slot } }
+  Home { residence: :store, slot: try @store.find(key) }
 }
 
-// Returns a block to change, which is made if it's new. It's in memory, unless that's full of
-// blocks that are at least as near to the robot.
-pub inline fn Storage.open(edit self, key: Address) -> edit [Packed] {
-  if @memory.find(key) is some(slot) { return @memory.block(slot) }
+// Finds a block to change, which is made if it's new. It's in memory, unless that's full of blocks
+// that are at least as near to the robot.
+pub inline fn Storage.open(edit self, key: Address) -> Home {
+  if @memory.find(key) is some(slot) { return Home { residence: :memory, slot } }
   @presence.add(key)
-  if @bring_in(key) is some(slot) { return @memory.block(slot) }
+  if @bring_in(key) is some(slot) { return Home { residence: :memory, slot } }
 
   @store_updates += 1
-  slot = @store.find(key) else { @store.add(key, empty_block) }
-  @store.block(slot)
+  Home { residence: :store, slot: @store.find(key) else { @store.add_empty(key) } }
+}
+
+pub inline fn Storage.get(self, home: Home, index: CubeIndex) -> Packed {
+  match home.residence {
+    :memory => @memory.cubes[pool.start_of(home.slot) + index]
+    :store => @store.get(home.slot, index)
+  }
+}
+
+pub inline fn Storage.update(
+  edit self,
+  home: Home,
+  index: CubeIndex,
+  change: fn(Packed) -> Packed,
+) {
+  match home.residence {
+    :memory => {
+      edit cube = @memory.cubes[pool.start_of(home.slot) + index]
+      cube = change(cube)
+    }
+    :store => @store.set(home.slot, index, change(@store.get(home.slot, index)))
+  }
 }
 
 // Returns the memory's cubes, as far as the window can point.
 pub inline fn Storage.cubes(self) -> edit [Packed] {
   @memory.cubes[..min(@memory.cubes.size, window.max_cubes)]
-}
-
-// Tells the window where a pane's block is. Returns false if it isn't in memory.
-pub fn Storage.note(edit self, pane: Pane) -> Bool {
-  slot = @memory.find(@window.key_of(pane)) else return false
-  @window.note(pane, pool.start_of(slot))
-  true
 }
 
 // Moves out every block whose center is more than `radius` cubes from the robot.
@@ -93,22 +111,26 @@ pub fn Storage.move_out_beyond(edit self, radius: F64) {
 pub fn Storage.bring_back_within(edit self, radius: F64) {
   limit = ranking.limit_for(radius)
   var wanted = List<Address>()
-  @store.each((key, _) => if @ranking.distance_to(key) <= limit { wanted.push(key) })
+  for slot in 0..@store.size() {
+    if @ranking.distance_to(@store.key_at(slot)) <= limit { wanted.push(@store.key_at(slot)) }
+  }
+
   wanted.sort_by_int(key => @ranking.distance_to(key))
   for key in wanted {
     if @bring_in(key) is none { break }
   }
 }
 
-pub fn Storage.residence(self, key: Address) -> Residence? {
-  if @memory.find(key) is not none { return :memory }
-  if @store.find(key) is not none { :store } else { none }
-}
+// Visits every layer that has an observed cube, and some that don't, in no particular order. Each
+// comes with the address of its lowest cube.
+pub inline fn Storage.each_layer(self, visit: fn(Address, [Packed])) {
+  @memory.each((key, block) => {
+    for z in 0..block_side {
+      visit(key + z * z_stride, block[z * cubes_per_layer..][..cubes_per_layer])
+    }
+  })
 
-// Visits the blocks in both places, in no particular order.
-pub fn Storage.each(self, visit: fn(Address, [Packed])) {
-  @memory.each(visit)
-  @store.each(visit)
+  @store.each_layer(visit)
 }
 
 pub fn Storage.usage(self) -> Usage {
@@ -129,15 +151,17 @@ fn Storage.bring_in(edit self, key: Address) -> Slot? {
   }
 
   @ranking.add(key)
-  slot = @store.move(key, edit @memory) else return @memory.add(key, empty_block)
-  @brought_back += 1
+  slot = @memory.add(key)
+  edit block = @memory.block(slot)
+  if @store.take_out(key, edit block) { @brought_back += 1 } else { block.fill(0) }
   slot
 }
 
 // This is the only way for a block to leave memory. Returns false if none is beyond the limit.
 fn Storage.move_out_farthest(edit self, limit: Int) -> Bool {
   key = @ranking.take_farthest_beyond(limit) else return false
-  if @memory.move(key, edit @store) is none { panic("a ranked block is in memory") }
+  slot = @memory.remove(key) else panic("a ranked block is in memory")
+  @store.add(key, @memory.block(slot))
   @window.forget(key)
   @moved_out += 1
   true

@@ -32,6 +32,16 @@ pub fn Table.add(edit self, key: Address, slot: Slot) {
   @size += 1
 }
 
+// Changes the slot of a key that's in the table.
+pub fn Table.set(edit self, key: Address, slot: Slot) {
+  edit entry = @entries[@position_for(key)]
+  if entry.key != key {
+    panic("only a block that's in the table is given another slot")
+  }
+
+  entry.slot = slot
+}
+
 // Later entries are shifted back into the gap. Tombstones would be simpler, but blocks come and go
 // for the whole of a dive, and searches would get slower as they did.
 pub fn Table.remove(edit self, key: Address) -> Slot? {
@@ -57,7 +67,7 @@ pub fn Table.remove(edit self, key: Address) -> Slot? {
 }
 
 // Visits the keys in no particular order.
-pub fn Table.each(self, visit: fn(Address, Slot)) {
+pub inline fn Table.each(self, visit: fn(Address, Slot)) {
   for entry in @entries {
     if entry.key != vacant.key { visit(entry.key, entry.slot) }
   }
