@@ -8,13 +8,13 @@ pub module
 
 import vectors { Vec3 }
 
-import ./core/bounds { Bounds }
 import ./core/cast { Probe }
 import ./core/cube { Cube, full_level }
 import ./core/fan { fans_of }
 import ./core/fusion { Fusion }
 import ./core/grid { Address, Cell, block_key, index_in_block, is_in_reach }
-import ./core/ray { has_direction, lead_in, unit }
+import ./core/ray { has_direction, unit }
+import ./core/relief { Relief }
 import ./core/storage { Storage }
 
 pub type Point = Vec3<F64>
@@ -74,11 +74,11 @@ Refused is Shown {
   }
 }
 
-// `echoes` is a box around every observed cube, in cubes.
+// `relief` takes in every cube that could stop a ray.
 pub type SeabedMap {
   pub readonly settings: Settings,
   blocks: Storage,
-  echoes: Bounds,
+  relief: Relief,
   fusion: Fusion,
 }
 
@@ -86,7 +86,7 @@ pub fn SeabedMap.new(settings: Settings = Settings {}) -> SeabedMap {
   SeabedMap {
     settings,
     blocks: Storage.new(settings.max_blocks),
-    echoes: Bounds.empty(),
+    relief: Relief(settings.max_blocks),
     fusion: Fusion(settings.band, settings.max_weight),
   }
 }
@@ -100,7 +100,10 @@ pub fn SeabedMap.fuse(edit self, position: Point, readings: [Reading]) fails Ref
     else fail @first_flaw(origin, readings)
 
   @blocks.move_robot(origin)
-  for fan in fans { @echoes.include(fan.band_box) }
+  for fan in fans {
+    fan.each_solid_box(origin, F64(@settings.band), box => @relief.add(box))
+  }
+
   @fusion.fuse(edit @blocks, origin, fans)
 }
 
@@ -123,8 +126,10 @@ pub fn SeabedMap.cast_ray(
   if not has_direction(direction) { fail Refused { flaw: :bad_direction } }
   if not max_range > 0.0 { fail Refused { flaw: :bad_range } }
 
+  touching = full_level.ceil_div(2 * @settings.band)
+  probe = Probe { origin, direction: unit(direction), touching }
   found =
-    @first_surface(origin, unit(direction), max_range / @settings.cube_size) else return :unknown
+    probe.first_surface(@blocks, @relief, max_range / @settings.cube_size) else return :unknown
   distance = found * @settings.cube_size
   if distance <= max_range { :surface(distance) } else { :unknown }
 }
@@ -193,14 +198,6 @@ fn SeabedMap.flaw_in(self, origin: Point, reading: Reading) -> Flaw? {
   if not reading.range > 0.0 { return :bad_range }
   echo = origin + unit(reading.direction) * (reading.range / @settings.cube_size)
   if is_in_reach(echo) { none } else { :out_of_reach }
-}
-
-// Lengths are in cubes. The surface that it finds may be a little beyond `range`.
-fn SeabedMap.first_surface(self, origin: Point, direction: Point, range: F64) -> F64? {
-  margin = 2.0
-  (near, far) = try @echoes.clip(origin, direction, margin, -lead_in, range + 1.0)
-  probe = Probe { origin, direction, touching: full_level.ceil_div(2 * @settings.band) }
-  probe.first_surface(@blocks, near, far)
 }
 
 fn SeabedMap.sample_of(self, cube: Cube) -> Sample? {

@@ -3,7 +3,7 @@ import vectors { Vec3, vec3 }
 import cpu/simd512
 
 import ../seabed_map { Reading }
-import ./grid { CellBox, is_in_reach }
+import ./grid { CellBox, is_in_reach, no_cells }
 import ./ray { has_direction, slack, unit }
 
 pub const lanes = 16
@@ -22,7 +22,9 @@ pub data Fan {
   weight: [u16; lanes] = [0; lanes],
   count: Int where 0 <= it <= lanes = 0,
   // It has every cube that a beam passes through within the band around its echo.
-  band_box: CellBox = CellBox { low: [0, 0, 0], high: [0, 0, 0] },
+  band_box: CellBox = no_cells,
+  // It has those of them that a beam could leave able to stop a ray.
+  solid_box: CellBox = no_cells,
 }
 
 // Returns a ping's readings as fans, in order, or none if any of them has a flaw. The origin and
@@ -44,16 +46,34 @@ simd fn aim(edit fans: [Fan], origin: Vec3<F64>, cube_size: F64, band: F64) -> B
 
   for edit fan in fans {
     if not all_lanes(k => is_in_reach(origin + fan.direction(k) * fan.range[k])) { return false }
-    (low_x, high_x) = fan.span(origin.x, fan.x, band, band)
-    (low_y, high_y) = fan.span(origin.y, fan.y, band, band)
-    (low_z, high_z) = fan.span(origin.z, fan.z, band, band)
+    (low_x, high_x) = fan.span(origin.x, fan.x, _ => band, band)
+    (low_y, high_y) = fan.span(origin.y, fan.y, _ => band, band)
+    (low_z, high_z) = fan.span(origin.z, fan.z, _ => band, band)
+    (bottom, top) = fan.span(origin.z, fan.z, k => solid_lead(fan.direction(k)), band)
     fan.band_box = CellBox { low: [low_x, low_y, low_z], high: [high_x, high_y, high_z] }
+    fan.solid_box = CellBox { low: [low_x, low_y, bottom], high: [high_x, high_y, top] }
   }
 
   true
 }
 
 pub inline fn Fan.direction(self, lane: Lane) -> Vec3<F64> { vec3(@x[lane], @y[lane], @z[lane]) }
+
+// Visits boxes that have all of `solid_box`'s cubes that matter. That's the box itself, unless the
+// beams are so far apart that it would take in a lot of empty ground.
+pub inline fn Fan.each_solid_box(self, origin: Vec3<F64>, band: F64, visit: fn(CellBox)) {
+  if @solid_box.blocks_along(0) <= 24 and @solid_box.blocks_along(1) <= 24 {
+    return visit(@solid_box)
+  }
+
+  for k in 0..@count {
+    (near, far) = (@range[k] - solid_lead(@direction(k)), @range[k] + band)
+    (low_x, high_x) = cells_between(origin.x, @x[k], near, far)
+    (low_y, high_y) = cells_between(origin.y, @y[k], near, far)
+    (low_z, high_z) = cells_between(origin.z, @z[k], near, far)
+    visit(CellBox { low: [low_x, low_y, low_z], high: [high_x, high_y, high_z] })
+  }
+}
 
 // Takes the first few readings as they are, still in meters.
 inline fn Fan.load(edit self, readings: [Reading]) {
@@ -74,15 +94,33 @@ inline fn Fan.set(edit self, lane: Lane, direction: Vec3<F64>, range: F64) {
   (@x[lane], @y[lane], @z[lane], @range[lane]) = (direction.x, direction.y, direction.z, range)
 }
 
-// Returns the lowest and highest cell on one axis that a beam is in, from `before` its echo to
-// `beyond` it.
-inline fn Fan.span(self, origin: F64, direction: Floats, before: F64, beyond: F64) -> (i32, i32) {
+// A ray only stops beside a cube that's behind a surface or within half a cube of one, and an
+// average can only be that low if one of its measurements was. This is how far before its echo a
+// beam can leave such a cube: half a cube, the way from a corner to the center, and the rounding of
+// levels.
+inline fn solid_lead(direction: Vec3<F64>) -> F64 {
+  0.5 * (direction.x.abs() + direction.y.abs() + direction.z.abs()) + (0.5 + 1.0 / 32.0)
+}
+
+// Returns the lowest and highest cell that a beam is in on one axis, between two distances along
+// it.
+pub inline fn cells_between(origin: F64, direction: F64, near: F64, far: F64) -> (i32, i32) {
+  (a, b) = (origin + direction * near, origin + direction * far)
+  (small((lesser(a, b) - slack).floor()), small((greater(a, b) + slack).floor()))
+}
+
+// The same for all the beams, from `before` their echoes to `beyond` them.
+inline fn Fan.span(
+  self,
+  origin: F64,
+  direction: Floats,
+  before: fn(Lane) -> F64,
+  beyond: F64,
+) -> (i32, i32) {
   var lows = [i32(0); lanes], highs = [i32(0); lanes]
   for k in 0..lanes {
-    near = origin + direction[k] * (@range[k] - before)
-    far = origin + direction[k] * (@range[k] + beyond)
-    lows[k] = small((lesser(near, far) - slack).floor())
-    highs[k] = small((greater(near, far) + slack).floor())
+    (lows[k], highs[k]) =
+      cells_between(origin, direction[k], @range[k] - before(k), @range[k] + beyond)
   }
 
   var low = i32.max_value(), high = i32.min_value()

@@ -29,6 +29,19 @@ pub data Cell { x: Coordinate, y: Coordinate, z: Coordinate }
 // The cells from `low` to `high` on each axis, including both.
 pub data CellBox { low: [i32; 3], high: [i32; 3] }
 
+pub const no_cells = CellBox { low: [i32.max_value(); 3], high: [i32.min_value(); 3] }
+
+pub inline fn CellBox.join(self, other: CellBox) -> CellBox {
+  CellBox {
+    low: [min(@low[0], other.low[0]), min(@low[1], other.low[1]), min(@low[2], other.low[2])],
+    high: [
+      max(@high[0], other.high[0]),
+      max(@high[1], other.high[1]),
+      max(@high[2], other.high[2]),
+    ],
+  }
+}
+
 // Returns how many blocks the box reaches into along an axis.
 pub inline fn CellBox.blocks_along(self, axis: Int) -> Int {
   Int(@high[axis] >> 3) - Int(@low[axis] >> 3) + 1

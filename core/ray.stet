@@ -103,6 +103,11 @@ pub inline fn Walk.skipped_to(self, time: Int) -> Walk {
   Walk { x, y, z, address, entered: time }
 }
 
+// Returns the walk as it will be just after the crossing at `time`.
+pub inline fn Walk.crossed_to(self, time: Int) -> Walk {
+  Walk { ..@skipped_to(time + 1), entered: time }
+}
+
 // Turns a walk by cubes into one by whole blocks, whose address is a block's key.
 pub inline fn Walk.by_blocks(self) -> Walk {
   cell = Cell.at(@address)
