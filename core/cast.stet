@@ -2,9 +2,9 @@
 // through the open water that's left, and cube by cube where there's a block. Lengths are in cubes.
 import vectors { Vec3, vec3 }
 
-import ./cube { Cube, Level, surface_between, unobserved }
+import ./cube { Cube, Level, Packed, is_solid, surface_between }
 import ./fan { cells_between, greater, lesser }
-import ./grid { Address, Cell, block_key, index_in_block }
+import ./grid { Address, Cell, CubeIndex, block_key, index_in_block, layer_in_block, rough_address }
 import ./ray { Walk, lead_in, time_at }
 import ./relief { Relief, finest_width }
 import ./storage { Storage }
@@ -24,23 +24,25 @@ pub inline fn Probe.first_surface(self, storage: Storage, relief: Relief, range:
 }
 
 // Takes the ray a stretch at a time. A stretch grows while there's nothing in it, and shrinks while
-// finer tiles could rule out more.
+// finer tiles could rule out more. Each time that even the finest can't, it walks twice as far.
 fn Probe.search(self, storage: Storage, relief: Relief, whole: Stretch, pace_z: F64) -> F64? {
-  start = Walk(@origin, @direction)
   sideways = greater(@direction.x.abs(), @direction.y.abs())
-  var near = whole.near, length = whole.length()
+  var near = whole.near, length = whole.length(), stride = 2.0 * F64(finest_width)
   while near < whole.far {
     tried = Stretch { near, far: lesser(near + length, whole.far) }
-    left = @clip(relief, tried, pace_z)
-    is_finest = length * sideways < F64(finest_width)
-    if left.length() > short and not is_finest {
+    var left = @clip(relief, tried, pace_z)
+    if left.length() <= short {
+      (near, length) = (tried.far, 2.0 * length)
+    } else if length * sideways > F64(finest_width) {
       (near, length) = (left.near, lesser(left.length(), tried.length() / 2.0))
       continue
+    } else {
+      stride *= 2.0
+      left.far = lesser(left.near + stride, whole.far)
+      near = left.far
     }
 
-    if not left.is_empty() and @walk(storage, start, left) is some(distance) { return distance }
-    if tried.far == whole.far { break }
-    (near, length) = (tried.far, if left.length() > short { length } else { 2.0 * length })
+    if not left.is_empty() and @walk(storage, left, pace_z) is some(distance) { return distance }
   }
 
   none
@@ -55,41 +57,85 @@ inline fn Probe.clip(self, relief: Relief, stretch: Stretch, pace_z: F64) -> Str
 }
 
 // Looks for a surface at each face that the ray crosses within a stretch.
-inline fn Probe.walk(self, storage: Storage, start: Walk, stretch: Stretch) -> F64? {
+fn Probe.walk(self, storage: Storage, stretch: Stretch, pace_z: F64) -> F64? {
+  @prefetch(storage, stretch.near, lesser(pace_z.abs(), 2.0))
   end = time_at(stretch.far)
-  var walk = start.skipped_to(time_at(stretch.near))
-  var last = Visit { address: walk.address, cube: unobserved }
-  while walk.entered < end {
-    key = block_key(walk.address)
-    if storage.find(key) is some(home) {
-      while walk.entered < end and block_key(walk.address) == key {
-        cube = Cube.unpack(storage.get(home, index_in_block(walk.address)))
-        next = Visit { address: walk.address, cube }
-        if @surface_from(last, next) is some(distance) { return distance }
-        last = next
-        walk.step()
+  var walk = Walk(@origin, @direction).skipped_to(time_at(stretch.near))
+  var last = Visit { address: walk.address, cube: 0 }
+  var home = storage.find(block_key(walk.address))
+  loop {
+    if home is some(found) {
+      distance = if found.residence == :memory {
+        block = storage.block_in_memory(found.slot)
+        @cross_block(edit walk, edit last, end, index => block[index])
+      } else {
+        @cross_block(edit walk, edit last, end, index => storage.get(found, index))
       }
+
+      if distance is not none or walk.entered >= end { return distance }
+      home = storage.find(block_key(walk.address))
     } else {
-      next = Visit { address: walk.address, cube: unobserved }
+      next = Visit { address: walk.address, cube: 0 }
       if @surface_from(last, next) is some(distance) { return distance }
-      last = next
+      last = copy next
 
       var blocks = walk.by_blocks()
-      blocks.step()
-      while blocks.entered < end and storage.find(blocks.address) is none { blocks.step() }
-      if blocks.entered >= end { break }
+      while home is none {
+        blocks.step()
+        if blocks.entered >= end { return none }
+        if storage.may_have(blocks.address) { home = storage.find(blocks.address) }
+      }
+
       walk = walk.crossed_to(blocks.entered)
     }
   }
-
-  none
 }
 
-data Visit { address: Address, cube: Cube }
+// Walks on until it finds a surface, leaves its block or comes to the end.
+inline fn Probe.cross_block(
+  self,
+  edit walk: Walk,
+  edit last: Visit,
+  end: Int,
+  cube_at: fn(CubeIndex) -> Packed,
+) -> F64? {
+  key = block_key(walk.address)
+  loop {
+    next = Visit { address: walk.address, cube: cube_at(index_in_block(walk.address)) }
+    if is_solid(last.cube, @touching) | is_solid(next.cube, @touching) {
+      if @surface_from(last, next) is some(distance) { return distance }
+    }
+
+    last = next
+    walk.step()
+    if walk.entered >= end or block_key(walk.address) != key { return none }
+  }
+}
+
+// Asks for a walk's first three layers all at once, since it would wait for each in turn. They're
+// `spacing` apart along the ray.
+inline fn Probe.prefetch(self, storage: Storage, near: F64, spacing: F64) {
+  point = @origin + @direction * (near + 0.5 * spacing)
+  first = rough_address(point)
+  third = rough_address(point + @direction * (2.0 * spacing))
+  storage.prefetch_key(block_key(first))
+  storage.prefetch_key(block_key(third))
+  if storage.find(block_key(first)) is some(home) {
+    z = layer_in_block(first)
+    storage.prefetch_layer(home, z)
+    storage.prefetch_layer(home, if @direction.z < 0.0 { max(z - 1, 0) } else { min(z + 1, 7) })
+  }
+
+  if storage.find(block_key(third)) is some(home) {
+    storage.prefetch_layer(home, layer_in_block(third))
+  }
+}
+
+data Visit { address: Address, cube: Packed }
 
 // Returns the distance to a surface between two cubes in a row, unless it's behind the origin.
 inline fn Probe.surface_from(self, last: Visit, next: Visit) -> F64? {
-  fraction = try surface_between(last.cube, next.cube, @touching)
+  fraction = try surface_between(Cube.unpack(last.cube), Cube.unpack(next.cube), @touching)
   point = Cell.at(last.address).center().mix(Cell.at(next.address).center(), fraction)
   distance = (point - @origin).dot(@direction)
   if distance >= 0.0 { distance } else { none }

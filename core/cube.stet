@@ -111,3 +111,18 @@ pub inline fn surface_between(from: Cube, to: Cube, touching: Level) -> F64? {
     none
   }
 }
+
+// A ray can only stop beside a cube that's behind a surface or touching one. The subtraction wraps
+// for an unobserved cube, which leaves it out.
+pub inline fn is_solid(packed: Packed, touching: Level) -> Bool {
+  Int((packed -% 1) & 0xffff) < lift + touching
+}
+
+pub proof fn a_surface_is_beside_a_solid_cube(from: Packed, to: Packed, touching: Level) {
+  // No reading gives a level below -full_level, so only an unobserved cube's low half is 0.
+  require touching >= 0, weight_of(from) == 0 or (from & 0xffff) > 0
+  require weight_of(to) == 0 or (to & 0xffff) > 0
+  claim if surface_between(Cube.unpack(from), Cube.unpack(to), touching) is not none {
+    is_solid(from, touching) or is_solid(to, touching)
+  }
+}

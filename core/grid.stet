@@ -81,6 +81,14 @@ pub inline fn Cell.address(self) -> Address {
   (@x + bias) * x_stride + (@y + bias) * y_stride + (@z + bias) * z_stride
 }
 
+// A quicker way to the address of the cube around a point, or one beside it, for use in a hint.
+pub inline fn rough_address(point: Vec3<F64>) -> Address {
+  x = (point.x + F64(bias)).to_int_clamped(0, axis_mask)
+  y = (point.y + F64(bias)).to_int_clamped(0, axis_mask)
+  z = (point.z + F64(bias)).to_int_clamped(0, axis_mask)
+  x * x_stride + y * y_stride + z * z_stride
+}
+
 pub inline fn Cell.at(address: Address) -> Cell {
   Cell {
     x: (address & axis_mask) - bias,
@@ -98,6 +106,10 @@ pub inline fn index_in_block(address: Address) -> CubeIndex {
   (address & 0o7)
     | ((address >> (axis_bits - 3)) & 0o70)
     | ((address >> (2 * axis_bits - 6)) & 0o700)
+}
+
+pub inline fn layer_in_block(address: Address) -> LayerNumber {
+  index_in_block(address) / cubes_per_layer
 }
 
 pub inline fn address_in_block(key: Address, index: CubeIndex) -> Address {

@@ -2,7 +2,7 @@
 // table.
 import ./cube { Packed }
 import ./fan { lanes }
-import ./grid { Address, cubes_per_block }
+import ./grid { Address, LayerNumber, cubes_per_block, cubes_per_layer }
 import ./table { Slot, Table }
 
 // The list starts with a spare cube for each lane of a fan. They're in no block, and give a beam
@@ -26,6 +26,15 @@ pub inline fn Pool.find(self, key: Address) -> Slot? { @table.get(key) }
 
 pub inline fn Pool.block(self, slot: Slot) -> edit [Packed] {
   @cubes[start_of(slot)..][..cubes_per_block]
+}
+
+pub inline fn Pool.prefetch_key(self, key: Address) { @table.prefetch(key) }
+
+// A cache line holds 16 cubes.
+pub inline fn Pool.prefetch_layer(self, slot: Slot, z: LayerNumber) {
+  for line in 0..4 {
+    @cubes.prefetch(start_of(slot) + z * cubes_per_layer + 16 * line)
+  }
 }
 
 // Gives a slot to a block that isn't in the pool. The caller has to fill it, since it may still

@@ -19,3 +19,5 @@ pub inline fn Shelf.add(edit self, take item: T) -> Slot {
 }
 
 pub inline fn Shelf.remove(edit self, slot: Slot) { @free_slots.push(slot) }
+
+pub inline fn Shelf.prefetch(self, slot: Slot) { @items.prefetch(slot) }

@@ -3,7 +3,7 @@
 import vectors { Vec3 }
 
 import ./cube { Packed }
-import ./grid { Address, CubeIndex, block_side, cubes_per_layer, z_stride }
+import ./grid { Address, CubeIndex, LayerNumber, block_side, cubes_per_layer, z_stride }
 import ./pool { Pool }
 import ./presence { Presence }
 import ./ranking { Ranking, Spot }
@@ -55,9 +55,12 @@ pub fn Storage.move_robot(edit self, position: Vec3<F64>) {
   @ranking.move_robot(Spot.near(position))
 }
 
+// A quicker test than `find`, which is false for most blocks that don't exist, and for none that
+// do.
+pub inline fn Storage.may_have(self, key: Address) -> Bool { @presence.may_have(key) }
+
 // Finds a block to read, wherever it is, without moving it.
 pub inline fn Storage.find(self, key: Address) -> Home? {
-  if not @presence.may_have(key) { return none }
   if @memory.find(key) is some(slot) { return Home { residence: :memory, slot } }
   Home { residence: :store, slot: try @store.find(key) }
 }
@@ -77,6 +80,21 @@ pub inline fn Storage.get(self, home: Home, index: CubeIndex) -> Packed {
   match home.residence {
     :memory => @memory.cubes[pool.start_of(home.slot) + index]
     :store => @store.get(home.slot, index)
+  }
+}
+
+pub inline fn Storage.block_in_memory(self, slot: Slot) -> [Packed] { @memory.block(slot) }
+
+// Starts to load what `find` will read.
+pub inline fn Storage.prefetch_key(self, key: Address) {
+  @memory.prefetch_key(key)
+  @store.prefetch_key(key)
+}
+
+pub inline fn Storage.prefetch_layer(self, home: Home, z: LayerNumber) {
+  match home.residence {
+    :memory => @memory.prefetch_layer(home.slot, z)
+    :store => @store.prefetch_layer(home.slot, z)
   }
 }
 

@@ -86,6 +86,17 @@ pub inline fn Store.get(self, slot: Slot, index: CubeIndex) -> Packed {
   }
 }
 
+pub inline fn Store.prefetch_key(self, key: Address) { @table.prefetch(key) }
+
+pub inline fn Store.prefetch_layer(self, slot: Slot, z: LayerNumber) {
+  record = @records[slot]
+  if record.is_thick(z) {
+    @thick.prefetch(record.layers[z])
+  } else {
+    @thin.prefetch(record.layers[z])
+  }
+}
+
 pub inline fn Store.set(edit self, slot: Slot, index: CubeIndex, cube: Packed) {
   (z, k) = (index / cubes_per_layer, index % cubes_per_layer)
   edit record = @records[slot]

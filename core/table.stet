@@ -23,6 +23,8 @@ pub inline fn Table.get(self, key: Address) -> Slot? {
   if entry.key == key { entry.slot } else { none }
 }
 
+pub inline fn Table.prefetch(self, key: Address) { @entries.prefetch(@home_of(key)) }
+
 // Adds a key that isn't in the table.
 pub fn Table.add(edit self, key: Address, slot: Slot) {
   if 2 * (@size + 1) > @entries.size { @grow() }
