@@ -2,7 +2,7 @@
 // table.
 import ./cube { Packed }
 import ./fan { lanes }
-import ./grid { Address, LayerNumber, cubes_per_block, cubes_per_layer }
+import ./grid { Address, LayerNumber, block_side, cubes_per_block, cubes_per_layer }
 import ./table { Slot, Table }
 
 // The list starts with a spare cube for each lane of a fan. They're in no block, and give a beam
@@ -37,6 +37,10 @@ pub inline fn Pool.prefetch_layer(self, slot: Slot, z: LayerNumber) {
   }
 }
 
+pub fn Pool.prefetch_block(self, slot: Slot) {
+  for z in 0..block_side { @prefetch_layer(slot, z) }
+}
+
 // Gives a slot to a block that isn't in the pool. The caller has to fill it, since it may still
 // hold the cubes of one that was removed.
 pub fn Pool.add(edit self, key: Address) -> Slot {
@@ -45,6 +49,8 @@ pub fn Pool.add(edit self, key: Address) -> Slot {
     Slot(@table.size)
   }
 
+  // Blocks tend to be added in bursts.
+  if @free_slots.get(@free_slots.size - 2) is some(soon) { @prefetch_block(soon) }
   @table.add(key, slot)
   slot
 }

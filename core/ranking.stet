@@ -83,6 +83,17 @@ pub inline fn Ranking.distance_to(self, key: Address) -> Int {
   distance(@robot, Spot.center_of_block(key))
 }
 
+// It needs no square root.
+pub inline fn Ranking.is_within(self, key: Address, limit: Int) -> Bool {
+  require limit >= 0
+  claim result == (@distance_to(key) <= limit)
+
+  center = Spot.center_of_block(key)
+  (x, y, z) = (@robot.x - center.x, @robot.y - center.y, @robot.z - center.z)
+  radius = min(limit, 1 << 31)
+  x * x + y * y + z * z <= radius * radius
+}
+
 pub fn Ranking.add(edit self, key: Address) { @heap.push(@measure(key), is_farther) }
 
 // Removes and returns the farthest block, provided that its distance is more than `limit`.

@@ -53,3 +53,12 @@ test "it stays right while the robot creeps along in tiny steps" {
     if keys.size > 40 { take_and_check(edit ranking, edit keys, robot, 0) }
   }
 }
+
+test "a block is within its own distance, and no less" (at: [Near; 3], robot: Spot) {
+  var ranking = Ranking.new(0)
+  ranking.move_robot(robot)
+  key = key_at(at[0], at[1], at[2])
+  apart = ranking.distance_to(key)
+  expect ranking.is_within(key, apart) and ranking.is_within(key, limit_for(F64.infinity()))
+  expect apart == 0 or not ranking.is_within(key, apart - 1)
+}

@@ -69,8 +69,9 @@ pub inline fn Storage.find(self, key: Address) -> Home? {
 // that are at least as near to the robot.
 pub inline fn Storage.open(edit self, key: Address) -> Home {
   if @memory.find(key) is some(slot) { return Home { residence: :memory, slot } }
+  may_be_stored = @presence.may_have(key)
   @presence.add(key)
-  if @bring_in(key) is some(slot) { return Home { residence: :memory, slot } }
+  if @bring_in(key, may_be_stored) is some(slot) { return Home { residence: :memory, slot } }
 
   @store_updates += 1
   Home { residence: :store, slot: @store.find(key) else { @store.add_empty(key) } }
@@ -121,21 +122,35 @@ pub inline fn Storage.cubes(self) -> edit [Packed] {
 // Moves out every block whose center is more than `radius` cubes from the robot.
 pub fn Storage.move_out_beyond(edit self, radius: F64) {
   limit = ranking.limit_for(radius)
-  while @move_out_farthest(limit) {}
+
+  // Each block is prefetched two turns ahead, so that it loads while the ranking finds the next.
+  var found = List<Address>(), moved = 0
+  while @ranking.take_farthest_beyond(limit) is some(key) {
+    @prefetch_key(key)
+    if found.last() is some(last) and @memory.find(last) is some(slot) {
+      @memory.prefetch_block(slot)
+    }
+
+    found.push(key)
+    if found.size - moved > 3 {
+      @move_out(found[moved])
+      moved += 1
+    }
+  }
+
+  for key in found[moved..] { @move_out(key) }
 }
 
 // Brings back the stored blocks whose centers are within `radius` cubes of the robot. The nearest
 // come first, so that none is brought back only to make way for another.
 pub fn Storage.bring_back_within(edit self, radius: F64) {
   limit = ranking.limit_for(radius)
-  var wanted = List<Address>()
-  for slot in 0..@store.size() {
-    if @ranking.distance_to(@store.key_at(slot)) <= limit { wanted.push(@store.key_at(slot)) }
-  }
-
+  var wanted = @store.keys_where(key => @ranking.is_within(key, limit))
   wanted.sort_by_int(key => @ranking.distance_to(key))
-  for key in wanted {
-    if @bring_in(key) is none { break }
+  for i, key in wanted {
+    if wanted.get(i + 8) is some(later) { @prefetch_key(later) }
+    if wanted.get(i + 3) is some(soon) { @store.prefetch_block(soon) }
+    if @bring_in(key, may_be_stored: true) is none { break }
   }
 }
 
@@ -163,7 +178,7 @@ pub fn Storage.usage(self) -> Usage {
 
 // Gives a slot to a block that isn't in memory, and fills it from the store if the block is there.
 // Returns none if memory is full, and no block in it is farther than this one.
-fn Storage.bring_in(edit self, key: Address) -> Slot? {
+fn Storage.bring_in(edit self, key: Address, may_be_stored: Bool) -> Slot? {
   if @memory.size() >= @max_blocks and not @move_out_farthest(@ranking.distance_to(key)) {
     return none
   }
@@ -171,16 +186,25 @@ fn Storage.bring_in(edit self, key: Address) -> Slot? {
   @ranking.add(key)
   slot = @memory.add(key)
   edit block = @memory.block(slot)
-  if @store.take_out(key, edit block) { @brought_back += 1 } else { block.fill(0) }
+  if may_be_stored and @store.take_out(key, edit block) {
+    @brought_back += 1
+  } else {
+    block.fill(0)
+  }
+
   slot
 }
 
-// This is the only way for a block to leave memory. Returns false if none is beyond the limit.
+// Returns false if no block is beyond the limit.
 fn Storage.move_out_farthest(edit self, limit: Int) -> Bool {
-  key = @ranking.take_farthest_beyond(limit) else return false
+  @move_out(@ranking.take_farthest_beyond(limit) else return false)
+  true
+}
+
+// This is the only way for a block to leave memory, and it's only for one that the ranking gave up.
+fn Storage.move_out(edit self, key: Address) {
   slot = @memory.remove(key) else panic("a ranked block is in memory")
   @store.add(key, @memory.block(slot))
   @window.forget(key)
   @moved_out += 1
-  true
 }

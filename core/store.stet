@@ -75,7 +75,20 @@ pub inline fn Store.size(self) -> Size { @records.size }
 // A slot is good until the next block is removed.
 pub inline fn Store.find(self, key: Address) -> Slot? { @table.get(key) }
 
-pub inline fn Store.key_at(self, slot: Size) -> Address { @records[slot].key }
+// Returns the keys that pass a test, in the table's order. That order decides which of two equally
+// near blocks comes back first.
+pub inline fn Store.keys_where(self, test: fn(Address) -> Bool) -> List<Address> {
+  var keys = List<Address>()
+  for record in @records {
+    if test(record.key) {
+      @table.prefetch(record.key)
+      keys.push(record.key)
+    }
+  }
+
+  keys.sort_by_int(key => @table.position_for(key))
+  keys
+}
 
 pub inline fn Store.get(self, slot: Slot, index: CubeIndex) -> Packed {
   (record, z, k) = (@records[slot], index / cubes_per_layer, index % cubes_per_layer)
@@ -95,6 +108,11 @@ pub inline fn Store.prefetch_layer(self, slot: Slot, z: LayerNumber) {
   } else {
     @thin.prefetch(record.layers[z])
   }
+}
+
+pub fn Store.prefetch_block(self, key: Address) {
+  slot = @find(key) else return
+  for z in 0..block_side { @prefetch_layer(slot, z) }
 }
 
 pub inline fn Store.set(edit self, slot: Slot, index: CubeIndex, cube: Packed) {

@@ -76,7 +76,7 @@ pub inline fn Table.each(self, visit: fn(Address, Slot)) {
 }
 
 // Returns the position of the key, or else of the vacant entry where it would go.
-inline fn Table.position_for(self, key: Address) -> Int {
+pub inline fn Table.position_for(self, key: Address) -> Int {
   var at = @home_of(key)
   while @entries[at].key != key and @entries[at].key != vacant.key {
     at = (at + 1) & (@entries.size - 1)
