@@ -6,13 +6,17 @@
 
 pub module
 
-import vectors { Vec3 }
+import masks
+import vectors { Vec3, vec3 }
+import cpu/simd512
 
 import ./core/cast { Probe }
-import ./core/cube { Cube, full_level }
+import ./core/cube { Cube, Packed, full_level, has_weight, level_of, weight_of }
 import ./core/fan { fans_of }
 import ./core/fusion { Fusion }
-import ./core/grid { Address, Cell, block_key, index_in_block, is_in_reach }
+import ./core/grid {
+  Address, Cell, block_key, block_side, cubes_per_layer, index_in_block, is_in_reach,
+}
 import ./core/ray { has_direction, unit }
 import ./core/relief { Relief }
 import ./core/storage { Storage }
@@ -135,14 +139,9 @@ pub fn SeabedMap.cast_ray(
 }
 
 // Visits the center of every observed cube, in no particular order.
-pub fn SeabedMap.each_sample(self, visit: fn(Point, Sample)) {
-  @blocks.each_layer((key, layer) => {
-    for index, cube in layer {
-      if @sample_of(Cube.unpack(cube)) is some(sample) {
-        visit(Cell.at(grid.address_in_block(key, index)).center() * @settings.cube_size, sample)
-      }
-    }
-  })
+pub simd fn SeabedMap.each_sample(self, visit: fn(Point, Sample)) {
+  simd512.enable()
+  @blocks.each_layer((address, layer) => @each_sample_in(address, layer, visit))
 }
 
 // Moves to the store every block whose center is more than `radius` from the robot's position.
@@ -200,10 +199,51 @@ fn SeabedMap.flaw_in(self, origin: Point, reading: Reading) -> Flaw? {
   if is_in_reach(echo) { none } else { :out_of_reach }
 }
 
+// `address` is that of the layer's lowest cube.
+inline fn SeabedMap.each_sample_in(
+  self,
+  address: Address,
+  layer: [Packed],
+  visit: fn(Point, Sample),
+) {
+  require layer.size == cubes_per_layer
+
+  var observed = masks.bitmask_x64(k => has_weight(layer[k]))
+  if observed == 0 { return }
+
+  (first, size) = (Cell.at(address).center(), @settings.cube_size)
+  var distances = [0.0; cubes_per_layer], xs = [0.0; block_side], ys = [0.0; block_side]
+  for k in 0..cubes_per_layer { distances[k] = @distance_of(level_of(layer[k])) }
+  for k in 0..block_side {
+    (xs[k], ys[k]) = ((first.x + F64(k)) * size, (first.y + F64(k)) * size)
+  }
+
+  // Most layers are full, and a plain loop lets the compiler vectorize `visit` too.
+  if observed == u64.max_value() {
+    for y in 0..block_side {
+      for x in 0..block_side {
+        k = y * block_side + x
+        sample = Sample { distance: distances[k], weight: weight_of(layer[k]) }
+        visit(vec3(xs[x], ys[y], first.z * size), sample)
+      }
+    }
+  } else {
+    while observed != 0 {
+      k = masks.first_set_bit(observed)
+      observed = masks.clear_first_set_bit(observed)
+      sample = Sample { distance: distances[k], weight: weight_of(layer[k]) }
+      visit(vec3(xs[k % block_side], ys[k / block_side], first.z * size), sample)
+    }
+  }
+}
+
 fn SeabedMap.sample_of(self, cube: Cube) -> Sample? {
   claim (result is none) == (cube.weight == 0)
 
   if not cube.is_observed() { return none }
-  depth = F64(@settings.band) * @settings.cube_size
-  Sample { distance: F64(cube.level) / F64(full_level) * depth, weight: cube.weight }
+  Sample { distance: @distance_of(cube.level), weight: cube.weight }
+}
+
+inline fn SeabedMap.distance_of(self, level: i32) -> F64 {
+  F64(level) / F64(full_level) * (F64(@settings.band) * @settings.cube_size)
 }

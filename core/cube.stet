@@ -25,7 +25,15 @@ pub type Packed = u32
 pub inline fn Cube.pack(self) -> Packed { u32(Int(@weight) * 65_536 + (Int(@level) + lift)) }
 
 pub inline fn Cube.unpack(packed: Packed) -> Cube {
-  Cube { level: i16(Int(packed & 0xffff) - lift), weight: u16(weight_of(packed)) }
+  Cube { level: i16(level_of(packed)), weight: u16(weight_of(packed)) }
+}
+
+pub inline fn level_of(packed: Packed) -> i32 { i32(packed & 0xffff) - lift }
+
+pub inline fn has_weight(packed: Packed) -> Bool {
+  claim result == Cube.unpack(packed).is_observed()
+
+  packed > 0xffff
 }
 
 pub inline fn weight_of(packed: Packed) -> Int { Int(packed >> 16) }

@@ -188,8 +188,9 @@ pub simd fn Store.take_out(edit self, key: Address, edit block: [Packed]) -> Boo
 // lowest cube.
 pub inline fn Store.each_layer(self, visit: fn(Address, [Packed])) {
   var layer = [Packed(0); cubes_per_layer]
-  for record in @records {
+  for slot, record in @records {
     for z in 0..block_side {
+      if slot + 3 < @records.size { @prefetch_layer(Slot(slot + 3), z) }
       if record.is_blank(z) { continue }
       @copy_layer(record, z, edit layer)
       visit(record.key + z * grid.z_stride, layer)

@@ -4,7 +4,7 @@ import vectors { vec3 }
 
 import seabed_map { Point, Reading, SeabedMap, Settings }
 
-import ./helpers { point_within }
+import ./helpers { point_within, reading_of }
 import ./plain { PlainMap }
 
 fn pick<T: Copy + Owned>(edit rng: Rng, choices: [T]) -> T { choices[rng.below(choices.size)] }
@@ -74,5 +74,18 @@ test "every cube and every ray is exactly what the plain version gives" (seed: u
     }
   }
 
+  expect plain.has_same_cubes_as(map)
+}
+
+test "full layers are exported exactly too, from memory and from the store" {
+  settings = Settings { cube_size: 0.25, max_blocks: 4 }
+  var map = SeabedMap(settings), plain = PlainMap { settings }
+  (sonar, weight) = (vec3(0.0, 0.0, 30.0), each(1, 100))
+  readings = List.filled_by(24 * 24, i => {
+    Reading { ..reading_of(sonar, vec3(F64(i % 24), F64(i / 24), 0.0) * 0.2), weight }
+  })
+
+  map.fuse(sonar, readings)
+  plain.fuse(sonar, readings)
   expect plain.has_same_cubes_as(map)
 }
