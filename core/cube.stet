@@ -22,7 +22,11 @@ pub const lift = full_level + 1
 // until it's observed.
 pub type Packed = u32
 
-pub inline fn Cube.pack(self) -> Packed { u32(Int(@weight) * 65_536 + (Int(@level) + lift)) }
+pub inline fn Cube.pack(self) -> Packed {
+  claim Cube.unpack(result) == self
+
+  u32(Int(@weight) * 65_536 + (Int(@level) + lift))
+}
 
 pub inline fn Cube.unpack(packed: Packed) -> Cube {
   Cube { level: i16(level_of(packed)), weight: u16(weight_of(packed)) }
@@ -67,9 +71,13 @@ pub const light_weights = 1024
 // on its weight. It multiplies instead of dividing, and never takes the word apart.
 pub inline fn blend_lightly(packed: Packed, lifted: u16) -> Packed {
   require weight_of(packed) < light_weights
+  claim lifted == 0 or result == Cube.unpack(packed).blend(Int(lifted) - lift, 1, 65_535).pack()
 
   weight = weight_of(packed)
+  proof scaling_divides(weight, Int(packed & 0xffff), lifted)
   change = (Int(lifted) - Int(packed)) * shares.scale[weight] + shares.offset[weight]
+
+  // The claim shows that this never wraps, and a guard would slow the hottest loop.
   u32.wrap(Int(packed) + (change >> share_bits))
 }
 
@@ -78,23 +86,56 @@ const share_bits = 30
 type Scale = Int where 0 <= it <= 1 << share_bits
 type Offset = Int where 0 <= it <= 1 << (share_bits + 18)
 
-data Shares { scale: [Scale; light_weights], offset: [Offset; light_weights] }
+fn scale_for(weight: Size) -> Int { (1 << share_bits) / (weight + 1) }
+
+// The terms put back the weight that was subtracted with the level, add 1 to it, round to the
+// nearest level, and make up for the fraction that the scale has lost.
+fn offset_for(weight: Size) -> Int {
+  weight * 65_536 * scale_for(weight) + (65_536 << share_bits) + (1 << (share_bits - 1)) + 65_536
+}
+
+type Shares { scale: [Scale; light_weights], offset: [Offset; light_weights] }
+  claim every weight in 0..light_weights {
+    @scale[weight] == scale_for(weight) and @offset[weight] == offset_for(weight)
+  }
 
 const shares = make_shares()
 
 fn make_shares() -> Shares {
-  var all = Shares { scale: [0; light_weights], offset: [0; light_weights] }
+  var scale: [Scale; light_weights] = [0; light_weights]
+  var offset: [Offset; light_weights] = [0; light_weights]
   for weight in 0..light_weights {
-    scale = (1 << share_bits) / (weight + 1)
-    all.scale[weight] = scale
+    invariant every done in 0..weight {
+      scale[done] == scale_for(done) and offset[done] == offset_for(done)
+    }
 
-    // The terms put back the weight that was subtracted with the level, add 1 to it, round to the
-    // nearest level, and make up for the fraction that `scale` has lost.
-    all.offset[weight] =
-      weight * 65_536 * scale + (65_536 << share_bits) + (1 << (share_bits - 1)) + 65_536
+    (scale[weight], offset[weight]) = (scale_for(weight), offset_for(weight))
   }
 
-  all
+  Shares { scale, offset }
+}
+
+// The levels are lifted.
+proof fn scaling_divides(weight: Size, from: Int, to: Int) {
+  require weight < light_weights, 0 <= from <= 65_535, 0 <= to <= 65_535
+
+  spec total = weight + 1
+  spec average = (from * weight + to + total / 2) / total
+  spec change = (to - (weight * 65_536 + from)) * scale_for(weight) + offset_for(weight)
+
+  claim change >> share_bits == 65_536 + average - from
+
+  (scale, gap, moved) = (scale_for(weight), to - from, average - from)
+  lost = (1 << 30) - scale * total
+  prove 0 <= lost < total
+  prove -65_536 * total <= gap * lost <= 65_536 * total
+  rest = gap + total / 2 - moved * total
+  prove 0 <= rest < total
+  x = gap * scale + (1 << 29) + 65_536 - moved * (1 << 30)
+  prove change == x + (moved + 65_536) * (1 << 30)
+  prove x * total == (rest - total / 2) * (1 << 30) - gap * lost + ((1 << 29) + 65_536) * total
+  prove 0 <= x * total < (1 << 30) * total
+  prove 0 <= x < 1 << 30
 }
 
 // Returns where a ray meets a surface between one cube's center and the next one's, as a fraction
