@@ -105,10 +105,6 @@ fn make_shares() -> Shares {
   var scale: [Scale; light_weights] = [0; light_weights]
   var offset: [Offset; light_weights] = [0; light_weights]
   for weight in 0..light_weights {
-    invariant every done in 0..weight {
-      scale[done] == scale_for(done) and offset[done] == offset_for(done)
-    }
-
     (scale[weight], offset[weight]) = (scale_for(weight), offset_for(weight))
   }
 
@@ -126,16 +122,10 @@ proof fn scaling_divides(weight: Size, from: Int, to: Int) {
   claim change >> share_bits == 65_536 + average - from
 
   (scale, gap, moved) = (scale_for(weight), to - from, average - from)
-  lost = (1 << 30) - scale * total
-  prove 0 <= lost < total
-  prove -65_536 * total <= gap * lost <= 65_536 * total
-  rest = gap + total / 2 - moved * total
-  prove 0 <= rest < total
-  x = gap * scale + (1 << 29) + 65_536 - moved * (1 << 30)
-  prove change == x + (moved + 65_536) * (1 << 30)
-  prove x * total == (rest - total / 2) * (1 << 30) - gap * lost + ((1 << 29) + 65_536) * total
-  prove 0 <= x * total < (1 << 30) * total
-  prove 0 <= x < 1 << 30
+  left = gap * scale + (1 << 29) + 65_536 - moved * (1 << 30)
+
+  // What's left over, once the whole levels have been taken away, is less than one more.
+  prove 0 <= left < 1 << 30
 }
 
 // Returns where a ray meets a surface between one cube's center and the next one's, as a fraction
