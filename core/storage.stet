@@ -46,7 +46,8 @@ pub fn Storage.new(max_blocks: Size) -> Storage {
     memory: Pool.new(max_blocks),
     ranking: Ranking.new(max_blocks),
     store: Store.new(),
-    presence: Presence.new(2 * max_blocks),
+    // That's 5 bytes a block.
+    presence: Presence.new(max(max_blocks * 5 / 8, 1)),
   }
 }
 
