@@ -89,3 +89,35 @@ test "full layers are exported exactly too, from memory and from the store" {
   plain.fuse(sonar, readings)
   expect plain.has_same_cubes_as(map)
 }
+
+fn expect_same_cubes(settings: Settings, position: Point, readings: [Reading]) {
+  var map = SeabedMap(settings), plain = PlainMap { settings }
+  map.fuse(position, readings)
+  plain.fuse(position, readings)
+  expect plain.has_same_cubes_as(map)
+}
+
+test "a cube is the same as it outgrows the quick way to blend, and as it reaches its cap" {
+  settings = Settings { max_blocks: 8, max_weight: each(1023, 1024, 1025, 65_535) }
+  var rng = random.new(1)
+  direction = vec3(0.1, 0.2, -1.0)
+  readings = List.filled_by(1100, _ => Reading { direction, range: 7.0 + 0.02 * rng.float() })
+  expect_same_cubes(settings, vec3(0.0, 0.0, 7.0), readings)
+}
+
+test "beams are the same on both sides of the longest range that's traced in floats" {
+  range = each(1_999_990.0, 2_000_010.0, 3_400_000.0)
+  readings = List.filled_by(16, i => {
+    Reading { direction: vec3(1.0, 1.0 + 1e-7 * F64(i), -1.0), range: range + 0.37 * F64(i) }
+  })
+
+  settings = Settings { cube_size: 1.0, max_blocks: 64 }
+  expect_same_cubes(settings, vec3(-999_000.3, -999_000.1, 999_000.7), readings)
+}
+
+test "beams are the same in a band that only just fits in the window, or doesn't" {
+  settings = Settings { cube_size: 1.0, max_blocks: 64, band: each(250, 256) }
+  readings =
+    List.filled_by(3, i => Reading { direction: vec3(1.0, 0.01 * F64(i), 0.1), range: 400.0 })
+  expect_same_cubes(settings, vec3(0.5, 0.5, 0.5), readings)
+}
