@@ -71,10 +71,14 @@ fn Window.slide_over(edit self, box: CellBox) -> Bool {
     corner[axis] = i32(Int(corner[axis]).clamp(lowest + spare, highest - spare))
   }
 
-  for pane in @noted { @ends[pane] = 0 }
-  @noted.clear()
+  @forget_all()
   @corner = corner
   true
+}
+
+fn Window.forget_all(edit self) {
+  for pane in @noted { @ends[pane] = 0 }
+  @noted.clear()
 }
 
 // Works out where each step's cubes are in memory, given a box around them all. A cube whose block
@@ -134,6 +138,9 @@ pub inline fn Window.key_of(self, pane: Pane) -> Address {
 // `start` is where the pane's block is among the memory's cubes.
 pub fn Window.note(edit self, pane: Pane, start: Size) {
   if start + cubes_per_block > max_cubes or @ends[pane] != 0 { return }
+
+  // A pane is listed again each time that its block comes back.
+  if @noted.size == panes { @forget_all() }
   @ends[pane] = u32(start + cubes_per_block)
   @noted.push(pane)
 }

@@ -35,3 +35,13 @@ test "sliding forgets every block, and a box that's too large leaves it where it
   expect window.cover(box_at([-1, 0, 0], 0))
   expect window.ends.all(end => end == 0)
 }
+
+test "a block that keeps leaving and coming back takes no more room" {
+  var window = Window.new()
+  for _ in 0..panes + 10 {
+    window.forget(window.key_of(0))
+    window.note(0, 5000)
+  }
+
+  expect window.noted.size <= panes and window.highest_of(box_at([0, 0, 0], 0)) == 5000
+}
