@@ -22,4 +22,4 @@
 - A ray stops where the sign changes between two observed cubes, from either side. It also stops at the center of a cube that's within half a cube of a surface, if the next cube is unknown or further from it. So a ray that skims a surface, or starts in its cube, can stop there.
 - A ray that starts deeper behind a surface, and leads away from it, doesn't report that surface. `sample` gives a negative distance there, within the band.
 - `sample` and `residence` never fail. A point that's far out of reach, or has a NaN, is unknown.
-- A block's distance is from its center to the position in the latest call that changed the map, in 256ths of a cube. Of equally distant blocks in memory, any may leave first.
+- A block's distance is from its center to the position in the latest call that changed the map, in 256ths of a cube. Of equally distant blocks in memory, any may leave first, and of those in the store, any may come back first.
