@@ -1,7 +1,6 @@
 // Blends beams into the cubes that they pass through. An average is rounded after each reading, so
 // the beams go in one at a time and in order, though they're traced sixteen at a time. Lengths are
 // in cubes.
-import hint
 import vectors { Vec3 }
 import cpu/simd512
 
@@ -62,7 +61,6 @@ fn blend_light_beams(
   require fewest_steps <= count <= steps.size, steps.size >= 16
   require end <= lanes, limit <= light_weights
 
-  hint.no_inline()  // It needs all the registers.
   for lane in first..end {
     done = count_while(count, i => {
       at = steps[i].at[lane]
