@@ -45,3 +45,9 @@ test "a block that keeps leaving and coming back takes no more room" {
 
   expect window.noted.size <= panes and window.highest_of(box_at([0, 0, 0], 0)) == 5000
 }
+
+test "a block that's too far into memory for the window to point at stays unknown" {
+  var window = Window.new()
+  window.note(0, each(max_cubes - cubes_per_block + 1, 1 << 32, 1 << 40))
+  expect window.ends.all(end => end == 0)
+}
