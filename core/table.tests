@@ -53,7 +53,7 @@ test "the blocks of a floor or a wall are found in about one and a half probes" 
 
   var probes = 0
   table.each((key, _) => {
-    probes += 1 + ((table.position_for(key) - table.home_of(key)) & 8191)
+    probes += 1 + ((table.position_for(key) - hash_below(key, 8192)) & 8191)
   })
 
   expect probes < 4096 * 16 / 10
