@@ -20,11 +20,20 @@ pub fn Spot.near(point: Vec3<F64>) -> Spot {
 }
 
 fn fine(position: F64) -> Fine {
+  claim if position.abs() <= 1e6 { (F64(result) / 256.0 - position).abs() <= 0.002 }
+
   (position * F64(fine_per_cube)).round().to_int(-(1 << 29), 1 << 29)
     else panic("positions are checked where they come in")
 }
 
 pub inline fn Spot.center_of_block(key: Address) -> Spot {
+  // It's halfway between the block's lowest corner and its highest.
+  spec low = Cell.at(key)
+
+  claim 2 * result.x == (low.x + (low.x + 8)) * 256
+  claim 2 * result.y == (low.y + (low.y + 8)) * 256
+  claim 2 * result.z == (low.z + (low.z + 8)) * 256
+
   corner = Cell.at(key)
   half = block_side / 2
   Spot {
@@ -53,20 +62,31 @@ data Entry { bound: Int, key: Address }
 
 fn is_farther(a: Entry, b: Entry) -> Bool { a.bound > b.bound }
 
-pub type Ranking { heap: Heap<Entry>, robot: Spot, traveled: Int }
+pub type Ranking { heap: Heap<Entry>, pub readonly robot: Spot, traveled: Int }
   claim is_heap(@heap.items(), is_farther)
   claim every entry in @heap.items() {
     distance(@robot, Spot.center_of_block(entry.key)) <= entry.bound + @traveled
   }
 
+// How many times a block is ranked.
+pub spec fn Ranking.count(self, key: Int) -> Int {
+  claim result >= 0
+
+  @heap.items().count(entry => entry.key == key)
+}
+
 // Returns a ranking that won't allocate again until it has more than `room` blocks.
 pub fn Ranking.new(room: Size) -> Ranking {
+  claim every key: Int { result.count(key) == 0 }
+
   var heap = Heap<Entry>()
   heap.reserve(room)
   Ranking { heap, robot: Spot { x: 0, y: 0, z: 0 }, traveled: 0 }
 }
 
 pub fn Ranking.move_robot(edit self, to: Spot) {
+  claim @robot == to and every key: Int { @count(key) == (old self).count(key) }
+
   prove every entry in @heap.items() {
     distance(to, Spot.center_of_block(entry.key))
       <= distance(@robot, to) + distance(@robot, Spot.center_of_block(entry.key))
@@ -94,16 +114,26 @@ pub inline fn Ranking.is_within(self, key: Address, limit: Int) -> Bool {
   x * x + y * y + z * z <= radius * radius
 }
 
-pub fn Ranking.add(edit self, key: Address) { @heap.push(@measure(key), is_farther) }
+pub fn Ranking.add(edit self, key: Address) {
+  claim @robot == old @robot
+  claim every other: Int { @count(other) == (old self).count(other) + Int(other == key) }
+
+  @heap.push(@measure(key), is_farther)
+}
 
 // Removes and returns the farthest block, provided that its distance is more than `limit`.
 pub fn Ranking.take_farthest_beyond(edit self, limit: Int) -> Address? {
-  claim if result is some(key) {
-    @distance_to(key) > limit
-      and (any entry in (old self).heap.items() { entry.key == key })
-      and every entry in @heap.items() { @distance_to(entry.key) <= @distance_to(key) }
-  } else {
-    every entry in @heap.items() { @distance_to(entry.key) <= limit }
+  claim @robot == old @robot
+  claim if result is some(key) { @distance_to(key) > limit }
+  claim every other: Address {
+    if @count(other) > 0 {
+      @distance_to(other) <= if result is some(key) { @distance_to(key) } else { limit }
+    }
+  }
+
+  // The block that's returned was ranked, and all the others still are.
+  claim every other: Int {
+    @count(other) == (old self).count(other) - Int(result is some(key) and key == other)
   }
 
   while @heap.peek() is some(top) and top.bound + @traveled > limit {
@@ -112,9 +142,7 @@ pub fn Ranking.take_farthest_beyond(edit self, limit: Int) -> Address? {
       distance(@robot, Spot.center_of_block(entry.key)) <= entry.bound + @traveled
     }
 
-    invariant every entry in @heap.items() {
-      any first in (old self).heap.items() { first.key == entry.key }
-    }
+    invariant every key: Int { @count(key) == (old self).count(key) }
 
     measured = @measure(top.key)
     if measured.bound == top.bound {
