@@ -80,7 +80,7 @@ pub inline fn Storage.open(edit self, key: Address) -> Home {
 
 pub inline fn Storage.get(self, home: Home, index: CubeIndex) -> Packed {
   match home.residence {
-    :memory => @memory.cubes[pool.start_of(home.slot) + index]
+    :memory => @memory.cube_in(home.slot, index)
     :store => @store.get(home.slot, index)
   }
 }
@@ -108,7 +108,7 @@ pub inline fn Storage.update(
 ) {
   match home.residence {
     :memory => {
-      edit cube = @memory.cubes[pool.start_of(home.slot) + index]
+      edit cube = @memory.cube_in(home.slot, index)
       cube = change(cube)
     }
     :store => @store.set(home.slot, index, change(@store.get(home.slot, index)))
@@ -116,9 +116,7 @@ pub inline fn Storage.update(
 }
 
 // Returns the memory's cubes, as far as the window can point.
-pub inline fn Storage.cubes(self) -> edit [Packed] {
-  @memory.cubes[..min(@memory.cubes.size, window.max_cubes)]
-}
+pub inline fn Storage.cubes(self) -> edit [Packed] { @memory.first_cubes(window.max_cubes) }
 
 // Moves out every block whose center is more than `radius` cubes from the robot.
 pub fn Storage.move_out_beyond(edit self, radius: F64) {
