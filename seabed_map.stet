@@ -147,6 +147,7 @@ pub simd fn SeabedMap.each_sample(self, visit: fn(Point, Sample)) {
 // Moves to the store every block whose center is more than `radius` from the robot's position.
 pub fn SeabedMap.move_out_beyond(edit self, position: Point, radius: F64) fails Refused {
   claim if fails { identical(self, old self) }
+  claim @has_same_contents_as(old self)
 
   origin = @locate(position)
   if not radius > 0.0 { fail Refused { flaw: :bad_range } }
@@ -158,6 +159,7 @@ pub fn SeabedMap.move_out_beyond(edit self, position: Point, radius: F64) fails 
 // all fit, memory ends up with the nearest. It looks at every stored block's key.
 pub fn SeabedMap.bring_back_within(edit self, position: Point, radius: F64) fails Refused {
   claim if fails { identical(self, old self) }
+  claim @has_same_contents_as(old self)
 
   origin = @locate(position)
   if not radius > 0.0 { fail Refused { flaw: :bad_range } }
@@ -246,4 +248,13 @@ fn SeabedMap.sample_of(self, cube: Cube) -> Sample? {
 
 inline fn SeabedMap.distance_of(self, level: i32) -> F64 {
   F64(level) / F64(full_level) * (F64(@settings.band) * @settings.cube_size)
+}
+
+// Whether it has the same blocks as before, wherever they're kept, and every cube is the same to
+// the last bit.
+spec fn SeabedMap.has_same_contents_as(self, before: SeabedMap) -> Bool {
+  @blocks.has_same_blocks_as(before.blocks)
+    and @blocks.has_same_cubes_as(before.blocks)
+    and identical(@settings, before.settings)
+    and identical(@relief, before.relief)
 }

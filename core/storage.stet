@@ -3,7 +3,9 @@
 import vectors { Vec3 }
 
 import ./cube { Packed }
-import ./grid { Address, CubeIndex, LayerNumber, block_side, cubes_per_layer, z_stride }
+import ./grid {
+  Address, CubeIndex, LayerNumber, block_key, block_side, cubes_per_layer, index_in_block, z_stride,
+}
 import ./pool { Pool }
 import ./presence { Presence }
 import ./ranking { Ranking, Spot }
@@ -26,8 +28,7 @@ pub data Usage {
   store_updates: Int,
 }
 
-// `ranking` has exactly the blocks that are in `memory`. `presence` has those in the store as well.
-// `window` has some of those in `memory`.
+// `ranking` has exactly the blocks that are in `memory`, and `window` has some of them.
 pub type Storage {
   max_blocks: Size,
   memory: Pool,
@@ -39,8 +40,38 @@ pub type Storage {
   brought_back: Int = 0,
   store_updates: Int = 0,
 }
+  claim are_apart(@memory, @store)
+  claim every key: Address {
+    if @memory.has(key) or @store.has(key) { @presence.may_have(key) }
+  }
+
+pub spec fn Storage.home_of(self, key: Address) -> Home? {
+  if @memory.slot_of(key) is some(slot) { return Home { residence: :memory, slot } }
+  if @store.slot_of(key) is some(slot) { Home { residence: :store, slot } } else { none }
+}
+
+pub spec fn Storage.has(self, key: Address) -> Bool { @memory.has(key) or @store.has(key) }
+
+// What's kept for a cube of a block, wherever that is. It's 0 if there's no such block.
+pub spec fn Storage.cube(self, key: Address, index: CubeIndex) -> Packed {
+  cube_in(@memory, @store, key, index)
+}
+
+pub spec fn Storage.cube_at(self, address: Address) -> Packed {
+  @cube(block_key(address), index_in_block(address))
+}
+
+pub spec fn Storage.has_same_cubes_as(self, before: Storage) -> Bool {
+  are_same_cubes(@memory, @store, before.memory, before.store)
+}
+
+pub spec fn Storage.has_same_blocks_as(self, before: Storage) -> Bool {
+  are_same_blocks(@memory, @store, before.memory, before.store)
+}
 
 pub fn Storage.new(max_blocks: Size) -> Storage {
+  claim every key: Address { not result.has(key) }
+
   Storage {
     max_blocks,
     memory: Pool.new(max_blocks),
@@ -53,6 +84,8 @@ pub fn Storage.new(max_blocks: Size) -> Storage {
 
 // The position is in cubes.
 pub fn Storage.move_robot(edit self, position: Vec3<F64>) {
+  claim @has_same_cubes_as(old self) and @has_same_blocks_as(old self)
+
   @ranking.move_robot(Spot.near(position))
 }
 
@@ -62,6 +95,8 @@ pub inline fn Storage.may_have(self, key: Address) -> Bool { @presence.may_have(
 
 // Finds a block to read, wherever it is, without moving it.
 pub inline fn Storage.find(self, key: Address) -> Home? {
+  claim result == @home_of(key)
+
   if @memory.find(key) is some(slot) { return Home { residence: :memory, slot } }
   Home { residence: :store, slot: try @store.find(key) }
 }
@@ -69,6 +104,9 @@ pub inline fn Storage.find(self, key: Address) -> Home? {
 // Finds a block to change, which is made if it's new. It's in memory, unless that's full of blocks
 // that are at least as near to the robot.
 pub inline fn Storage.open(edit self, key: Address) -> Home {
+  claim @home_of(key) == result and @has_same_cubes_as(old self)
+  claim every other: Address { @has(other) == (other == key or (old self).has(other)) }
+
   if @memory.find(key) is some(slot) { return Home { residence: :memory, slot } }
   may_be_stored = @presence.may_have(key)
   @presence.add(key)
@@ -79,6 +117,10 @@ pub inline fn Storage.open(edit self, key: Address) -> Home {
 }
 
 pub inline fn Storage.get(self, home: Home, index: CubeIndex) -> Packed {
+  claim every key: Address {
+    if @home_of(key) == home { result == @cube(key, index) }
+  }
+
   match home.residence {
     :memory => @memory.cube_in(home.slot, index)
     :store => @store.get(home.slot, index)
@@ -106,6 +148,18 @@ pub inline fn Storage.update(
   index: CubeIndex,
   change: fn(Packed) -> Packed,
 ) {
+  claim every key: Address { @home_of(key) == (old self).home_of(key) }
+  claim every key: Address {
+    every i: CubeIndex {
+      @cube(key, i)
+        == if @home_of(key) == home and i == index {
+          change((old self).cube(key, i))
+        } else {
+          (old self).cube(key, i)
+        }
+    }
+  }
+
   match home.residence {
     :memory => {
       edit cube = @memory.cube_in(home.slot, index)
@@ -120,33 +174,53 @@ pub inline fn Storage.cubes(self) -> edit [Packed] { @memory.first_cubes(window.
 
 // Moves out every block whose center is more than `radius` cubes from the robot.
 pub fn Storage.move_out_beyond(edit self, radius: F64) {
+  claim @has_same_cubes_as(old self) and @has_same_blocks_as(old self)
+
   limit = ranking.limit_for(radius)
 
   // Each block is prefetched two turns ahead, so that it loads while the ranking finds the next.
   var found = List<Address>(), moved = 0
   while @ranking.take_farthest_beyond(limit) is some(key) {
-    @prefetch_key(key)
+    invariant are_apart(@memory, @store)
+      and are_same_blocks(@memory, @store, old @memory, old @store)
+    invariant are_same_cubes(@memory, @store, old @memory, old @store)
+
+    @memory.prefetch_key(key)
+    @store.prefetch_key(key)
     if found.last() is some(last) and @memory.find(last) is some(slot) {
       @memory.prefetch_block(slot)
     }
 
     found.push(key)
     if found.size - moved > 3 {
-      @move_out(found[moved])
+      move_out(found[moved], edit @memory, edit @store, edit @window)
       moved += 1
     }
   }
 
-  for key in found[moved..] { @move_out(key) }
+  for i in moved..found.size {
+    invariant are_apart(@memory, @store)
+      and are_same_blocks(@memory, @store, old @memory, old @store)
+    invariant are_same_cubes(@memory, @store, old @memory, old @store)
+
+    move_out(found[i], edit @memory, edit @store, edit @window)
+  }
+
+  @moved_out += found.size
 }
 
 // Brings back the stored blocks whose centers are within `radius` cubes of the robot. The nearest
 // come first, so that none is brought back only to make way for another.
 pub fn Storage.bring_back_within(edit self, radius: F64) {
+  claim @has_same_cubes_as(old self) and @has_same_blocks_as(old self)
+
   limit = ranking.limit_for(radius)
   var wanted = @store.keys_where(key => @ranking.is_within(key, limit))
   wanted.sort_by_int(key => @ranking.distance_to(key))
   for i, key in wanted {
+    invariant @has_same_cubes_as(old self) and @has_same_blocks_as(old self)
+    invariant every j in i..wanted.size { @store.has(wanted[j]) }
+
     if wanted.get(i + 8) is some(later) { @prefetch_key(later) }
     if wanted.get(i + 3) is some(soon) { @store.prefetch_block(soon) }
     if @bring_in(key, may_be_stored: true) is none { break }
@@ -178,6 +252,18 @@ pub fn Storage.usage(self) -> Usage {
 // Gives a slot to a block that isn't in memory, and fills it from the store if the block is there.
 // Returns none if memory is full, and no block in it is farther than this one.
 fn Storage.bring_in(edit self, key: Address, may_be_stored: Bool) -> Slot? {
+  proved require not @memory.has(key), @presence.may_have(key), may_be_stored or not @store.has(key)
+  claim result == @memory.slot_of(key) and @has_same_cubes_as(old self)
+  claim every other: Address {
+    @has(other) == ((old self).has(other) or (other == key and result is not none))
+  }
+
+  claim every other: Address {
+    if other != key and (old @store).has(other) { @store.has(other) }
+  }
+
+  claim identical(@presence, old @presence)
+
   if @memory.size() >= @max_blocks and not @move_out_farthest(@ranking.distance_to(key)) {
     return none
   }
@@ -196,14 +282,50 @@ fn Storage.bring_in(edit self, key: Address, may_be_stored: Bool) -> Slot? {
 
 // Returns false if no block is beyond the limit.
 fn Storage.move_out_farthest(edit self, limit: Int) -> Bool {
-  @move_out(@ranking.take_farthest_beyond(limit) else return false)
+  claim @has_same_cubes_as(old self) and @has_same_blocks_as(old self)
+  claim every key: Address {
+    if @memory.has(key) { (old @memory).has(key) }
+  }
+
+  key = @ranking.take_farthest_beyond(limit) else return false
+  move_out(key, edit @memory, edit @store, edit @window)
+  @moved_out += 1
   true
 }
 
 // This is the only way for a block to leave memory, and it's only for one that the ranking gave up.
-fn Storage.move_out(edit self, key: Address) {
-  slot = @memory.remove(key) else panic("a ranked block is in memory")
-  @store.add(key, @memory.block(slot))
-  @window.forget(key)
-  @moved_out += 1
+// It takes the storage's parts, since they disagree with the ranking until it has returned.
+fn move_out(key: Address, edit memory: Pool, edit store: Store, edit window: Window) {
+  proved require are_apart(memory, store)
+  claim are_apart(memory, store) and are_same_blocks(memory, store, old memory, old store)
+  claim are_same_cubes(memory, store, old memory, old store)
+  claim every other: Int {
+    memory.slot_of(other) == if other == key { none } else { (old memory).slot_of(other) }
+  }
+
+  slot = memory.remove(key) else panic("a ranked block is in memory")
+  store.add(key, memory.block(slot))
+  window.forget(key)
+}
+
+spec fn are_apart(memory: Pool, store: Store) -> Bool {
+  every key: Address { not (memory.has(key) and store.has(key)) }
+}
+
+spec fn cube_in(memory: Pool, store: Store, key: Address, index: CubeIndex) -> Packed {
+  if memory.has(key) { memory.cube(key, index) } else { store.cube(key, index) }
+}
+
+spec fn are_same_blocks(memory: Pool, store: Store, old_memory: Pool, old_store: Store) -> Bool {
+  every key: Address {
+    (memory.has(key) or store.has(key)) == (old_memory.has(key) or old_store.has(key))
+  }
+}
+
+spec fn are_same_cubes(memory: Pool, store: Store, old_memory: Pool, old_store: Store) -> Bool {
+  every key: Address {
+    every index: CubeIndex {
+      cube_in(memory, store, key, index) == cube_in(old_memory, old_store, key, index)
+    }
+  }
 }

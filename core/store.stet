@@ -133,8 +133,17 @@ pub inline fn Store.find(self, key: Address) -> Slot? {
 // Returns the keys that pass a test, in the table's order. That order decides which of two equally
 // near blocks comes back first.
 pub inline fn Store.keys_where(self, test: fn(Address) -> Bool) -> List<Address> {
+  claim every key: Address { result.has(key) == (@has(key) and test(key)) }
+  claim result.all_distinct(key => key)
+
   var keys = List<Address>()
-  for record in @records {
+  for slot, record in @records {
+    invariant every key: Address {
+      keys.has(key) == (@slot_of(key) is some(at) and at < slot and test(key))
+    }
+
+    invariant keys.all_distinct(key => key)
+
     if test(record.key) {
       @table.prefetch(record.key)
       keys.push(record.key)
