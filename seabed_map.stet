@@ -17,6 +17,7 @@ import ./core/fusion { Fusion }
 import ./core/grid {
   Address, Cell, block_key, block_side, cubes_per_layer, index_in_block, is_in_reach,
 }
+import ./core/ranking { Spot, limit_for }
 import ./core/ray { has_direction, unit }
 import ./core/relief { Relief }
 import ./core/storage { Storage }
@@ -85,6 +86,9 @@ pub type SeabedMap {
   relief: Relief,
   fusion: Fusion,
 }
+  claim @blocks.max_blocks == @settings.max_blocks
+  // No call moves a block out while a farther one stays in memory.
+  claim every method { @sent_farthest_out(old self) }
 
 pub fn SeabedMap.new(settings: Settings = Settings {}) -> SeabedMap {
   SeabedMap {
@@ -98,6 +102,8 @@ pub fn SeabedMap.new(settings: Settings = Settings {}) -> SeabedMap {
 // Adds the readings that the robot took at one position. Leave out any beam that had no echo.
 pub fn SeabedMap.fuse(edit self, position: Point, readings: [Reading]) fails Refused {
   claim if fails { identical(self, old self) }
+  claim if succeeds { @has_robot_at(position) }
+  claim @sent_out_only_if_full(old self)
 
   origin = @locate(position)
   fans = fans_of(readings, origin, @settings.cube_size, F64(@settings.band))
@@ -147,6 +153,12 @@ pub simd fn SeabedMap.each_sample(self, visit: fn(Point, Sample)) {
 // Moves to the store every block whose center is more than `radius` from the robot's position.
 pub fn SeabedMap.move_out_beyond(edit self, position: Point, radius: F64) fails Refused {
   claim if fails { identical(self, old self) }
+  claim if succeeds {
+    @has_robot_at(position) and every key: Address {
+      @blocks.is_in_memory(key) == ((old @blocks).is_in_memory(key) and @is_within(key, radius))
+    }
+  }
+
   claim @has_same_contents_as(old self)
 
   origin = @locate(position)
@@ -159,6 +171,13 @@ pub fn SeabedMap.move_out_beyond(edit self, position: Point, radius: F64) fails 
 // all fit, memory ends up with the nearest. It looks at every stored block's key.
 pub fn SeabedMap.bring_back_within(edit self, position: Point, radius: F64) fails Refused {
   claim if fails { identical(self, old self) }
+  claim if succeeds {
+    @has_robot_at(position) and every key: Address {
+      if @blocks.has(key) and @is_within(key, radius) { @blocks.has_its_due(key) }
+    }
+  }
+
+  claim @sent_out_only_if_full(old self)
   claim @has_same_contents_as(old self)
 
   origin = @locate(position)
@@ -172,7 +191,11 @@ pub fn SeabedMap.residence(self, point: Point) -> Residence? {
   @blocks.find(block_key(try @address_of(point)))?.residence
 }
 
-pub fn SeabedMap.usage(self) -> Usage { @blocks.usage() }
+pub fn SeabedMap.usage(self) -> Usage {
+  claim result.blocks_in_memory <= @settings.max_blocks
+
+  @blocks.usage()
+}
 
 fn SeabedMap.address_of(self, point: Point) -> Address? {
   in_cubes = point / @settings.cube_size
@@ -257,4 +280,32 @@ spec fn SeabedMap.has_same_contents_as(self, before: SeabedMap) -> Bool {
     and @blocks.has_same_cubes_as(before.blocks)
     and identical(@settings, before.settings)
     and identical(@relief, before.relief)
+}
+
+spec fn SeabedMap.has_robot_at(self, position: Point) -> Bool {
+  @blocks.robot() == Spot.near(position / @settings.cube_size)
+}
+
+spec fn SeabedMap.is_within(self, key: Address, radius: F64) -> Bool {
+  @blocks.distance_to(key) <= limit_for(radius / @settings.cube_size)
+}
+
+spec fn SeabedMap.has_sent_out(self, before: SeabedMap, key: Address) -> Bool {
+  before.blocks.is_in_memory(key) and not @blocks.is_in_memory(key)
+}
+
+spec fn SeabedMap.sent_farthest_out(self, before: SeabedMap) -> Bool {
+  every gone: Address {
+    every kept: Address {
+      if @has_sent_out(before, gone) and @blocks.is_in_memory(kept) {
+        @blocks.distance_to(kept) <= @blocks.distance_to(gone)
+      }
+    }
+  }
+}
+
+spec fn SeabedMap.sent_out_only_if_full(self, before: SeabedMap) -> Bool {
+  every key: Address {
+    if @has_sent_out(before, key) { @blocks.is_full() }
+  }
 }

@@ -22,22 +22,34 @@ pub fn Fusion.new(band: Size, max_weight: Weight) -> Fusion {
 }
 
 pub simd fn Fusion.fuse(edit self, edit storage: Storage, origin: Vec3<F64>, fans: [Fan]) {
+  claim storage.keeps_dues_of(old storage)
+
   simd512.enable()
   for fan in fans {
+    invariant storage.keeps_dues_of(old storage)
+
     if fan.count > 1 and can_trace(fan) and storage.window.cover(fan.band_box) {
       count = trace(fan, origin, @band, storage.window.corner(), edit @steps)
       @blend_traced(edit storage, fan, count)
     } else {
-      for lane in 0..fan.count { @walk_beam(edit storage, origin, fan, lane) }
+      for lane in 0..fan.count {
+        invariant storage.keeps_dues_of(old storage)
+
+        @walk_beam(edit storage, origin, fan, lane)
+      }
     }
   }
 }
 
 // Blends in the first `count` steps of each beam.
 inline fn Fusion.blend_traced(edit self, edit storage: Storage, fan: Fan, count: Size) {
+  claim storage.keeps_dues_of(old storage)
+
   limit = if all_lanes(k => fan.weight[k] == 1) { min(@max_weight, light_weights) } else { 0 }
   var next = 0, is_located = false
   while next < fan.count {
+    invariant storage.keeps_dues_of(old storage)
+
     if not is_located { storage.window.locate(fan.band_box, edit @steps[..count]) }
     edit cubes = storage.cubes()
     cubes[..lanes].fill(0)  // Or else the spare cubes would grow too heavy for the quick way.
@@ -109,6 +121,8 @@ fn Fusion.finish_beam(
   lane: Lane,
   weight: Weight,
 ) -> Bool {
+  claim storage.keeps_dues_of(old storage)
+
   var done = 0, has_changed = false
   edit cubes = storage.cubes()
   for step in steps {
@@ -120,9 +134,13 @@ fn Fusion.finish_beam(
 
   // Opening one block can move another out, so from here on each is looked up by its key.
   while done < steps.size and steps[done].place[lane] != nowhere {
+    invariant storage.keeps_dues_of(old storage)
+
     pane = pane_of(steps[done].place[lane])
     home = storage.open(storage.window.key_of(pane))
     for step in steps[done..] {
+      invariant storage.keeps_dues_of(old storage)
+
       place = step.place[lane]
       if place == nowhere or pane_of(place) != pane { break }
       storage.update(
@@ -144,14 +162,20 @@ fn Fusion.finish_beam(
 
 // Walks one beam and blends it in, without the window.
 fn Fusion.walk_beam(self, edit storage: Storage, origin: Vec3<F64>, fan: Fan, lane: Lane) {
+  claim storage.keeps_dues_of(old storage)
+
   (direction, range) = (fan.direction(lane), fan.range[lane])
   var walk = Walk(origin, direction).skipped_to(time_at(max(range - @band, 0.0)))
   var ramp = Ramp(Cell.at(walk.address).center(), origin + direction * range, direction, @band)
   end = time_at(range + @band)
   while walk.entered < end {
+    invariant storage.keeps_dues_of(old storage)
+
     key = block_key(walk.address)
     home = storage.open(key)
     while walk.entered < end and block_key(walk.address) == key {
+      invariant storage.keeps_dues_of(old storage)
+
       level = ramp.level()
       storage.update(
         home,

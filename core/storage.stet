@@ -28,9 +28,9 @@ pub data Usage {
   store_updates: Int,
 }
 
-// `ranking` has exactly the blocks that are in `memory`, and `window` has some of them.
+// `window` has some of the blocks that are in `memory`.
 pub type Storage {
-  max_blocks: Size,
+  pub readonly max_blocks: Size,
   memory: Pool,
   ranking: Ranking,
   store: Store,
@@ -44,6 +44,10 @@ pub type Storage {
   claim every key: Address {
     if @memory.has(key) or @store.has(key) { @presence.may_have(key) }
   }
+  // The ranking has exactly the blocks that are in memory.
+  claim every key: Address { @ranking.count(key) == Int(@memory.has(key)) }
+  // Memory never has more blocks than it was given room for, nor more slots.
+  claim @memory.size() <= @memory.slot_count() <= @max_blocks
 
 pub spec fn Storage.home_of(self, key: Address) -> Home? {
   if @memory.slot_of(key) is some(slot) { return Home { residence: :memory, slot } }
@@ -69,8 +73,32 @@ pub spec fn Storage.has_same_blocks_as(self, before: Storage) -> Bool {
   are_same_blocks(@memory, @store, before.memory, before.store)
 }
 
+pub spec fn Storage.robot(self) -> Spot { @ranking.robot }
+
+pub spec fn Storage.is_in_memory(self, key: Address) -> Bool { @memory.has(key) }
+
+pub spec fn Storage.distance_to(self, key: Address) -> Int { @ranking.distance_to(key) }
+
+pub spec fn Storage.is_full(self) -> Bool { @memory.size() == @max_blocks }
+
+// A block has its due if it's in memory, or if memory is full of blocks that are at least as near.
+pub spec fn Storage.has_its_due(self, key: Address) -> Bool {
+  @memory.has(key)
+    or (@is_full() and every kept: Address {
+      if @memory.has(kept) { @distance_to(kept) <= @distance_to(key) }
+    })
+}
+
+// So a block only left if memory was full, and it was the farthest. Unlike that rule, this one
+// holds for two changes if it holds for each.
+pub spec fn Storage.keeps_dues_of(self, before: Storage) -> Bool {
+  @robot() == before.robot() and @max_blocks == before.max_blocks and every key: Address {
+    if before.has_its_due(key) { @has_its_due(key) }
+  }
+}
+
 pub fn Storage.new(max_blocks: Size) -> Storage {
-  claim every key: Address { not result.has(key) }
+  claim result.max_blocks == max_blocks and every key: Address { not result.has(key) }
 
   Storage {
     max_blocks,
@@ -84,6 +112,8 @@ pub fn Storage.new(max_blocks: Size) -> Storage {
 
 // The position is in cubes.
 pub fn Storage.move_robot(edit self, position: Vec3<F64>) {
+  claim @robot() == Spot.near(position) and @max_blocks == old @max_blocks
+  claim every key: Address { @home_of(key) == (old self).home_of(key) }
   claim @has_same_cubes_as(old self) and @has_same_blocks_as(old self)
 
   @ranking.move_robot(Spot.near(position))
@@ -104,6 +134,7 @@ pub inline fn Storage.find(self, key: Address) -> Home? {
 // Finds a block to change, which is made if it's new. It's in memory, unless that's full of blocks
 // that are at least as near to the robot.
 pub inline fn Storage.open(edit self, key: Address) -> Home {
+  claim @has_its_due(key) and @keeps_dues_of(old self)
   claim @home_of(key) == result and @has_same_cubes_as(old self)
   claim every other: Address { @has(other) == (other == key or (old self).has(other)) }
 
@@ -148,6 +179,7 @@ pub inline fn Storage.update(
   index: CubeIndex,
   change: fn(Packed) -> Packed,
 ) {
+  claim @keeps_dues_of(old self)
   claim every key: Address { @home_of(key) == (old self).home_of(key) }
   claim every key: Address {
     every i: CubeIndex {
@@ -174,6 +206,12 @@ pub inline fn Storage.cubes(self) -> edit [Packed] { @memory.first_cubes(window.
 
 // Moves out every block whose center is more than `radius` cubes from the robot.
 pub fn Storage.move_out_beyond(edit self, radius: F64) {
+  claim @robot() == (old self).robot() and @max_blocks == old @max_blocks
+  claim every key: Address {
+    @is_in_memory(key)
+      == ((old self).is_in_memory(key) and @distance_to(key) <= ranking.limit_for(radius))
+  }
+
   claim @has_same_cubes_as(old self) and @has_same_blocks_as(old self)
 
   limit = ranking.limit_for(radius)
@@ -181,6 +219,22 @@ pub fn Storage.move_out_beyond(edit self, radius: F64) {
   // Each block is prefetched two turns ahead, so that it loads while the ranking finds the next.
   var found = List<Address>(), moved = 0
   while @ranking.take_farthest_beyond(limit) is some(key) {
+    invariant @ranking.robot == old @ranking.robot
+      and @memory.slot_count() == (old @memory).slot_count()
+    invariant every block: Address {
+      @ranking.count(block) + found[moved..].count_of(block) == Int(@memory.has(block))
+    }
+
+    invariant every block: Address {
+      if @memory.has(block) { (old @memory).has(block) }
+    }
+
+    invariant every block: Address {
+      if (old @memory).has(block) and @ranking.distance_to(block) <= limit {
+        @ranking.count(block) == 1
+      }
+    }
+
     invariant are_apart(@memory, @store)
       and are_same_blocks(@memory, @store, old @memory, old @store)
     invariant are_same_cubes(@memory, @store, old @memory, old @store)
@@ -199,6 +253,15 @@ pub fn Storage.move_out_beyond(edit self, radius: F64) {
   }
 
   for i in moved..found.size {
+    invariant @memory.slot_count() == (old @memory).slot_count()
+    invariant every block: Address {
+      @ranking.count(block) + found[i..].count_of(block) == Int(@memory.has(block))
+    }
+
+    invariant every block: Address {
+      if @memory.has(block) { (old @memory).has(block) }
+    }
+
     invariant are_apart(@memory, @store)
       and are_same_blocks(@memory, @store, old @memory, old @store)
     invariant are_same_cubes(@memory, @store, old @memory, old @store)
@@ -212,19 +275,57 @@ pub fn Storage.move_out_beyond(edit self, radius: F64) {
 // Brings back the stored blocks whose centers are within `radius` cubes of the robot. The nearest
 // come first, so that none is brought back only to make way for another.
 pub fn Storage.bring_back_within(edit self, radius: F64) {
+  claim @keeps_dues_of(old self)
+  claim every key: Address {
+    if @has(key) and @distance_to(key) <= ranking.limit_for(radius) { @has_its_due(key) }
+  }
+
+  claim every key: Address {
+    if @is_in_memory(key) and not (old self).is_in_memory(key) {
+      @distance_to(key) <= ranking.limit_for(radius)
+    }
+  }
+
   claim @has_same_cubes_as(old self) and @has_same_blocks_as(old self)
 
   limit = ranking.limit_for(radius)
-  var wanted = @store.keys_where(key => @ranking.is_within(key, limit))
-  wanted.sort_by_int(key => @ranking.distance_to(key))
+  wanted = @stored_within(limit)
   for i, key in wanted {
+    invariant @keeps_dues_of(old self)
+    invariant every j in 0..i { @has_its_due(wanted[j]) }
+    invariant every block: Address {
+      if @memory.has(block) { (old @memory).has(block) or @distance_to(block) <= limit }
+    }
+
     invariant @has_same_cubes_as(old self) and @has_same_blocks_as(old self)
     invariant every j in i..wanted.size { @store.has(wanted[j]) }
 
     if wanted.get(i + 8) is some(later) { @prefetch_key(later) }
     if wanted.get(i + 3) is some(soon) { @store.prefetch_block(soon) }
-    if @bring_in(key, may_be_stored: true) is none { break }
+    if @bring_in(key, may_be_stored: true) is none {
+      prove every j in i..wanted.size { @has_its_due(wanted[j]) }
+      break
+    }
   }
+}
+
+// Lists the stored blocks that are within a distance of the robot, from the nearest.
+fn Storage.stored_within(self, limit: Int) -> List<Address> {
+  claim every key in result { @store.has(key) and @distance_to(key) <= limit }
+  claim every key: Address {
+    if @store.has(key) and @distance_to(key) <= limit { result.has(key) }
+  }
+
+  claim every j in 0..result.size {
+    every i in 0..j {
+      result[i] != result[j] and @distance_to(result[i]) <= @distance_to(result[j])
+    }
+  }
+
+  var keys = @store.keys_where(key => @ranking.is_within(key, limit))
+  prove every key in keys { @store.has(key) and @distance_to(key) <= limit }
+  keys.sort_by_int(key => @ranking.distance_to(key))
+  keys
 }
 
 // Visits every layer that has an observed cube, and some that don't, in no particular order. Each
@@ -240,6 +341,8 @@ pub inline fn Storage.each_layer(self, visit: fn(Address, [Packed])) {
 }
 
 pub fn Storage.usage(self) -> Usage {
+  claim result.blocks_in_memory <= @max_blocks
+
   Usage {
     blocks_in_memory: @memory.size(),
     blocks_in_store: @store.size(),
@@ -263,6 +366,10 @@ fn Storage.bring_in(edit self, key: Address, may_be_stored: Bool) -> Slot? {
   }
 
   claim identical(@presence, old @presence)
+  claim @has_its_due(key) and @keeps_dues_of(old self)
+  claim every other: Address {
+    if other != key and @memory.has(other) { (old @memory).has(other) }
+  }
 
   if @memory.size() >= @max_blocks and not @move_out_farthest(@ranking.distance_to(key)) {
     return none
@@ -283,8 +390,20 @@ fn Storage.bring_in(edit self, key: Address, may_be_stored: Bool) -> Slot? {
 // Returns false if no block is beyond the limit.
 fn Storage.move_out_farthest(edit self, limit: Int) -> Bool {
   claim @has_same_cubes_as(old self) and @has_same_blocks_as(old self)
+  claim @robot() == (old self).robot() and @max_blocks == old @max_blocks
+  claim @memory.size() == (old @memory).size() - Int(result)
   claim every key: Address {
-    if @memory.has(key) { (old @memory).has(key) }
+    if @memory.has(key) {
+      (old @memory).has(key) and (result or @distance_to(key) <= limit)
+    } else if (old @memory).has(key) {
+      result and @distance_to(key) > limit and every kept: Address {
+        if @memory.has(kept) { @distance_to(kept) <= @distance_to(key) }
+      }
+    }
+  }
+
+  claim if result {
+    any key: Address { (old @memory).has(key) and not @memory.has(key) }
   }
 
   key = @ranking.take_farthest_beyond(limit) else return false
@@ -297,6 +416,9 @@ fn Storage.move_out_farthest(edit self, limit: Int) -> Bool {
 // It takes the storage's parts, since they disagree with the ranking until it has returned.
 fn move_out(key: Address, edit memory: Pool, edit store: Store, edit window: Window) {
   proved require are_apart(memory, store)
+  claim (old memory).has(key)
+    and memory.size() == (old memory).size() - 1
+    and memory.slot_count() == (old memory).slot_count()
   claim are_apart(memory, store) and are_same_blocks(memory, store, old memory, old store)
   claim are_same_cubes(memory, store, old memory, old store)
   claim every other: Int {
