@@ -11,11 +11,11 @@ import vectors { Vec3, vec3 }
 import cpu/simd512
 
 import ./core/cast { Probe }
-import ./core/cube { Cube, Packed, full_level, has_weight, level_of, weight_of }
+import ./core/cube { Cube, Packed, full_level, has_weight, is_well_formed, level_of, weight_of }
 import ./core/fan { fans_of }
 import ./core/fusion { Fusion }
 import ./core/grid {
-  Address, Cell, block_key, block_side, cubes_per_layer, index_in_block, is_in_reach,
+  Address, Cell, CubeIndex, block_key, block_side, cubes_per_layer, index_in_block, is_in_reach,
 }
 import ./core/ranking { Spot, limit_for }
 import ./core/ray { has_direction, unit }
@@ -87,6 +87,9 @@ pub type SeabedMap {
   fusion: Fusion,
 }
   claim @blocks.max_blocks == @settings.max_blocks
+  claim every key: Address {
+    every index: CubeIndex { is_well_formed(@blocks.cube(key, index)) }
+  }
   // No call moves a block out while a farther one stays in memory.
   claim every method { @sent_farthest_out(old self) }
 
@@ -103,6 +106,10 @@ pub fn SeabedMap.new(settings: Settings = Settings {}) -> SeabedMap {
 pub fn SeabedMap.fuse(edit self, position: Point, readings: [Reading]) fails Refused {
   claim if fails { identical(self, old self) }
   claim if succeeds { @has_robot_at(position) }
+  claim every address: Address {
+    if (old self).is_observed(address) { @is_observed(address) }
+  }
+
   claim @sent_out_only_if_full(old self)
 
   origin = @locate(position)
@@ -280,6 +287,10 @@ spec fn SeabedMap.has_same_contents_as(self, before: SeabedMap) -> Bool {
     and @blocks.has_same_cubes_as(before.blocks)
     and identical(@settings, before.settings)
     and identical(@relief, before.relief)
+}
+
+spec fn SeabedMap.is_observed(self, address: Address) -> Bool {
+  has_weight(@blocks.cube_at(address))
 }
 
 spec fn SeabedMap.has_robot_at(self, position: Point) -> Bool {

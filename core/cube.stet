@@ -18,9 +18,20 @@ pub inline fn Cube.is_observed(self) -> Bool { @weight > 0 }
 // Adding this to a level makes it positive.
 pub const lift = full_level + 1
 
+pub type Lifted = u16 where it > 0
+
 // A cube in one word, with its weight in the high half and its lifted level in the low half. It's 0
 // until it's observed.
 pub type Packed = u32
+
+// No reading gives a level below -full_level, so only an unobserved cube's low half is 0. SeabedMap
+// claims this of every cube in a map.
+pub spec fn is_well_formed(packed: Packed) -> Bool { (packed > 0xffff) == (packed & 0xffff > 0) }
+
+// Whatever readings a cube is given, it stays well formed, and stays observed if it was.
+pub spec fn may_follow(before: Packed, after: Packed) -> Bool {
+  after == before or not is_well_formed(before) or (is_well_formed(after) and after > 0xffff)
+}
 
 pub inline fn Cube.pack(self) -> Packed {
   claim Cube.unpack(result) == self
@@ -69,9 +80,10 @@ pub const light_weights = 1024
 
 // Blends a lifted level of weight 1 into a light cube, just as `blend` would if there were no cap
 // on its weight. It multiplies instead of dividing, and never takes the word apart.
-pub inline fn blend_lightly(packed: Packed, lifted: u16) -> Packed {
+pub inline fn blend_lightly(packed: Packed, lifted: Lifted) -> Packed {
   require weight_of(packed) < light_weights
-  claim lifted == 0 or result == Cube.unpack(packed).blend(Int(lifted) - lift, 1, 65_535).pack()
+  claim result == Cube.unpack(packed).blend(Int(lifted) - lift, 1, 65_535).pack()
+  claim may_follow(packed, result)
 
   weight = weight_of(packed)
   proof scaling_divides(weight, Int(packed & 0xffff), lifted)
@@ -83,14 +95,17 @@ pub inline fn blend_lightly(packed: Packed, lifted: u16) -> Packed {
 
 const share_bits = 30
 
+type LightWeight = Int where 0 <= it < light_weights
 type Scale = Int where 0 <= it <= 1 << share_bits
 type Offset = Int where 0 <= it <= 1 << (share_bits + 18)
 
-fn scale_for(weight: Size) -> Int { (1 << share_bits) / (weight + 1) }
+fn scale_for(weight: LightWeight) -> Int { (1 << share_bits) / (weight + 1) }
 
 // The terms put back the weight that was subtracted with the level, add 1 to it, round to the
 // nearest level, and make up for the fraction that the scale has lost.
-fn offset_for(weight: Size) -> Int {
+fn offset_for(weight: LightWeight) -> Int {
+  claim never panics
+
   weight * 65_536 * scale_for(weight) + (65_536 << share_bits) + (1 << (share_bits - 1)) + 65_536
 }
 
@@ -154,13 +169,15 @@ pub inline fn surface_between(from: Cube, to: Cube, touching: Level) -> F64? {
 // A ray can only stop beside a cube that's behind a surface or touching one. The subtraction wraps
 // for an unobserved cube, which leaves it out.
 pub inline fn is_solid(packed: Packed, touching: Level) -> Bool {
+  claim if is_well_formed(packed) {
+    result == (has_weight(packed) and level_of(packed) <= touching)
+  }
+
   Int((packed -% 1) & 0xffff) < lift + touching
 }
 
 pub proof fn a_surface_is_beside_a_solid_cube(from: Packed, to: Packed, touching: Level) {
-  // No reading gives a level below -full_level, so only an unobserved cube's low half is 0.
-  require touching >= 0, weight_of(from) == 0 or (from & 0xffff) > 0
-  require weight_of(to) == 0 or (to & 0xffff) > 0
+  require touching >= 0, is_well_formed(from), is_well_formed(to)
   claim if surface_between(Cube.unpack(from), Cube.unpack(to), touching) is not none {
     is_solid(from, touching) or is_solid(to, touching)
   }

@@ -4,9 +4,11 @@
 import vectors { Vec3 }
 import cpu/simd512
 
-import ./cube { Cube, Level, Packed, Weight, blend_lightly, light_weights, lift, weight_of }
+import ./cube {
+  Cube, Level, Packed, Weight, blend_lightly, light_weights, lift, may_follow, weight_of,
+}
 import ./fan { Fan, Lane, all_lanes, lanes }
-import ./grid { Cell, block_key, index_in_block }
+import ./grid { Address, Cell, CubeIndex, block_key, index_in_block }
 import ./pool
 import ./ramp { Ramp }
 import ./ray { Walk, time_at }
@@ -22,18 +24,18 @@ pub fn Fusion.new(band: Size, max_weight: Weight) -> Fusion {
 }
 
 pub simd fn Fusion.fuse(edit self, edit storage: Storage, origin: Vec3<F64>, fans: [Fan]) {
-  claim storage.keeps_dues_of(old storage)
+  claim is_fused_from(storage, old storage)
 
   simd512.enable()
   for fan in fans {
-    invariant storage.keeps_dues_of(old storage)
+    invariant is_fused_from(storage, old storage)
 
     if fan.count > 1 and can_trace(fan) and storage.window.cover(fan.band_box) {
       count = trace(fan, origin, @band, storage.window.corner(), edit @steps)
       @blend_traced(edit storage, fan, count)
     } else {
       for lane in 0..fan.count {
-        invariant storage.keeps_dues_of(old storage)
+        invariant is_fused_from(storage, old storage)
 
         @walk_beam(edit storage, origin, fan, lane)
       }
@@ -43,12 +45,12 @@ pub simd fn Fusion.fuse(edit self, edit storage: Storage, origin: Vec3<F64>, fan
 
 // Blends in the first `count` steps of each beam.
 inline fn Fusion.blend_traced(edit self, edit storage: Storage, fan: Fan, count: Size) {
-  claim storage.keeps_dues_of(old storage)
+  claim is_fused_from(storage, old storage)
 
   limit = if all_lanes(k => fan.weight[k] == 1) { min(@max_weight, light_weights) } else { 0 }
   var next = 0, is_located = false
   while next < fan.count {
-    invariant storage.keeps_dues_of(old storage)
+    invariant is_fused_from(storage, old storage)
 
     if not is_located { storage.window.locate(fan.band_box, edit @steps[..count]) }
     edit cubes = storage.cubes()
@@ -72,9 +74,14 @@ fn blend_light_beams(
 ) -> (Lane, Size)? {
   require fewest_steps <= count <= steps.size, steps.size >= 16
   require end <= lanes, limit <= light_weights
+  claim are_blended_from(cubes, old cubes)
 
   for lane in first..end {
+    invariant are_blended_from(cubes, old cubes)
+
     done = count_while(count, i => {
+      invariant are_blended_from(cubes, old cubes)
+
       at = steps[i].at[lane]
       if at >= cubes.size or weight_of(cubes[at]) >= limit { return false }
       cubes[at] = blend_lightly(cubes[at], steps[i].level[lane])
@@ -121,11 +128,14 @@ fn Fusion.finish_beam(
   lane: Lane,
   weight: Weight,
 ) -> Bool {
-  claim storage.keeps_dues_of(old storage)
+  claim is_fused_from(storage, old storage)
 
   var done = 0, has_changed = false
   edit cubes = storage.cubes()
+  spec before = cubes
   for step in steps {
+    invariant are_blended_from(cubes, before)
+
     if step.at[lane] >= cubes.size { break }
     edit cube = cubes[step.at[lane]]
     cube = @blend(cube, Int(step.level[lane]) - lift, weight)
@@ -134,12 +144,12 @@ fn Fusion.finish_beam(
 
   // Opening one block can move another out, so from here on each is looked up by its key.
   while done < steps.size and steps[done].place[lane] != nowhere {
-    invariant storage.keeps_dues_of(old storage)
+    invariant is_fused_from(storage, old storage)
 
     pane = pane_of(steps[done].place[lane])
     home = storage.open(storage.window.key_of(pane))
     for step in steps[done..] {
-      invariant storage.keeps_dues_of(old storage)
+      invariant is_fused_from(storage, old storage)
 
       place = step.place[lane]
       if place == nowhere or pane_of(place) != pane { break }
@@ -162,19 +172,19 @@ fn Fusion.finish_beam(
 
 // Walks one beam and blends it in, without the window.
 fn Fusion.walk_beam(self, edit storage: Storage, origin: Vec3<F64>, fan: Fan, lane: Lane) {
-  claim storage.keeps_dues_of(old storage)
+  claim is_fused_from(storage, old storage)
 
   (direction, range) = (fan.direction(lane), fan.range[lane])
   var walk = Walk(origin, direction).skipped_to(time_at(max(range - @band, 0.0)))
   var ramp = Ramp(Cell.at(walk.address).center(), origin + direction * range, direction, @band)
   end = time_at(range + @band)
   while walk.entered < end {
-    invariant storage.keeps_dues_of(old storage)
+    invariant is_fused_from(storage, old storage)
 
     key = block_key(walk.address)
     home = storage.open(key)
     while walk.entered < end and block_key(walk.address) == key {
-      invariant storage.keeps_dues_of(old storage)
+      invariant is_fused_from(storage, old storage)
 
       level = ramp.level()
       storage.update(
@@ -188,5 +198,20 @@ fn Fusion.walk_beam(self, edit storage: Storage, origin: Vec3<F64>, fan: Fan, la
 }
 
 inline fn Fusion.blend(self, cube: Packed, level: Level, weight: Weight) -> Packed {
+  claim may_follow(cube, result)
+
   Cube.unpack(cube).blend(level, weight, @max_weight).pack()
+}
+
+spec fn are_blended_from(cubes: [Packed], before: [Packed]) -> Bool {
+  cubes.size == before.size and every i in 0..cubes.size { may_follow(before[i], cubes[i]) }
+}
+
+// What any amount of fusing keeps to, whichever cubes it reaches.
+spec fn is_fused_from(storage: Storage, before: Storage) -> Bool {
+  storage.keeps_dues_of(before) and every key: Address {
+    every index: CubeIndex {
+      may_follow(before.cube(key, index), storage.cube(key, index))
+    }
+  }
 }

@@ -5,7 +5,7 @@
 // are held in floats here, since vectors can divide and compare those on every processor.
 import vectors { Vec3, vec3 }
 
-import ./cube { full_level, lift }
+import ./cube { Lifted, full_level, lift }
 import ./fan { Fan, Floats, all_lanes, greater, lanes, lesser, small }
 import ./ramp { fraction_bits }
 import ./ray { lead_in, max_period, ticks_per_cube }
@@ -16,7 +16,7 @@ import ./window { Place, nowhere, x_step, y_step, z_step }
 pub data Step {
   at: [u32; lanes] = [0; lanes],
   place: [Place; lanes] = [0; lanes],
-  level: [u16; lanes] = [0; lanes],
+  level: [Lifted; lanes] = [lift; lanes],
 }
 
 // A shorter trace is padded to this many steps, so that blending needn't look for its end before
