@@ -94,6 +94,8 @@ pub type SeabedMap {
   claim every method { @sent_farthest_out(old self) }
 
 pub fn SeabedMap.new(settings: Settings = Settings {}) -> SeabedMap {
+  claim every address: Address { not result.is_observed(address) }
+
   SeabedMap {
     settings,
     blocks: Storage.new(settings.max_blocks),
@@ -126,6 +128,11 @@ pub fn SeabedMap.fuse(edit self, position: Point, readings: [Reading]) fails Ref
 
 // Returns what the cube around a point holds, or none if that's unknown.
 pub fn SeabedMap.sample(self, point: Point) -> Sample? {
+  spec cube = @address_of(point)
+
+  claim (result is not none) == (cube is some(address) and @is_observed(address))
+  claim if result is some(sample) and cube is some(address) { @holds(address, sample) }
+
   address = try @address_of(point)
   home = try @blocks.find(block_key(address))
   @sample_of(Cube.unpack(@blocks.get(home, index_in_block(address))))
@@ -195,6 +202,11 @@ pub fn SeabedMap.bring_back_within(edit self, position: Point, radius: F64) fail
 
 // Returns where the block around a point is kept, or none if there's no such block.
 pub fn SeabedMap.residence(self, point: Point) -> Residence? {
+  claim (result == :memory)
+    == (@address_of(point) is some(address) and @blocks.is_in_memory(block_key(address)))
+  claim (result is not none)
+    == (@address_of(point) is some(address) and @blocks.has(block_key(address)))
+
   @blocks.find(block_key(try @address_of(point)))?.residence
 }
 
@@ -205,6 +217,10 @@ pub fn SeabedMap.usage(self) -> Usage {
 }
 
 fn SeabedMap.address_of(self, point: Point) -> Address? {
+  spec at = point / @settings.cube_size
+
+  claim if result is some(address) { Cell.at(address).has(at) } else { not grid.has_cell(at) }
+
   in_cubes = point / @settings.cube_size
   if grid.has_cell(in_cubes) { Cell.around(in_cubes).address() } else { none }
 }
@@ -291,6 +307,14 @@ spec fn SeabedMap.has_same_contents_as(self, before: SeabedMap) -> Bool {
 
 spec fn SeabedMap.is_observed(self, address: Address) -> Bool {
   has_weight(@blocks.cube_at(address))
+}
+
+// Whether a cube is observed, and has this sample's weight and distance.
+spec fn SeabedMap.holds(self, address: Address, sample: Sample) -> Bool {
+  cube = @blocks.cube_at(address)
+  has_weight(cube)
+    and sample.weight == weight_of(cube)
+    and identical(sample.distance, @distance_of(level_of(cube)))
 }
 
 spec fn SeabedMap.has_robot_at(self, position: Point) -> Bool {

@@ -68,16 +68,26 @@ pub inline fn has_cell(point: Vec3<F64>) -> Bool {
 }
 
 pub inline fn coordinate_of(position: F64) -> Coordinate {
+  claim F64(result) == position.floor()
+
   position.floor().to_int(-bias, bias - 1) else panic("positions are checked where they come in")
 }
 
 pub inline fn Cell.around(point: Vec3<F64>) -> Cell {
+  claim result.has(point)
+
   Cell { x: coordinate_of(point.x), y: coordinate_of(point.y), z: coordinate_of(point.z) }
+}
+
+pub spec fn Cell.has(self, point: Vec3<F64>) -> Bool {
+  F64(@x) == point.x.floor() and F64(@y) == point.y.floor() and F64(@z) == point.z.floor()
 }
 
 pub inline fn Cell.center(self) -> Vec3<F64> { vec3(F64(@x) + 0.5, F64(@y) + 0.5, F64(@z) + 0.5) }
 
 pub inline fn Cell.address(self) -> Address {
+  claim Cell.at(result) == self
+
   (@x + bias) * x_stride + (@y + bias) * y_stride + (@z + bias) * z_stride
 }
 
