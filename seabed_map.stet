@@ -15,7 +15,8 @@ import ./core/cube { Cube, Packed, full_level, has_weight, is_well_formed, level
 import ./core/fan { fans_of }
 import ./core/fusion { Fusion }
 import ./core/grid {
-  Address, Cell, CubeIndex, block_key, block_side, cubes_per_layer, index_in_block, is_in_reach,
+  Address, Cell, CubeIndex, LayerNumber, address_in_block, block_key, block_side, cubes_per_layer,
+  index_in_block, is_in_reach, middle_of,
 }
 import ./core/ranking { Spot, limit_for }
 import ./core/ray { has_direction, unit }
@@ -160,8 +161,10 @@ pub fn SeabedMap.cast_ray(
 
 // Visits the center of every observed cube, in no particular order.
 pub simd fn SeabedMap.each_sample(self, visit: fn(Point, Sample)) {
+  claim before SeabedMap.report(_, address, center, sample, _) { @exports(address, center, sample) }
+
   simd512.enable()
-  @blocks.each_layer((address, layer) => @each_sample_in(address, layer, visit))
+  @blocks.each_layer((key, z, layer) => @each_sample_in(key, z, layer, visit))
 }
 
 // Moves to the store every block whose center is more than `radius` from the robot's position.
@@ -247,23 +250,33 @@ fn SeabedMap.flaw_in(self, origin: Point, reading: Reading) -> Flaw? {
   if is_in_reach(echo) { none } else { :out_of_reach }
 }
 
-// `address` is that of the layer's lowest cube.
 inline fn SeabedMap.each_sample_in(
   self,
-  address: Address,
+  key: Address,
+  z: LayerNumber,
   layer: [Packed],
   visit: fn(Point, Sample),
 ) {
   require layer.size == cubes_per_layer
+  claim before SeabedMap.report(_, address, center, sample, _) {
+    if @blocks.has_layer(key, z, layer) { @exports(address, center, sample) }
+  }
 
   var observed = masks.bitmask_x64(k => has_weight(layer[k]))
   if observed == 0 { return }
 
-  (first, size) = (Cell.at(address).center(), @settings.cube_size)
+  (corner, size) = (Cell.at(key), @settings.cube_size)
+  height = middle_of(corner.z + z) * size
   var distances = [0.0; cubes_per_layer], xs = [0.0; block_side], ys = [0.0; block_side]
   for k in 0..cubes_per_layer { distances[k] = @distance_of(level_of(layer[k])) }
   for k in 0..block_side {
-    (xs[k], ys[k]) = ((first.x + F64(k)) * size, (first.y + F64(k)) * size)
+    (xs[k], ys[k]) = (middle_of(corner.x + k) * size, middle_of(corner.y + k) * size)
+  }
+
+  prove every k in 0..cubes_per_layer { identical(distances[k], @distance_of(level_of(layer[k]))) }
+  prove every k in 0..block_side {
+    identical(xs[k], middle_of(corner.x + k) * size)
+      and identical(ys[k], middle_of(corner.y + k) * size)
   }
 
   // Most layers are full, and a plain loop lets the compiler vectorize `visit` too.
@@ -271,18 +284,49 @@ inline fn SeabedMap.each_sample_in(
     for y in 0..block_side {
       for x in 0..block_side {
         k = y * block_side + x
+        prove (observed >> k) & 1 == 1
+        prove has_weight(layer[k])
         sample = Sample { distance: distances[k], weight: weight_of(layer[k]) }
-        visit(vec3(xs[x], ys[y], first.z * size), sample)
+        proof if grid.is_key(key) { grid.cubes_are_in_order(key, z, k) }
+        @report(
+          proof_only(address_in_block(key, z * cubes_per_layer + k)),
+          vec3(xs[x], ys[y], height),
+          sample,
+          visit,
+        )
       }
     }
   } else {
     while observed != 0 {
+      invariant every k in 0..cubes_per_layer {
+        if (observed >> k) & 1 == 1 { has_weight(layer[k]) }
+      }
+
       k = masks.first_set_bit(observed)
+      prove has_weight(layer[k])
       observed = masks.clear_first_set_bit(observed)
       sample = Sample { distance: distances[k], weight: weight_of(layer[k]) }
-      visit(vec3(xs[k % block_side], ys[k / block_side], first.z * size), sample)
+      proof if grid.is_key(key) { grid.cubes_are_in_order(key, z, k) }
+      @report(
+        proof_only(address_in_block(key, z * cubes_per_layer + k)),
+        vec3(xs[k % block_side], ys[k / block_side], height),
+        sample,
+        visit,
+      )
     }
   }
+}
+
+// An export has to call `visit` through this, which only takes an observed cube's center and
+// values.
+inline fn SeabedMap.report(
+  self,
+  _address: ProofOnly<Address>,
+  center: Point,
+  sample: Sample,
+  visit: fn(Point, Sample),
+) {
+  visit(center, sample)
 }
 
 fn SeabedMap.sample_of(self, cube: Cube) -> Sample? {
@@ -315,6 +359,10 @@ spec fn SeabedMap.holds(self, address: Address, sample: Sample) -> Bool {
   has_weight(cube)
     and sample.weight == weight_of(cube)
     and identical(sample.distance, @distance_of(level_of(cube)))
+}
+
+spec fn SeabedMap.exports(self, address: Address, center: Point, sample: Sample) -> Bool {
+  @holds(address, sample) and identical(center, Cell.at(address).center() * @settings.cube_size)
 }
 
 spec fn SeabedMap.has_robot_at(self, position: Point) -> Bool {

@@ -83,7 +83,9 @@ pub spec fn Cell.has(self, point: Vec3<F64>) -> Bool {
   F64(@x) == point.x.floor() and F64(@y) == point.y.floor() and F64(@z) == point.z.floor()
 }
 
-pub inline fn Cell.center(self) -> Vec3<F64> { vec3(F64(@x) + 0.5, F64(@y) + 0.5, F64(@z) + 0.5) }
+pub inline fn middle_of(coordinate: Int) -> F64 { F64(coordinate) + 0.5 }
+
+pub inline fn Cell.center(self) -> Vec3<F64> { vec3(middle_of(@x), middle_of(@y), middle_of(@z)) }
 
 pub inline fn Cell.address(self) -> Address {
   claim Cell.at(result) == self
@@ -109,6 +111,8 @@ pub inline fn Cell.at(address: Address) -> Cell {
 
 pub inline fn block_key(address: Address) -> Address { address & ~bits_within_block }
 
+pub spec fn is_key(address: Address) -> Bool { block_key(address) == address }
+
 pub type CubeIndex = Int where 0 <= it < cubes_per_block
 
 // Returns where a cube is kept in its block.
@@ -127,6 +131,20 @@ pub inline fn address_in_block(key: Address, index: CubeIndex) -> Address {
     | (index & 0o7)
     | ((index & 0o70) << (axis_bits - 3))
     | ((index & 0o700) << (2 * axis_bits - 6))
+}
+
+// A block's cubes go by rows within a layer.
+pub proof fn cubes_are_in_order(key: Address, z: LayerNumber, k: Int) {
+  require is_key(key), 0 <= k < cubes_per_layer
+
+  spec address = address_in_block(key, z * cubes_per_layer + k)
+  spec cell = Cell.at(address)
+  spec corner = Cell.at(key)
+
+  claim block_key(address) == key and index_in_block(address) == z * cubes_per_layer + k
+  claim cell.x == corner.x + k % block_side
+    and cell.y == corner.y + k / block_side
+    and cell.z == corner.z + z
 }
 
 // A cell can be recovered from its block's key and its index there, so no two share a place.

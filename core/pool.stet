@@ -128,7 +128,19 @@ pub fn Pool.remove(edit self, key: Address) -> Slot? {
   slot
 }
 
-// Visits the blocks in no particular order.
-pub inline fn Pool.each(self, visit: fn(Address, [Packed])) {
-  @table.each((key, slot) => visit(key, @block(slot)))
+// Returns a layer of the block that has this key and slot.
+inline fn Pool.layer(self, _key: Address, slot: Slot, z: LayerNumber) -> [Packed] {
+  claim result.size == cubes_per_layer
+  claim if @slot_of(_key) == slot {
+    every k in 0..cubes_per_layer { result[k] == @cube(_key, z * cubes_per_layer + k) }
+  }
+
+  @block(slot)[z * cubes_per_layer..][..cubes_per_layer]
+}
+
+// Visits the layers in no particular order, each with its block's key.
+pub inline fn Pool.each_layer(self, visit: fn(Address, LayerNumber, [Packed])) {
+  @table.each((key, slot) => {
+    for z in 0..block_side { visit(key, z, @layer(key, slot, z)) }
+  })
 }

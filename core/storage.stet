@@ -4,7 +4,7 @@ import vectors { Vec3 }
 
 import ./cube { Packed }
 import ./grid {
-  Address, CubeIndex, LayerNumber, block_key, block_side, cubes_per_layer, index_in_block, z_stride,
+  Address, CubeIndex, LayerNumber, block_key, cubes_per_layer, index_in_block, is_key,
 }
 import ./pool { Pool }
 import ./presence { Presence }
@@ -42,7 +42,7 @@ pub type Storage {
 }
   claim are_apart(@memory, @store)
   claim every key: Address {
-    if @memory.has(key) or @store.has(key) { @presence.may_have(key) }
+    if @memory.has(key) or @store.has(key) { is_key(key) and @presence.may_have(key) }
   }
   // The ranking has exactly the blocks that are in memory.
   claim every key: Address { @ranking.count(key) == Int(@memory.has(key)) }
@@ -63,6 +63,12 @@ pub spec fn Storage.cube(self, key: Address, index: CubeIndex) -> Packed {
 
 pub spec fn Storage.cube_at(self, address: Address) -> Packed {
   @cube(block_key(address), index_in_block(address))
+}
+
+pub spec fn Storage.has_layer(self, key: Address, z: LayerNumber, cubes: [Packed]) -> Bool {
+  is_key(key)
+    and cubes.size == cubes_per_layer
+    and every k in 0..cubes_per_layer { cubes[k] == @cube(key, z * cubes_per_layer + k) }
 }
 
 pub spec fn Storage.has_same_cubes_as(self, before: Storage) -> Bool {
@@ -134,6 +140,7 @@ pub inline fn Storage.find(self, key: Address) -> Home? {
 // Finds a block to change, which is made if it's new. It's in memory, unless that's full of blocks
 // that are at least as near to the robot.
 pub inline fn Storage.open(edit self, key: Address) -> Home {
+  proved require is_key(key)
   claim @has_its_due(key) and @keeps_dues_of(old self)
   claim @home_of(key) == result and @has_same_cubes_as(old self)
   claim every other: Address { @has(other) == (other == key or (old self).has(other)) }
@@ -329,14 +336,9 @@ fn Storage.stored_within(self, limit: Int) -> List<Address> {
 }
 
 // Visits every layer that has an observed cube, and some that don't, in no particular order. Each
-// comes with the address of its lowest cube.
-pub inline fn Storage.each_layer(self, visit: fn(Address, [Packed])) {
-  @memory.each((key, block) => {
-    for z in 0..block_side {
-      visit(key + z * z_stride, block[z * cubes_per_layer..][..cubes_per_layer])
-    }
-  })
-
+// comes with its block's key.
+pub inline fn Storage.each_layer(self, visit: fn(Address, LayerNumber, [Packed])) {
+  @memory.each_layer(visit)
   @store.each_layer(visit)
 }
 
@@ -355,7 +357,8 @@ pub fn Storage.usage(self) -> Usage {
 // Gives a slot to a block that isn't in memory, and fills it from the store if the block is there.
 // Returns none if memory is full, and no block in it is farther than this one.
 fn Storage.bring_in(edit self, key: Address, may_be_stored: Bool) -> Slot? {
-  proved require not @memory.has(key), @presence.may_have(key), may_be_stored or not @store.has(key)
+  proved require is_key(key), not @memory.has(key)
+  proved require @presence.may_have(key), may_be_stored or not @store.has(key)
   claim result == @memory.slot_of(key) and @has_same_cubes_as(old self)
   claim every other: Address {
     @has(other) == ((old self).has(other) or (other == key and result is not none))

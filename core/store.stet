@@ -340,18 +340,26 @@ inline fn Store.free_layer(edit self, record: Record, z: LayerNumber) {
   }
 }
 
-// Visits the layers that aren't blank, in no particular order, with the address of each one's
-// lowest cube.
-pub inline fn Store.each_layer(self, visit: fn(Address, [Packed])) {
+// Visits the layers that aren't blank, in no particular order, each with its block's key.
+pub inline fn Store.each_layer(self, visit: fn(Address, LayerNumber, [Packed])) {
   var layer = [Packed(0); cubes_per_layer]
   for slot, record in @records {
     for z in 0..block_side {
       if slot + 3 < @records.size { @prefetch_layer(Slot(slot + 3), z) }
       if record.is_blank(z) { continue }
-      @copy_layer(record, z, edit layer)
-      visit(record.key + z * grid.z_stride, layer)
+      @read_layer(slot, z, edit layer)
+      visit(record.key, z, layer)
     }
   }
+}
+
+inline fn Store.read_layer(self, slot: Size, z: LayerNumber, edit cubes: [Packed]) {
+  require slot < @records.size, cubes.size == cubes_per_layer
+  claim every k in 0..cubes_per_layer {
+    cubes[k] == @cube(@records[slot].key, z * cubes_per_layer + k)
+  }
+
+  @copy_layer(@records[slot], z, edit cubes)
 }
 
 inline fn Store.copy_layer(self, record: Record, z: LayerNumber, edit cubes: [Packed]) {

@@ -3,7 +3,7 @@
 import vectors { Vec3, vec3 }
 
 import ./fan { lanes }
-import ./grid { Address, Cell, CellBox, block_side, cubes_per_block }
+import ./grid { Address, Cell, CellBox, block_side, cubes_per_block, is_key }
 import ./trace { Step }
 
 // A cube's coordinates from the window's corner, in 9, 9 and 7 bits.
@@ -40,6 +40,7 @@ const patch_span = 3 + 3 * 64 + 3 * 4096
 // `ends` has where each pane's block ends among the memory's cubes, or 0 if that isn't known.
 // `noted` lists the panes that may not be 0.
 pub type Window { corner: [i32; 3], ends: List<u32>, noted: List<Pane> }
+  claim every axis in 0..3 { @corner[axis] % block_side == 0 }
 
 pub fn Window.new() -> Window {
   Window { corner: [0, 0, 0], ends: List.filled(panes + patch_span, u32(0)), noted: [] }
@@ -61,6 +62,8 @@ inline fn Window.covers(self, box: CellBox, axis: Int) -> Bool {
 fn Window.slide_over(edit self, box: CellBox) -> Bool {
   var corner = @corner
   for axis in 0..3 {
+    invariant every other in 0..3 { corner[other] % block_side == 0 }
+
     if @covers(box, axis) { continue }
     lowest = (Int(box.high[axis]) + 1).round_up(block_side) - sides[axis]
     highest = Int(box.low[axis]).round_down(block_side)
@@ -128,6 +131,8 @@ inline fn cube_at(place: Place, end: u32, lane: Int) -> u32 {
 }
 
 pub inline fn Window.key_of(self, pane: Pane) -> Address {
+  claim is_key(result)
+
   Cell {
     x: @corner[0] + block_side * Int(pane & 63),
     y: @corner[1] + block_side * Int((pane >> 6) & 63),
