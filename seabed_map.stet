@@ -147,12 +147,18 @@ pub fn SeabedMap.cast_ray(
   direction: Point,
   max_range: F64 = F64.infinity(),
 ) -> Sighting fails Refused {
+  claim if succeeds and result is :surface(distance) {
+    distance <= max_range and any found: F64 {
+      @probe(position / @settings.cube_size, direction).meets_surface(@blocks, found)
+        and identical(distance, found * @settings.cube_size)
+    }
+  }
+
   origin = @locate(position)
   if not has_direction(direction) { fail Refused { flaw: :bad_direction } }
   if not max_range > 0.0 { fail Refused { flaw: :bad_range } }
 
-  touching = full_level.ceil_div(2 * @settings.band)
-  probe = Probe { origin, direction: unit(direction), touching }
+  probe = @probe(origin, direction)
   found =
     probe.first_surface(@blocks, @relief, max_range / @settings.cube_size) else return :unknown
   distance = found * @settings.cube_size
@@ -217,6 +223,10 @@ pub fn SeabedMap.usage(self) -> Usage {
   claim result.blocks_in_memory <= @settings.max_blocks
 
   @blocks.usage()
+}
+
+inline fn SeabedMap.probe(self, origin: Point, direction: Point) -> Probe {
+  Probe { origin, direction: unit(direction), touching: full_level.ceil_div(2 * @settings.band) }
 }
 
 fn SeabedMap.address_of(self, point: Point) -> Address? {

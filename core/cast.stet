@@ -2,9 +2,11 @@
 // through the open water that's left, and cube by cube where there's a block. Lengths are in cubes.
 import vectors { Vec3, vec3 }
 
-import ./cube { Cube, Level, Packed, is_solid, surface_between }
+import ./cube { Cube, Level, Packed, has_weight, is_solid, surface_between }
 import ./fan { cells_between, greater, lesser }
-import ./grid { Address, Cell, CubeIndex, block_key, index_in_block, layer_in_block, rough_address }
+import ./grid {
+  Address, Cell, CubeIndex, are_neighbors, block_key, index_in_block, layer_in_block, rough_address,
+}
 import ./ray { Walk, lead_in, time_at }
 import ./relief { Relief, finest_width }
 import ./storage { Storage }
@@ -16,8 +18,22 @@ const short = 16.0
 // The direction's length is 1. `touching` is the level of a cube that's half a cube from a surface.
 pub data Probe { origin: Vec3<F64>, direction: Vec3<F64>, touching: Level }
 
+// Whether the distance is that of a surface between an observed cube and a neighbor, going by what
+// the storage holds for them.
+pub spec fn Probe.meets_surface(self, storage: Storage, distance: F64) -> Bool {
+  any from: Address {
+    any to: Address {
+      has_weight(storage.cube_at(from))
+        and are_neighbors(from, to)
+        and identical(@surface_from(visit_to(storage, from), visit_to(storage, to)), some(distance))
+    }
+  }
+}
+
 // The surface that it finds may be a little beyond `range`.
 pub inline fn Probe.first_surface(self, storage: Storage, relief: Relief, range: F64) -> F64? {
+  claim if result is some(distance) { @meets_surface(storage, distance) }
+
   pace = vec3(pace_of(@direction.x), pace_of(@direction.y), pace_of(@direction.z))
   whole = Stretch { near: -lead_in, far: range + 1.0 }.inside(relief.bounds, @origin, pace)
   if whole.is_empty() { none } else { @search(storage, relief, whole, pace.z) }
@@ -26,6 +42,8 @@ pub inline fn Probe.first_surface(self, storage: Storage, relief: Relief, range:
 // Takes the ray a stretch at a time. A stretch grows while there's nothing in it, and shrinks while
 // finer tiles could rule out more. Each time that even the finest can't, it walks twice as far.
 fn Probe.search(self, storage: Storage, relief: Relief, whole: Stretch, pace_z: F64) -> F64? {
+  claim if result is some(distance) { @meets_surface(storage, distance) }
+
   sideways = greater(@direction.x.abs(), @direction.y.abs())
   var near = whole.near, length = whole.length(), stride = 2.0 * F64(finest_width)
   while near < whole.far {
@@ -58,32 +76,34 @@ inline fn Probe.clip(self, relief: Relief, stretch: Stretch, pace_z: F64) -> Str
 
 // Looks for a surface at each face that the ray crosses within a stretch.
 fn Probe.walk(self, storage: Storage, stretch: Stretch, pace_z: F64) -> F64? {
+  claim if result is some(distance) { @meets_surface(storage, distance) }
+
   @prefetch(storage, stretch.near, lesser(pace_z.abs(), 2.0))
   end = time_at(stretch.far)
   var walk = Walk(@origin, @direction).skipped_to(time_at(stretch.near))
   var last = Visit { address: walk.address, cube: 0 }
-  var home = storage.find(block_key(walk.address))
   loop {
-    if home is some(found) {
-      distance = if found.residence == :memory {
-        block = storage.block_in_memory(found.slot)
-        @cross_block(edit walk, edit last, end, index => block[index])
+    invariant walk.is_by_cubes() and last.leads_to(walk.address, storage)
+
+    if storage.find(block_key(walk.address)) is some(home) {
+      distance = if home.residence == :memory {
+        block = storage.block_in_memory(home.slot)
+        @cross_block(storage, edit walk, edit last, end, index => block[index])
       } else {
-        @cross_block(edit walk, edit last, end, index => storage.get(found, index))
+        @cross_block(storage, edit walk, edit last, end, index => storage.get(home, index))
       }
 
       if distance is not none or walk.entered >= end { return distance }
-      home = storage.find(block_key(walk.address))
     } else {
       next = Visit { address: walk.address, cube: 0 }
       if @surface_from(last, next) is some(distance) { return distance }
       last = copy next
 
       var blocks = walk.by_blocks()
-      while home is none {
+      loop {
         blocks.step()
         if blocks.entered >= end { return none }
-        if storage.may_have(blocks.address) { home = storage.find(blocks.address) }
+        if storage.may_have(blocks.address) and storage.find(blocks.address) is not none { break }
       }
 
       walk = walk.crossed_to(blocks.entered)
@@ -94,13 +114,31 @@ fn Probe.walk(self, storage: Storage, stretch: Stretch, pace_z: F64) -> F64? {
 // Walks on until it finds a surface, leaves its block or comes to the end.
 inline fn Probe.cross_block(
   self,
+  _storage: Storage,
   edit walk: Walk,
   edit last: Visit,
   end: Int,
   cube_at: fn(CubeIndex) -> Packed,
 ) -> F64? {
+  spec is_sound = (old walk).is_by_cubes()
+    and (old last).leads_to((old walk).address, _storage)
+    and every index: CubeIndex {
+      cube_at(index) == _storage.cube(block_key((old walk).address), index)
+    }
+
+  claim if is_sound {
+    if result is some(distance) {
+      @meets_surface(_storage, distance)
+    } else {
+      walk.is_by_cubes() and last.leads_to(walk.address, _storage)
+    }
+  }
+
   key = block_key(walk.address)
   loop {
+    invariant block_key(walk.address) == key
+    invariant if is_sound { walk.is_by_cubes() and last.leads_to(walk.address, _storage) }
+
     next = Visit { address: walk.address, cube: cube_at(index_in_block(walk.address)) }
     if is_solid(last.cube, @touching) | is_solid(next.cube, @touching) {
       if @surface_from(last, next) is some(distance) { return distance }
@@ -133,8 +171,19 @@ inline fn Probe.prefetch(self, storage: Storage, near: F64, spacing: F64) {
 
 data Visit { address: Address, cube: Packed }
 
+spec fn visit_to(storage: Storage, address: Address) -> Visit {
+  Visit { address, cube: storage.cube_at(address) }
+}
+
+// A walk only carries an observed cube as far as its neighbor, and never across a gap.
+spec fn Visit.leads_to(self, next: Address, storage: Storage) -> Bool {
+  @cube == 0 or (@cube == storage.cube_at(@address) and are_neighbors(@address, next))
+}
+
 // Returns the distance to a surface between two cubes in a row, unless it's behind the origin.
 inline fn Probe.surface_from(self, last: Visit, next: Visit) -> F64? {
+  claim if result is some(distance) { has_weight(last.cube) and distance >= 0.0 }
+
   fraction = try surface_between(Cube.unpack(last.cube), Cube.unpack(next.cube), @touching)
   point = Cell.at(last.address).center().mix(Cell.at(next.address).center(), fraction)
   distance = (point - @origin).dot(@direction)

@@ -155,6 +155,7 @@ pub inline fn surface_between(from: Cube, to: Cube, touching: Level) -> F64? {
     and (to.weight == 0 or Int(to.level).abs() > Int(from.level).abs())
 
   claim (result is not none) == (from.weight > 0 and (changes_sign or is_closest))
+  claim if result is some(fraction) { 0.0 <= fraction <= 1.0 }
 
   if not from.is_observed() { return none }
   (here, next) = (Int(from.level), Int(to.level))

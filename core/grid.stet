@@ -55,6 +55,12 @@ pub const x_stride = 1
 pub const y_stride = 1 << axis_bits
 pub const z_stride = 1 << (2 * axis_bits)
 
+// Whether two cubes share a face.
+pub spec fn are_neighbors(a: Address, b: Address) -> Bool {
+  step = (a - b).abs()
+  step == x_stride or step == y_stride or step == z_stride
+}
+
 const bits_within_block = (block_side - 1) * (x_stride + y_stride + z_stride)
 
 // This is false for a NaN.

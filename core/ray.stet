@@ -6,7 +6,9 @@
 // through a corner. With floats, a query could step around the cubes that a reading had filled.
 import vectors { Vec3 }
 
-import ./grid { Address, Cell, block_key, block_side, coordinate_of, x_stride, y_stride, z_stride }
+import ./grid {
+  Address, Cell, are_neighbors, block_key, block_side, coordinate_of, x_stride, y_stride, z_stride,
+}
 
 pub const ticks_per_cube = 4_294_967_296.0
 
@@ -84,8 +86,19 @@ pub type Walk {
   pub readonly entered: Int,
 }
 
+// No two of its crossings tie, and each moves it by one cube.
+pub spec fn Walk.is_by_cubes(self) -> Bool {
+  @x.is_by_cubes(x_stride, 0) and @y.is_by_cubes(y_stride, 1) and @z.is_by_cubes(z_stride, 2)
+}
+
+spec fn Axis.is_by_cubes(self, stride: Int, tag: Int) -> Bool {
+  @next.floor_mod(4) == tag and @period.floor_mod(4) == 0 and @stride.abs() == stride
+}
+
 // Returns a walk by cubes, at time 0. The direction's length is 1.
 pub inline fn Walk.new(origin: Vec3<F64>, direction: Vec3<F64>) -> Walk {
+  claim result.is_by_cubes()
+
   start = origin - direction * lead_in
   Walk {
     x: Axis.new(start.x, direction.x, x_stride, 0),
@@ -98,6 +111,8 @@ pub inline fn Walk.new(origin: Vec3<F64>, direction: Vec3<F64>) -> Walk {
 
 // Returns the walk as it will be once it has made every crossing before `time`.
 pub inline fn Walk.skipped_to(self, time: Int) -> Walk {
+  claim if @is_by_cubes() { result.is_by_cubes() }
+
   var x = @x, y = @y, z = @z
   address = @address + x.skip_to(time) + y.skip_to(time) + z.skip_to(time)
   Walk { x, y, z, address, entered: time }
@@ -105,6 +120,8 @@ pub inline fn Walk.skipped_to(self, time: Int) -> Walk {
 
 // Returns the walk as it will be just after the crossing at `time`.
 pub inline fn Walk.crossed_to(self, time: Int) -> Walk {
+  claim if @is_by_cubes() { result.is_by_cubes() }
+
   Walk { ..@skipped_to(time + 1), entered: time }
 }
 
@@ -122,6 +139,8 @@ pub inline fn Walk.by_blocks(self) -> Walk {
 
 // Moves to a neighbor that shares a face, and returns the axis that it moved along.
 pub inline fn Walk.step(edit self) -> ignorable Tag {
+  claim if (old self).is_by_cubes() { @is_by_cubes() and are_neighbors(old @address, @address) }
+
   time = min(@x.next, min(@y.next, @z.next))
   @address += @x.cross_at(time) + @y.cross_at(time) + @z.cross_at(time)
   @entered = time
