@@ -2,7 +2,7 @@
 // through the open water that's left, and cube by cube where there's a block. Lengths are in cubes.
 import vectors { Vec3, vec3 }
 
-import ./cube { Cube, Level, Packed, has_weight, is_solid, surface_between }
+import ./cube { Cube, Level, Packed, has_weight, is_solid, is_well_formed, surface_between }
 import ./fan { cells_between, greater, lesser }
 import ./grid {
   Address, Cell, CubeIndex, are_neighbors, block_key, index_in_block, layer_in_block, rough_address,
@@ -42,11 +42,17 @@ pub inline fn Probe.first_surface(self, storage: Storage, relief: Relief, range:
 // Takes the ray a stretch at a time. A stretch grows while there's nothing in it, and shrinks while
 // finer tiles could rule out more. Each time that even the finest can't, it walks twice as far.
 fn Probe.search(self, storage: Storage, relief: Relief, whole: Stretch, pace_z: F64) -> F64? {
+  // It leaves no gap, either before the stretch in which it finds a surface or before it gives up.
+  claim before Probe.walk(_, _, stretch, _) { is_searched(whole.near, stretch.near) }
+  claim if result is none { is_searched(whole.near, whole.far) }
   claim if result is some(distance) { @meets_surface(storage, distance) }
 
   sideways = greater(@direction.x.abs(), @direction.y.abs())
   var near = whole.near, length = whole.length(), stride = 2.0 * F64(finest_width)
   while near < whole.far {
+    invariant is_searched(whole.near, near)
+    invariant whole.near.is_nan() or not near.is_nan()
+
     tried = Stretch { near, far: lesser(near + length, whole.far) }
     var left = @clip(relief, tried, pace_z)
     if left.length() <= short {
@@ -64,6 +70,19 @@ fn Probe.search(self, storage: Storage, relief: Relief, whole: Stretch, pace_z: 
   }
 
   none
+}
+
+// Whether each distance in a range has been walked with no surface found, or ruled out by the
+// relief.
+spec fn is_searched(near: F64, far: F64) -> Bool {
+  every distance: F64 {
+    if near <= distance and distance < far {
+      (any Probe.walk(_, _, walked, _) returned found { found is none and walked.has(distance) })
+        or any Probe.clip(_, _, tried, _) returned left {
+          tried.has(distance) and not left.has(distance)
+        }
+    }
+  }
 }
 
 // Narrows a stretch to where it's at a height that could stop it.
@@ -140,10 +159,7 @@ inline fn Probe.cross_block(
     invariant if is_sound { walk.is_by_cubes() and last.leads_to(walk.address, _storage) }
 
     next = Visit { address: walk.address, cube: cube_at(index_in_block(walk.address)) }
-    if is_solid(last.cube, @touching) | is_solid(next.cube, @touching) {
-      if @surface_from(last, next) is some(distance) { return distance }
-    }
-
+    if @surface_if_solid(last, next) is some(distance) { return distance }
     last = next
     walk.step()
     if walk.entered >= end or block_key(walk.address) != key { return none }
@@ -178,6 +194,20 @@ spec fn visit_to(storage: Storage, address: Address) -> Visit {
 // A walk only carries an observed cube as far as its neighbor, and never across a gap.
 spec fn Visit.leads_to(self, next: Address, storage: Storage) -> Bool {
   @cube == 0 or (@cube == storage.cube_at(@address) and are_neighbors(@address, next))
+}
+
+// Most cubes can be ruled out without taking them apart.
+inline fn Probe.surface_if_solid(self, last: Visit, next: Visit) -> F64? {
+  claim result is none or identical(result, @surface_from(last, next))
+  claim if @touching >= 0 and is_well_formed(last.cube) and is_well_formed(next.cube) {
+    identical(result, @surface_from(last, next))
+  }
+
+  if is_solid(last.cube, @touching) | is_solid(next.cube, @touching) {
+    @surface_from(last, next)
+  } else {
+    none
+  }
 }
 
 // Returns the distance to a surface between two cubes in a row, unless it's behind the origin.

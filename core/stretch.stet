@@ -12,6 +12,8 @@ pub inline fn Stretch.length(self) -> F64 { @far - @near }
 
 pub inline fn Stretch.is_empty(self) -> Bool { @near > @far }
 
+pub spec fn Stretch.has(self, distance: F64) -> Bool { @near <= distance and distance < @far }
+
 // Returns how far a ray goes for each cube that it moves along an axis. One that hardly moves, or
 // doesn't at all, gets a pace that's far beyond the map but still finite.
 pub inline fn pace_of(speed: F64) -> F64 {
