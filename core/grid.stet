@@ -29,6 +29,10 @@ pub data Cell { x: Coordinate, y: Coordinate, z: Coordinate }
 // The cells from `low` to `high` on each axis, including both.
 pub data CellBox { low: [i32; 3], high: [i32; 3] }
 
+pub spec fn CellBox.has(self, x: i32, y: i32, z: i32) -> Bool {
+  @low[0] <= x <= @high[0] and @low[1] <= y <= @high[1] and @low[2] <= z <= @high[2]
+}
+
 pub const no_cells = CellBox { low: [i32.max_value(); 3], high: [i32.min_value(); 3] }
 
 pub inline fn CellBox.join(self, other: CellBox) -> CellBox {
