@@ -9,7 +9,6 @@ import ./cube {
 }
 import ./fan { Fan, Lane, all_lanes, lanes }
 import ./grid { Address, Cell, CubeIndex, block_key, index_in_block }
-import ./pool
 import ./ramp { Ramp }
 import ./ray { Walk, time_at }
 import ./storage { Storage }
@@ -30,8 +29,8 @@ pub simd fn Fusion.fuse(edit self, edit storage: Storage, origin: Vec3<F64>, fan
   for fan in fans {
     invariant is_fused_from(storage, old storage)
 
-    if fan.count > 1 and can_trace(fan) and storage.window.cover(fan.band_box) {
-      count = trace(fan, origin, @band, storage.window.corner(), edit @steps)
+    if fan.count > 1 and can_trace(fan) and storage.cover(fan.band_box) {
+      count = trace(fan, origin, @band, storage.window.corner_point(), edit @steps)
       @blend_traced(edit storage, fan, count)
     } else {
       for lane in 0..fan.count {
@@ -147,7 +146,7 @@ fn Fusion.finish_beam(
     invariant is_fused_from(storage, old storage)
 
     pane = pane_of(steps[done].place[lane])
-    home = storage.open(storage.window.key_of(pane))
+    home = storage.open_pane(pane)
     for step in steps[done..] {
       invariant is_fused_from(storage, old storage)
 
@@ -161,10 +160,7 @@ fn Fusion.finish_beam(
       done += 1
     }
 
-    if home.residence == :memory {
-      storage.window.note(pane, pool.start_of(home.slot))
-      has_changed = true
-    }
+    if home.residence == :memory { has_changed = true }
   }
 
   has_changed

@@ -4,14 +4,14 @@ import vectors { Vec3 }
 
 import ./cube { Packed }
 import ./grid {
-  Address, CubeIndex, LayerNumber, block_key, cubes_per_layer, index_in_block, is_key,
+  Address, CellBox, CubeIndex, LayerNumber, block_key, cubes_per_layer, index_in_block, is_key,
 }
 import ./pool { Pool }
 import ./presence { Presence }
 import ./ranking { Ranking, Spot }
 import ./store { Store }
 import ./table { Slot }
-import ./window { Window }
+import ./window { Pane, Window }
 
 pub type Residence = memory | store
 
@@ -28,14 +28,13 @@ pub data Usage {
   store_updates: Int,
 }
 
-// `window` has some of the blocks that are in `memory`.
 pub type Storage {
   pub readonly max_blocks: Size,
   memory: Pool,
   ranking: Ranking,
   store: Store,
   presence: Presence,
-  pub window: Window = Window.new(),
+  pub readonly window: Window = Window.new(),
   moved_out: Int = 0,
   brought_back: Int = 0,
   store_updates: Int = 0,
@@ -44,6 +43,7 @@ pub type Storage {
   claim every key: Address {
     if @memory.has(key) or @store.has(key) { is_key(key) and @presence.may_have(key) }
   }
+  claim points_into(@window, @memory)
   // The ranking has exactly the blocks that are in memory.
   claim every key: Address { @ranking.count(key) == Int(@memory.has(key)) }
   // Memory never has more blocks than it was given room for, nor more slots.
@@ -208,6 +208,18 @@ pub inline fn Storage.update(
   }
 }
 
+// Slides the window over a box. Returns false if the box is too large.
+pub inline fn Storage.cover(edit self, box: CellBox) -> Bool { @window.cover(box) }
+
+// Opens the block that's under a pane, and has the window remember it if it's in memory.
+pub inline fn Storage.open_pane(edit self, pane: Pane) -> Home {
+  claim @keeps_dues_of(old self) and @has_same_cubes_as(old self)
+
+  home = @open(@window.key_of(pane))
+  if home.residence == :memory { @window.note(pane, pool.start_of(home.slot)) }
+  home
+}
+
 // Returns the memory's cubes, as far as the window can point.
 pub inline fn Storage.cubes(self) -> edit [Packed] { @memory.first_cubes(window.max_cubes) }
 
@@ -244,6 +256,7 @@ pub fn Storage.move_out_beyond(edit self, radius: F64) {
 
     invariant are_apart(@memory, @store)
       and are_same_blocks(@memory, @store, old @memory, old @store)
+    invariant points_into(@window, @memory)
     invariant are_same_cubes(@memory, @store, old @memory, old @store)
 
     @memory.prefetch_key(key)
@@ -271,6 +284,7 @@ pub fn Storage.move_out_beyond(edit self, radius: F64) {
 
     invariant are_apart(@memory, @store)
       and are_same_blocks(@memory, @store, old @memory, old @store)
+    invariant points_into(@window, @memory)
     invariant are_same_cubes(@memory, @store, old @memory, old @store)
 
     move_out(found[i], edit @memory, edit @store, edit @window)
@@ -418,7 +432,8 @@ fn Storage.move_out_farthest(edit self, limit: Int) -> Bool {
 // This is the only way for a block to leave memory, and it's only for one that the ranking gave up.
 // It takes the storage's parts, since they disagree with the ranking until it has returned.
 fn move_out(key: Address, edit memory: Pool, edit store: Store, edit window: Window) {
-  proved require are_apart(memory, store)
+  proved require are_apart(memory, store), points_into(window, memory)
+  claim points_into(window, memory)
   claim (old memory).has(key)
     and memory.size() == (old memory).size() - 1
     and memory.slot_count() == (old memory).slot_count()
@@ -431,6 +446,17 @@ fn move_out(key: Address, edit memory: Pool, edit store: Store, edit window: Win
   slot = memory.remove(key) else panic("a ranked block is in memory")
   store.add(key, memory.block(slot))
   window.forget(key)
+}
+
+// The window never sends a reading to a slot that its block has left.
+spec fn points_into(window: Window, memory: Pool) -> Bool {
+  every pane: Pane {
+    every key: Address {
+      if window.ends[pane] != 0 and window.is_over(pane, key) {
+        memory.slot_of(key) is some(slot) and window.ends[pane] == pool.start_of(Int(slot) + 1)
+      }
+    }
+  }
 }
 
 spec fn are_apart(memory: Pool, store: Store) -> Bool {

@@ -39,19 +39,38 @@ const patch_span = 3 + 3 * 64 + 3 * 4096
 
 // `ends` has where each pane's block ends among the memory's cubes, or 0 if that isn't known.
 // `noted` lists the panes that may not be 0.
-pub type Window { corner: [i32; 3], ends: List<u32>, noted: List<Pane> }
+pub type Window { pub readonly corner: [i32; 3], pub readonly ends: List<u32>, noted: List<Pane> }
   claim every axis in 0..3 { @corner[axis] % block_side == 0 }
+  claim @ends.size == panes + patch_span
+  claim every pane: Pane { @ends[pane] == 0 or @noted.has(pane) }
+
+pub spec fn Window.is_over(self, pane: Pane, key: Address) -> Bool {
+  cell = Cell.at(key)
+  cell.x == @corner[0] + block_side * Int(pane & 63)
+    and cell.y == @corner[1] + block_side * Int((pane >> 6) & 63)
+    and cell.z == @corner[2] + block_side * Int(pane >> 12)
+}
+
+pub spec fn Window.knows_no_more_than(self, before: Window) -> Bool {
+  every pane: Pane {
+    @ends[pane] == 0 or (@corner == before.corner and @ends[pane] == before.ends[pane])
+  }
+}
 
 pub fn Window.new() -> Window {
+  claim every pane: Pane { result.ends[pane] == 0 }
+
   Window { corner: [0, 0, 0], ends: List.filled(panes + patch_span, u32(0)), noted: [] }
 }
 
-pub inline fn Window.corner(self) -> Vec3<F64> {
+pub inline fn Window.corner_point(self) -> Vec3<F64> {
   vec3(F64(@corner[0]), F64(@corner[1]), F64(@corner[2]))
 }
 
 // Slides the window over a box, if it isn't there already. Returns false if the box is too large.
 pub inline fn Window.cover(edit self, box: CellBox) -> Bool {
+  claim @knows_no_more_than(old self)
+
   (@covers(box, 0) and @covers(box, 1) and @covers(box, 2)) or @slide_over(box)
 }
 
@@ -80,6 +99,8 @@ fn Window.slide_over(edit self, box: CellBox) -> Bool {
 }
 
 fn Window.forget_all(edit self) {
+  claim @corner == old @corner and every pane: Pane { @ends[pane] == 0 }
+
   for pane in @noted { @ends[pane] = 0 }
   @noted.clear()
 }
@@ -131,7 +152,7 @@ inline fn cube_at(place: Place, end: u32, lane: Int) -> u32 {
 }
 
 pub inline fn Window.key_of(self, pane: Pane) -> Address {
-  claim is_key(result)
+  claim is_key(result) and every key: Address { @is_over(pane, key) == (key == result) }
 
   Cell {
     x: @corner[0] + block_side * Int(pane & 63),
@@ -142,6 +163,13 @@ pub inline fn Window.key_of(self, pane: Pane) -> Address {
 
 // `start` is where the pane's block is among the memory's cubes.
 pub fn Window.note(edit self, pane: Pane, start: Size) {
+  claim @corner == old @corner
+  claim every other: Pane {
+    @ends[other] == 0
+      or @ends[other] == (old @ends)[other]
+      or (other == pane and @ends[pane] == start + cubes_per_block)
+  }
+
   if start + cubes_per_block > max_cubes or @ends[pane] != 0 { return }
 
   // A pane is listed again each time that its block comes back.
@@ -152,6 +180,11 @@ pub fn Window.note(edit self, pane: Pane, start: Size) {
 
 // Call this when a block leaves memory.
 pub fn Window.forget(edit self, key: Address) {
+  claim @knows_no_more_than(old self)
+  claim every pane: Pane {
+    if @is_over(pane, key) { @ends[pane] == 0 }
+  }
+
   cell = Cell.at(key)
   (x, y, z) = (cell.x - @corner[0], cell.y - @corner[1], cell.z - @corner[2])
   if 0 <= x < sides[0] and 0 <= y < sides[1] and 0 <= z < sides[2] {
