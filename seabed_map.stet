@@ -147,6 +147,7 @@ pub fn SeabedMap.cast_ray(
   direction: Point,
   max_range: F64 = F64.infinity(),
 ) -> Sighting fails Refused {
+  claim succeeds == (@can_reach(position) and has_direction(direction) and max_range > 0.0)
   claim if succeeds and result is :surface(distance) {
     distance <= max_range and any found: F64 {
       @probe(position / @settings.cube_size, direction).meets_surface(@blocks, found)
@@ -175,6 +176,7 @@ pub simd fn SeabedMap.each_sample(self, visit: fn(Point, Sample)) {
 
 // Moves to the store every block whose center is more than `radius` from the robot's position.
 pub fn SeabedMap.move_out_beyond(edit self, position: Point, radius: F64) fails Refused {
+  claim succeeds == (@can_reach(position) and radius > 0.0)
   claim if fails { identical(self, old self) }
   claim if succeeds {
     @has_robot_at(position) and every key: Address {
@@ -193,6 +195,7 @@ pub fn SeabedMap.move_out_beyond(edit self, position: Point, radius: F64) fails 
 // Brings back the blocks whose centers are within `radius` of the robot's position. If they don't
 // all fit, memory ends up with the nearest. It looks at every stored block's key.
 pub fn SeabedMap.bring_back_within(edit self, position: Point, radius: F64) fails Refused {
+  claim succeeds == (@can_reach(position) and radius > 0.0)
   claim if fails { identical(self, old self) }
   claim if succeeds {
     @has_robot_at(position) and every key: Address {
@@ -373,6 +376,10 @@ spec fn SeabedMap.holds(self, address: Address, sample: Sample) -> Bool {
 
 spec fn SeabedMap.exports(self, address: Address, center: Point, sample: Sample) -> Bool {
   @holds(address, sample) and identical(center, Cell.at(address).center() * @settings.cube_size)
+}
+
+spec fn SeabedMap.can_reach(self, position: Point) -> Bool {
+  is_in_reach(position / @settings.cube_size)
 }
 
 spec fn SeabedMap.has_robot_at(self, position: Point) -> Bool {

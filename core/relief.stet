@@ -25,6 +25,7 @@ pub spec fn Heights.has_height(self, z: i32) -> Bool { @low <= z <= @high }
 
 // The finest tier is a square of `1 << top` tiles a side, and tier `top` is one tile.
 type Tier = Int where 0 <= it <= 16
+type Tiers = Int where 0 <= it <= 17
 
 // `tiles` has the tiers in order, from the coarsest. `bounds` is around every box that was added.
 pub type Relief { top: Tier, tiles: List<Heights>, pub readonly bounds: CellBox = no_cells }
@@ -43,7 +44,11 @@ pub fn Relief.new(room: Size) -> Relief {
 }
 
 // How many tiles there are in the coarsest few tiers.
-inline fn tiles_above(tiers: Int) -> Size { 0x5555_5555_5555 & ((1 << (2 * tiers)) - 1) }
+inline fn tiles_above(tiers: Tiers) -> Size {
+  claim never panics
+
+  0x5555_5555_5555 & ((1 << (2 * tiers)) - 1)
+}
 
 inline fn index_of(top: Tier, tier: Tier, x: i32, y: i32) -> Size {
   claim tier > top or result == place_of(top, tier, x, y)

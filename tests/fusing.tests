@@ -78,6 +78,25 @@ test "a ping with one bad reading is refused whole" {
   expect contents(map).is_empty()
 }
 
+test "a bad reading is found in any lane of any fan, and the first is the one that's named" {
+  (bad, flaw) = each(
+    (Reading { direction: origin, range: 1.0 }, Flaw.bad_direction),
+    (Reading { direction: east, range: 0.0 }, Flaw.bad_range),
+    (Reading { direction: east, range: 50_001.0 }, Flaw.out_of_reach),
+  )
+
+  var map = SeabedMap(Settings { max_blocks: 8 })
+  for at in 0..37 {
+    var ping = List.filled(37, Reading { direction: east, range: 2.0 })
+    ping[at] = bad
+    expect map.fuse(origin, ping) fails Refused { flaw, reading: at }
+    ping.push(Reading { direction: east, range: F64.nan() })
+    expect map.fuse(origin, ping) fails Refused { flaw, reading: at }
+  }
+
+  expect contents(map).is_empty()
+}
+
 test "a position that's out of reach is refused, and is unknown" {
   far = vec3(0.0, 0.0, each(-50_001.0, 1e300, F64.infinity(), F64.nan()))
   var map = SeabedMap()
