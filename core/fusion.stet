@@ -131,10 +131,7 @@ fn Fusion.finish_beam(
 
   var done = 0, has_changed = false
   edit cubes = storage.cubes()
-  spec before = cubes
   for step in steps {
-    invariant are_blended_from(cubes, before)
-
     if step.at[lane] >= cubes.size { break }
     edit cube = cubes[step.at[lane]]
     cube = @blend(cube, Int(step.level[lane]) - lift, weight)
@@ -148,8 +145,6 @@ fn Fusion.finish_beam(
     pane = pane_of(steps[done].place[lane])
     home = storage.open_pane(pane)
     for step in steps[done..] {
-      invariant is_fused_from(storage, old storage)
-
       place = step.place[lane]
       if place == nowhere or pane_of(place) != pane { break }
       storage.update(
@@ -180,8 +175,6 @@ fn Fusion.walk_beam(self, edit storage: Storage, origin: Vec3<F64>, fan: Fan, la
     key = block_key(walk.address)
     home = storage.open(key)
     while walk.entered < end and block_key(walk.address) == key {
-      invariant is_fused_from(storage, old storage)
-
       level = ramp.level()
       storage.update(
         home,

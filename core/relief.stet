@@ -106,9 +106,6 @@ pub inline fn Relief.add(edit self, box: CellBox) {
   heights = Heights { low: box.low[2], high: box.high[2] }
   (left, right) = (box.low[0] >> finest_bits, box.high[0] >> finest_bits)
   for row in box.low[1] >> finest_bits..(box.high[1] >> finest_bits) + 1 {
-    invariant @top == old @top
-      and @bounds == (old @bounds).join(box)
-      and have_grown(@tiles, old @tiles)
     invariant every x: i32 {
       every y: i32 {
         if left <= x >> finest_bits <= right and box.low[1] <= y and y >> finest_bits < row {
@@ -147,17 +144,6 @@ inline fn Relief.take_in(edit self, column: i32, row: i32, heights: Heights) {
   }
 
   (first_x, first_y) = (column * finest_width, row * finest_width)
-  prove every x: i32 {
-    every y: i32 {
-      if x >> finest_bits == column and y >> finest_bits == row {
-        place_of(@top, 0, x, y) == place_of(@top, 0, first_x, first_y)
-      }
-    }
-  } by {
-    unfold place_of(@top, 0, x, y)
-    unfold place_of(@top, 0, first_x, first_y)
-  }
-
   if not @tile(0, first_x, first_y).has(heights) { @raise(first_x, first_y, heights) }
 }
 
@@ -166,7 +152,6 @@ fn Relief.raise(edit self, x: i32, y: i32, heights: Heights) {
   claim tile_at(@tiles, @top, 0, x, y).has(heights)
 
   for tier in 0..@top + 1 {
-    invariant have_grown(@tiles, old @tiles)
     invariant every done in 0..tier { tile_at(@tiles, @top, done, x, y).has(heights) }
     invariant every i in tiles_above(@top)..@tiles.size {
       @tiles[i]
@@ -230,6 +215,7 @@ spec fn have_grown(tiles: [Heights], before: [Heights]) -> Bool {
   tiles.size == before.size and every i in 0..tiles.size { tiles[i].has(before[i]) }
 }
 
+// Two cells that share a tile in the finest tier share one in every tier.
 proof fn tiles_nest(top: Tier, tier: Tier, x: i32, y: i32, other_x: i32, other_y: i32) {
   require tier <= top, place_of(top, 0, x, y) == place_of(top, 0, other_x, other_y)
   claim place_of(top, tier, x, y) == place_of(top, tier, other_x, other_y)
@@ -237,8 +223,6 @@ proof fn tiles_nest(top: Tier, tier: Tier, x: i32, y: i32, other_x: i32, other_y
   unfold place_of(top, 0, x, y)
   unfold place_of(top, 0, other_x, other_y)
   unfold place_of(top, tier, x, y)
-  unfold place_of(top, tier, other_x, other_y)
-  cases top
 }
 
 spec fn is_at_a_corner(
@@ -282,14 +266,6 @@ proof fn corners_cover(
   }
 
   prove tier == top
-      or Int(y) >> shift == Int(low_y) >> shift
-      or Int(y) >> shift == Int(high_y) >> shift by {
-    cases tier
-  }
-
-  unfold place_of(top, tier, x, y)
-  unfold place_of(top, tier, low_x, low_y)
-  unfold place_of(top, tier, high_x, low_y)
-  unfold place_of(top, tier, low_x, high_y)
-  unfold place_of(top, tier, high_x, high_y)
+    or Int(y) >> shift == Int(low_y) >> shift
+    or Int(y) >> shift == Int(high_y) >> shift
 }

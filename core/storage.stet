@@ -240,12 +240,11 @@ pub fn Storage.move_out_beyond(edit self, radius: F64) {
   while @ranking.take_farthest_beyond(limit) is some(key) {
     invariant @ranking.robot == old @ranking.robot
       and @memory.slot_count() == (old @memory).slot_count()
+
+    // A block in memory is either ranked or waiting its turn, and none of the moves changes a cube.
+    invariant are_same_cubes(@memory, @store, old @memory, old @store)
     invariant every block: Address {
       @ranking.count(block) + found[moved..].count_of(block) == Int(@memory.has(block))
-    }
-
-    invariant every block: Address {
-      if @memory.has(block) { (old @memory).has(block) }
     }
 
     invariant every block: Address {
@@ -253,11 +252,6 @@ pub fn Storage.move_out_beyond(edit self, radius: F64) {
         @ranking.count(block) == 1
       }
     }
-
-    invariant are_apart(@memory, @store)
-      and are_same_blocks(@memory, @store, old @memory, old @store)
-    invariant points_into(@window, @memory)
-    invariant are_same_cubes(@memory, @store, old @memory, old @store)
 
     @memory.prefetch_key(key)
     @store.prefetch_key(key)
@@ -273,7 +267,6 @@ pub fn Storage.move_out_beyond(edit self, radius: F64) {
   }
 
   for i in moved..found.size {
-    invariant @memory.slot_count() == (old @memory).slot_count()
     invariant every block: Address {
       @ranking.count(block) + found[i..].count_of(block) == Int(@memory.has(block))
     }
@@ -284,7 +277,6 @@ pub fn Storage.move_out_beyond(edit self, radius: F64) {
 
     invariant are_apart(@memory, @store)
       and are_same_blocks(@memory, @store, old @memory, old @store)
-    invariant points_into(@window, @memory)
     invariant are_same_cubes(@memory, @store, old @memory, old @store)
 
     move_out(found[i], edit @memory, edit @store, edit @window)
@@ -312,12 +304,7 @@ pub fn Storage.bring_back_within(edit self, radius: F64) {
   limit = ranking.limit_for(radius)
   wanted = @stored_within(limit)
   for i, key in wanted {
-    invariant @keeps_dues_of(old self)
     invariant every j in 0..i { @has_its_due(wanted[j]) }
-    invariant every block: Address {
-      if @memory.has(block) { (old @memory).has(block) or @distance_to(block) <= limit }
-    }
-
     invariant @has_same_cubes_as(old self) and @has_same_blocks_as(old self)
     invariant every j in i..wanted.size { @store.has(wanted[j]) }
 
@@ -344,7 +331,6 @@ fn Storage.stored_within(self, limit: Int) -> List<Address> {
   }
 
   var keys = @store.keys_where(key => @ranking.is_within(key, limit))
-  prove every key in keys { @store.has(key) and @distance_to(key) <= limit }
   keys.sort_by_int(key => @ranking.distance_to(key))
   keys
 }

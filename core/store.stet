@@ -273,12 +273,7 @@ inline fn bits_of(cubes: [Packed]) -> u32 {
   claim every cube in cubes { cube <= result }
 
   var bits: u32 = 0
-  for k in 0..cubes_per_layer {
-    invariant every j in 0..k { cubes[j] <= bits }
-
-    bits |= cubes[k]
-  }
-
+  for k in 0..cubes_per_layer { bits |= cubes[k] }
   bits
 }
 
@@ -292,13 +287,10 @@ pub simd fn Store.take_out(edit self, key: Address, edit block: [Packed]) -> Boo
 
   simd512.enable()
   record = @remove_record(key) else return false
-  spec removed = self
   for z in 0..block_side {
-    invariant identical(@table, removed.table) and identical(@records, removed.records)
-    invariant identical(@thin.items, removed.thin.items)
-      and identical(@thick.items, removed.thick.items)
-    invariant every y in z..block_side { is_shelved(record, y, @thin, @thick) }
+    // The lower layers have been copied, and the rest are still on their shelves.
     invariant every index in 0..z * cubes_per_layer { block[index] == (old self).cube(key, index) }
+    invariant every y in z..block_side { is_shelved(record, y, @thin, @thick) }
 
     @copy_layer(record, z, edit block[z * cubes_per_layer..][..cubes_per_layer])
     @free_layer(record, z)

@@ -24,11 +24,7 @@ pub fn Table.new(room: Size) -> Table {
   claim result.size == 0 and every key: Int { not result.slots.has(key) }
 
   var capacity = 2
-  while capacity < 2 * room {
-    invariant is_power_of_two(capacity)
-
-    capacity *= 2
-  }
+  while capacity < 2 * room { capacity *= 2 }
 
   Table { entries: List.filled(capacity, vacant), size: 0, slots: proof_only(SpecMap<Int, Slot>()) }
 }
@@ -104,13 +100,13 @@ fn Table.grow(edit self) {
 
   var entries = List.filled(2 * @entries.size, vacant)
   for done, entry in @entries {
-    invariant entries.size == 2 * @entries.size and is_searchable(entries)
-    invariant every i in 0..entries.size {
-      entries[i].key == vacant.key or any j in 0..done { @entries[j] == entries[i] }
-    }
-
+    // The new list has the entries that are done, and no others.
     invariant every j in 0..done {
       @entries[j].key == vacant.key or any i in 0..entries.size { @entries[j] == entries[i] }
+    }
+
+    invariant every i in 0..entries.size {
+      entries[i].key == vacant.key or any j in 0..done { @entries[j] == entries[i] }
     }
 
     if entry.key != vacant.key { entries[search(entries, entry.key)] = entry }
@@ -133,7 +129,6 @@ inline fn search(entries: [Entry], key: Address) -> Int {
 
   var at = hash_below(key, entries.size)
   while entries[at].key != key and entries[at].key != vacant.key {
-    invariant 0 <= at < entries.size
     invariant every i in 0..entries.size {
       if is_between(hash_below(key, entries.size), i, at) {
         entries[i].key != key and entries[i].key != vacant.key
@@ -158,8 +153,6 @@ inline fn close_gap(edit entries: [Entry], first: Size, slots: ProofOnly<SpecMap
   var gap = first, at = wrap(first + 1, size)
   while entries[at].key != vacant.key {
     invariant 0 <= gap < size and 0 <= at < size and entries[gap].key == vacant.key
-    invariant has_no_key_twice(entries)
-    invariant holds(entries, slots)
     invariant is_cut_only_at(entries, gap, at)
 
     // An entry can move only if the gap is on the way from its home to where it is.

@@ -81,8 +81,6 @@ inline fn Window.covers(self, box: CellBox, axis: Int) -> Bool {
 fn Window.slide_over(edit self, box: CellBox) -> Bool {
   var corner = @corner
   for axis in 0..3 {
-    invariant every other in 0..3 { corner[other] % block_side == 0 }
-
     if @covers(box, axis) { continue }
     lowest = (Int(box.high[axis]) + 1).round_up(block_side) - sides[axis]
     highest = Int(box.low[axis]).round_down(block_side)
