@@ -330,8 +330,8 @@ inline fn SeabedMap.each_sample_in(
   }
 }
 
-// An export has to call `visit` through this, which only takes an observed cube's center and
-// values.
+// An export has to call `visit` through this, since a claim can't name a callback's own calls. The
+// address says which cube it's for.
 inline fn SeabedMap.report(
   self,
   _address: ProofOnly<Address>,
