@@ -44,6 +44,16 @@ test "a surface counts right up to both ends of a ray, and not beyond" {
   expect map.cast_ray(east * 2.051, east) == :unknown
 }
 
+test "a slanting ray that starts just in front of a wall doesn't pass through it" {
+  var map = SeabedMap()
+  scan_wall(edit map, origin, 3.045)
+  robot = vec3(3.04, 0.039, 0.01)
+  expect map.sample(robot) is some(water) and water.distance > 0.0
+
+  // The wall is 7 mm away along this ray.
+  expect is_at(map.cast_ray(robot, vec3(1.0, 1.0, 0.0)), 0.007, 0.025)
+}
+
 test "no surface is made up across unobserved space" {
   // One beam's band ends behind its surface, and the next one's begins in the water. The gap
   // between them is one cube, or exactly one block.
