@@ -2,7 +2,9 @@
 // through the open water that's left, and cube by cube where there's a block. Lengths are in cubes.
 import vectors { Vec3, vec3 }
 
-import ./cube { Cube, Level, Packed, has_weight, is_solid, is_well_formed, surface_between }
+import ./cube {
+  Cube, Level, Packed, has_weight, is_solid, is_well_formed, level_of, surface_between,
+}
 import ./fan { cells_between, greater, lesser }
 import ./grid {
   Address, Cell, CubeIndex, are_neighbors, block_key, index_in_block, layer_in_block, rough_address,
@@ -213,6 +215,11 @@ inline fn Probe.surface_if_solid(self, last: Visit, next: Visit) -> F64? {
 // Returns the distance to a surface between two cubes in a row, unless it's behind the origin.
 inline fn Probe.surface_from(self, last: Visit, next: Visit) -> F64? {
   claim if result is some(distance) { has_weight(last.cube) and distance >= 0.0 }
+
+  // No ray goes from the water to behind a surface without stopping, wherever it starts.
+  claim if has_weight(last.cube) and has_weight(next.cube) {
+    if level_of(last.cube) >= 0 and level_of(next.cube) < 0 { result is not none }
+  }
 
   fraction = try surface_between(Cube.unpack(last.cube), Cube.unpack(next.cube), @touching)
   point = Cell.at(last.address).center().mix(Cell.at(next.address).center(), fraction)

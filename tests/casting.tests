@@ -1,4 +1,4 @@
-import random
+import random { Rng }
 import vectors { vec3 }
 
 import seabed_map { Point, Reading, Refused, SeabedMap, Settings, Sighting }
@@ -167,5 +167,80 @@ test "a ray across a lone beam stops at its echo, and at no other cube of it" {
       sighting = map.cast_ray(vec3(F64(x) + 0.5, 0.5 - 9.0 * north, 0.5), vec3(0.0, north, 0.0))
       expect sighting == if x == 20 { :surface(9.0) } else { :unknown }
     }
+  }
+}
+
+fn any_direction(edit rng: Rng) -> Point {
+  raw = vec3(rng.normal(), rng.normal(), rng.normal())
+  raw / raw.length()
+}
+
+// A plane through `point`, whose normal leads into the water. `u` and `v` lie along it.
+data Plane { point: Point, normal: Point, u: Point, v: Point }
+
+fn any_plane(edit rng: Rng) -> Plane {
+  normal = if rng.below(4) == 0 { east } else { any_direction(edit rng) }
+  raw = normal.cross(any_direction(edit rng))
+  u = raw / raw.length()
+  Plane { point: point_within(edit rng, 8.0), normal, u, v: normal.cross(u) }
+}
+
+// The cubes are 1 m wide, and the beams are a third of that apart. They meet the plane at up to 45
+// degrees from its normal.
+fn Plane.scanned(self, edit rng: Rng) -> SeabedMap {
+  var map = SeabedMap(Settings { cube_size: 1.0, max_blocks: 64 })
+  sonar = @point + (@normal + @u * rng.float()) * 100.0
+  map.fuse(sonar, List.filled_by(60 * 60, i => {
+    reading_of(sonar, @point + (@u * F64(i % 60 - 30) + @v * F64(i / 60 - 30)) / 3.0)
+  }))
+
+  map
+}
+
+fn is_behind_a_surface(map: SeabedMap, point: Point) -> Bool {
+  map.sample(point) is some(sample) and sample.distance < 0.0
+}
+
+test "a ray from the water into a flat surface stops at it, however near it starts" (seed: u32) {
+  var rng = random.new(seed)
+  plane = any_plane(edit rng)
+  map = plane.scanned(edit rng)
+  for _ in 0..200 {
+    toward = any_direction(edit rng)
+    direction = if toward.dot(plane.normal) < 0.0 { toward } else { toward * -1.0 }
+    target = plane.point + plane.u * rng.float() + plane.v * rng.float()
+    from = target - direction * ([0.1, 1.0, 5.0][rng.below(3)] * rng.float())
+
+    // A skimming ray may leave the scan before it's a whole cube deep.
+    if direction.dot(plane.normal) > -0.25 { continue }
+
+    // The map can't tell this start from one that's behind the surface.
+    if is_behind_a_surface(map, from) and is_behind_a_surface(map, from - direction) { continue }
+
+    expect map.cast_ray(from, direction) is :surface(distance)
+      and (from + direction * distance - plane.point).dot(plane.normal).abs() < 1.5
+  }
+}
+
+test "a ray that leads away from a flat surface, from two cubes off either side, meets nothing" (
+  seed: u32,
+) {
+  var rng = random.new(seed)
+  plane = any_plane(edit rng)
+  map = plane.scanned(edit rng)
+  for _ in 0..200 {
+    direction = any_direction(edit rng)
+    side = if direction.dot(plane.normal) < 0.0 { -1.0 } else { 1.0 }
+    from = plane.point + plane.normal * (side * (2.0 + rng.float()))
+    expect map.cast_ray(from, direction) == :unknown
+  }
+}
+
+test "a ray that starts in the cube of a lone echo stops, whichever way it goes" (seed: u32) {
+  var map = SeabedMap(Settings { cube_size: 1.0, max_blocks: 8 }), rng = random.new(seed)
+  map.fuse(origin, [Reading { direction: east, range: 20.0 + rng.float() }])
+  for _ in 0..50 {
+    from = vec3(20.0 + rng.float(), rng.float(), rng.float())
+    expect is_at(map.cast_ray(from, any_direction(edit rng)), 0.0, 1.5)
   }
 }
