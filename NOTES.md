@@ -20,6 +20,7 @@
 - A beam doesn't erase what it passes through on its way to the band. The echo of a fish stays until other readings end near it.
 - An average is rounded to 1/32,767 of the band's depth after each reading. So a reading of weight 1 doesn't move a cube of weight 1,000 if they differ by less than 1.5% of that depth (3 mm by default), and a larger `max_weight` widens that in proportion.
 - A ray stops where the sign changes between two observed cubes, from either side. It also stops at the center of a cube that's within half a cube of a surface, if the next cube is unknown or further from it. So a ray that skims a surface, or starts in its cube, can stop there.
+- A ray looks back by one cube's length, and gives 0 if it went from the water to behind a surface there. So one that starts up to a cube and a half behind a surface can still report it.
 - A ray that starts deeper behind a surface, and leads away from it, doesn't report that surface. `sample` gives a negative distance there, within the band.
 - `sample` and `residence` never fail. A point that's far out of reach, or has a NaN, is unknown.
 - A block's distance is from its center to the position in the latest call that changed the map, in 256ths of a cube. Of equally distant blocks in memory, any may leave first, and of those in the store, any may come back first.

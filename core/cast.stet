@@ -212,7 +212,11 @@ inline fn Probe.surface_if_solid(self, last: Visit, next: Visit) -> F64? {
   }
 }
 
-// Returns the distance to a surface between two cubes in a row, unless it's behind the origin.
+// Returns the distance to a surface between two cubes in a row, unless the ray has left it behind.
+//
+// The surface is placed on the line between the cubes' centers, which is off to the side of the
+// ray. So one that's just ahead can seem to be behind the origin. That gives 0 if the ray has yet
+// to leave the first cube, or is heading into the surface.
 inline fn Probe.surface_from(self, last: Visit, next: Visit) -> F64? {
   claim if result is some(distance) { has_weight(last.cube) and distance >= 0.0 }
 
@@ -221,8 +225,13 @@ inline fn Probe.surface_from(self, last: Visit, next: Visit) -> F64? {
     if level_of(last.cube) >= 0 and level_of(next.cube) < 0 { result is not none }
   }
 
-  fraction = try surface_between(Cube.unpack(last.cube), Cube.unpack(next.cube), @touching)
-  point = Cell.at(last.address).center().mix(Cell.at(next.address).center(), fraction)
-  distance = (point - @origin).dot(@direction)
-  if distance >= 0.0 { distance } else { none }
+  (here, ahead) = (Cube.unpack(last.cube), Cube.unpack(next.cube))
+  fraction = try surface_between(here, ahead, @touching)
+  (from, to) = (Cell.at(last.address).center(), Cell.at(next.address).center())
+  distance = (from.mix(to, fraction) - @origin).dot(@direction)
+  if distance >= 0.0 { return distance }
+
+  has_left = (@origin - from).dot(to - from) > 0.5
+  heads_in = here.level >= 0 and ahead.is_observed() and ahead.level < 0
+  if has_left and not heads_in { none } else { 0.0 }
 }

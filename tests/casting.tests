@@ -37,11 +37,14 @@ test "a surface counts right up to both ends of a ray, and not beyond" {
   expect map.cast_ray(origin, east, max_range: wall - 0.001) == :unknown
   expect is_at(map.cast_ray(east * (wall - 0.001), east), 0.001, 1e-4)
 
-  // From just behind the wall, a ray still meets the cube that the wall is in, if its center is
-  // ahead.
-  behind = map.cast_ray(east * (wall + 0.001), east)
-  expect if wall < 2.025 { is_at(behind, 2.025 - wall - 0.001, 1e-9) } else { behind == :unknown }
-  expect map.cast_ray(east * 2.051, east) == :unknown
+  // From just behind the wall, a ray stops at once, until it's a whole cube past the face where the
+  // sign changes. That's at 2.0 for a wall in the front half of its cube, and otherwise at 2.05.
+  face = if wall < 2.025 { 2.0 } else { 2.05 }
+  for start in [wall + 0.001, face + 0.049] {
+    expect map.cast_ray(east * start, east) == :surface(0.0)
+  }
+
+  expect map.cast_ray(east * (face + 0.051), east) == :unknown
 }
 
 test "a slanting ray that starts just in front of a wall doesn't pass through it" {
@@ -64,7 +67,7 @@ test "no surface is made up across unobserved space" {
     Reading { direction: east, range: second + 2.5 },
   ])
 
-  expect is_at(map.cast_ray(east * 6.0, east), second + 2.5 - 6.0, 1e-3)
+  expect is_at(map.cast_ray(east * 7.25, east), second + 2.5 - 7.25, 1e-3)
 }
 
 // Small whole numbers send beams exactly along faces, and through edges and corners.

@@ -34,8 +34,9 @@ pub fn Model.fuse(edit self, position: Point, reading: Reading) {
 }
 
 // Returns the distance to the first place on a ray where the sign changes from one observed cube to
-// its neighbor, or where the ray has come within half a cube of a surface and gets no closer. The
-// model's cubes have to be within 1000 m.
+// its neighbor, or where the ray has come within half a cube of a surface and gets no closer. A
+// place that's behind the start counts as 0 if the ray has yet to leave its cube, or went in from
+// the water within a cube's length before the start. The model's cubes have to be within 1000 m.
 pub fn Model.cast_ray(self, position: Point, direction: Point) -> F64? {
   size = @settings.cube_size
   unit = direction / direction.length()
@@ -47,18 +48,21 @@ pub fn Model.cast_ray(self, position: Point, direction: Point) -> F64? {
   for i, key in along {
     (center, here) = (center_of(key, size), @cubes[key].distance)
     var surface = if here.abs() <= 0.5001 * size { some(center) } else { none }
+    var counts_from = position
     if along.get(i + 1) is some(after)
         and (center_of(after, size) - center).length() < 1.01 * size {
       next = @cubes[after].distance
       if (here < 0.0) != (next < 0.0) {
         surface = center + (center_of(after, size) - center) * (here / (here - next))
+        if next < 0.0 { counts_from = position - unit * size }
       } else if next.abs() <= here.abs() {
         surface = none
       }
     }
 
-    if surface is some(point) and (point - position).dot(unit) >= 0.0 {
-      return (point - position).dot(unit)
+    distance = ((surface else continue) - position).dot(unit)
+    if distance >= 0.0 or passes_through(counts_from, to, center, size) {
+      return max(distance, 0.0)
     }
   }
 

@@ -1,6 +1,6 @@
-// The package as it was before it was tuned, with a Map in place of its blocks. It takes one
-// reading and one cube at a time, and skips nothing. The tuned code has to give the same answers,
-// to the last bit.
+// The package without its tuning, and with a Map in place of its blocks. It takes one reading and
+// one cube at a time, and skips nothing. The tuned code has to give the same answers, to the last
+// bit.
 import vectors { Vec3 }
 
 import seabed_map { Point, Reading, Sample, SeabedMap, Settings, Sighting }
@@ -37,11 +37,17 @@ pub fn PlainMap.cast_ray(self, position: Point, toward: Point, max_range: F64) -
   while walk.entered < time_at(max_range / size + 1.0) {
     from = walk.address
     walk.step()
-    fraction = surface_between(@cube_at(from), @cube_at(walk.address), touching) else continue
-    point = Cell.at(from).center().mix(Cell.at(walk.address).center(), fraction)
-    distance = (point - origin).dot(direction)
+    (here, next) = (@cube_at(from), @cube_at(walk.address))
+    fraction = surface_between(here, next, touching) else continue
+    (center, next_center) = (Cell.at(from).center(), Cell.at(walk.address).center())
+    distance = (center.mix(next_center, fraction) - origin).dot(direction)
     if distance >= 0.0 {
       return if distance * size <= max_range { :surface(distance * size) } else { :unknown }
+    }
+
+    is_before_face = (origin - center).dot(next_center - center) <= 0.5
+    if is_before_face or (next.is_observed() and next.level < 0 <= here.level) {
+      return :surface(0.0)
     }
   }
 
