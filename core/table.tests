@@ -58,3 +58,21 @@ test "the blocks of a floor or a wall are found in about one and a half probes" 
 
   expect probes < 4096 * 16 / 10
 }
+
+// Adds a key, and returns how many entries it had to look at.
+fn add_counting_probes(edit table: Table, key: Address) -> Int {
+  table.add(key, 0)
+  size = table.entries.size
+  1 + ((table.position_for(key) - hash_below(key, size)) & (size - 1))
+}
+
+// That's the order of an export, which a program may fuse into another map.
+test "a floor's blocks are quick to add in the order that a larger table lists them" {
+  var full = Table.new(16_384), growing = Table.new(0), probes = 0
+  for i in 0..16_384 {
+    full.add(Cell { x: 8 * (i % 128), y: 8 * (i / 128), z: 0 }.address(), 0)
+  }
+
+  full.each((key, _) => { probes += add_counting_probes(edit growing, key) })
+  expect probes / 16_384 < 3
+}
