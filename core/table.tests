@@ -76,3 +76,22 @@ test "a floor's blocks are quick to add in the order that a larger table lists t
   full.each((key, _) => { probes += add_counting_probes(edit growing, key) })
   expect probes / 16_384 < 3
 }
+
+test "keys of any shape are quick to add in one table's order, whatever the other's size" (
+  seed: u32,
+) {
+  var rng = random.new(seed)
+  count = rng.between(2000, 4096)
+  (width, depth) = ([1, 7, 64, 4096][rng.below(4)], [1, 16, 4096][rng.below(3)])
+  (corner, spacing) = (8 * rng.between(-9000, 9000), 8 << rng.below(4))
+  var from = Table.new([0, count, 8 * count][rng.below(3)])
+  for i in 0..count {
+    (x, y, z) = (i % width, i / width % depth, i / width / depth)
+    cell = Cell { x: corner + x * spacing, y: corner + y * spacing, z: z * spacing }
+    from.add(cell.address(), 0)
+  }
+
+  var to = Table.new([0, count / 8, count / 2, count][rng.below(4)]), probes = 0
+  from.each((key, _) => { probes += add_counting_probes(edit to, key) })
+  expect probes / count < 3
+}
