@@ -174,11 +174,15 @@ inline fn wrap(at: Int, size: Size) -> Int {
 
 // The keys of a wall or a floor are evenly spaced, and one multiplication would leave some of those
 // shapes in long runs. So the bits are mixed twice.
+//
+// The limit is mixed in too. Otherwise tables of every size would have their keys in the same
+// order, and a small one that was given a large one's keys would get them all at one end.
 pub inline fn hash_below(key: Int, limit: Size) -> Int {
   claim if limit > 0 { 0 <= result < limit }
 
   golden: u64 = 0x9e37_79b9_7f4a_7c15
-  mixed = (u64.wrap(key) *% golden) ^ u64.wrap(key).mul_high(golden)
+  salted = u64.wrap(key) ^ (u64(limit) *% golden)
+  mixed = (salted *% golden) ^ salted.mul_high(golden)
   Int((mixed *% golden).mul_high(u64(limit)))
 }
 
