@@ -36,6 +36,7 @@ test "the block that leaves is the farthest from where the robot is now" {
   expect kept_in(map, :store) == [9]
   ping(edit map, from: -5, at: [-6])
   expect kept_in(map, :store) == [2, 9] and kept_in(map, :memory) == [-6, -4, 1]
+  expect map.usage().moved_out == 2
 }
 
 test "a block that's no nearer than the rest goes straight to the store" {
