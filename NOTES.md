@@ -4,6 +4,13 @@
 - **Is open water "unobserved"?** The spec spends no memory on it, so the map can't tell water that a beam crossed from water that nobody looked at. Both are reported as unknown, and a ray never answers "clear".
 - **Is a surface in the store still "known"?** Here it is. Queries read the store too, since a ray that passed through a stored hull could steer the robot into it.
 - **What if memory is full, and the block that a reading needs is the farthest of all?** Here it counts as the first to leave, so it's updated in the store and no nearer block makes way.
+- **Should a ray stop at a cube that's behind a surface, if it didn't come there from observed water?** Here it doesn't, so a level ray 10 cm under a deck that was scanned from above reports the wall beyond it. Stopping would be safer for steering, but would make up a surface around the back of everything. It also lets a ray through these measured surfaces:
+  - The far edge of one that was only scanned at a grazing angle: up to 1 cube of it at 20 degrees, and 3 at 4 degrees, or more with a deeper band.
+  - One that a slanting ray starts within about 0.4 of a cube of, if both its start and the point a cube's length back are in cubes whose centers are behind the surface.
+- **Should a ray stop at every cube that has an echo in it?** Here the cube's center has to be within half a cube of the echo, along the beam. So about 1 in 75 rays that are aimed across a lone echo miss it. Allowing 0.87 of a cube would stop skimming rays sooner.
+- **Is it a surface where the back of one band meets the front of another?** Here it is, since the sign changes. So a ray between two plates that are 45 cm apart can stop in the water between them. Ignoring so large a jump could lose the side of a step.
+- **Is 16 bits enough for an average?** Here small changes are rounded away, however often they're measured. A cube at its full weight never follows a shift of 3 mm by default, 4 cm with a `band` of 64, or 10 cm with a `max_weight` of 65,535. More bits would take more memory, and the other choice is to refuse such settings.
+- **Should a beam erase what it passes through?** Here it doesn't, so one echo of a fish stops rays for good, even after thousands of beams have gone through it. Erasing would mean walking each beam's whole length.
 
 ## Rules that must always hold
 1. Space that no reading has reached is reported as unknown, and no surface is made up there.
