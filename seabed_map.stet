@@ -56,6 +56,9 @@ pub data Settings {
 // One echo. The direction needn't have a length of 1. Give more weight to a more trusted reading.
 pub data Reading { direction: Point, range: F64, weight: Weight = 1 }
 
+// The full widths of a multibeam sonar's beams, in degrees: within its fan, and out of it.
+pub data BeamWidths { across: F64, along: F64 }
+
 // What a cube holds. The distance is positive in the water, and negative behind the surface.
 pub data Sample { distance: F64, weight: Weight }
 

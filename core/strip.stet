@@ -1,0 +1,88 @@
+// The surface that's measured between two neighboring beams of a swath. It's flat, goes through
+// both echoes, and is square to the plane of the beams. Lengths are in cubes.
+import vectors { Vec3 }
+
+import ../seabed_map { BeamWidths, Reading }
+import ./cube { Level, Weight, full_level }
+import ./grid { Cell }
+import ./ray { unit }
+
+// Two beams that are closer than this many degrees have no plane to speak of.
+const min_angle = 0.001
+
+// Beams that are one width apart are still joined if their directions are a little off.
+const max_angle_in_widths = 1.01
+
+// A larger difference in range is a fish or an edge, and not a slope.
+const max_jump_in_gaps = 4.0
+
+const max_footprint = 256.0
+
+// A center that's this close to a side is on it. Rounding moves one by about a hundredth of this
+// at the edge of the map, and mustn't leave it out of the strips on both sides of a beam.
+const hair = 1e-7
+
+// The four directions have a length of 1.
+pub type Strip {
+  origin: Vec3<F64>,
+  // Each is square to one of the beams, in their plane, and points toward the other.
+  from_first: Vec3<F64>,
+  from_second: Vec3<F64>,
+  // This is square to the plane of the beams.
+  along: Vec3<F64>,
+  // This is square to the strip, and points away from the origin, which is `depth` from its plane.
+  down: Vec3<F64>,
+  depth: F64,
+  // The sine of the most that a line of sight may leave the plane of the beams.
+  spread: F64,
+  band: F64,
+  pub readonly weight: Weight,
+}
+
+// Returns none if the readings aren't joined. They're still in meters, and mustn't have a flaw.
+pub fn Strip.between(
+  first: Reading,
+  second: Reading,
+  widths: BeamWidths,
+  origin: Vec3<F64>,
+  cube_size: F64,
+  band: F64,
+) -> Strip? {
+  (a, b) = (unit(first.direction), unit(second.direction))
+  angle = a.cross(b).length().atan2(a.dot(b))
+  (shorter, longer) = (min(first.range, second.range), max(first.range, second.range))
+  is_joined = min_angle <= angle.to_degrees() <= max_angle_in_widths * widths.across
+    and longer - shorter <= max_jump_in_gaps * shorter * angle
+    and longer / cube_size * max(widths.across, widths.along).to_radians() <= max_footprint
+  if not is_joined { return none }
+
+  // The ratio of the ranges gives the slope, since the echoes may be too close to subtract.
+  along = unit(a.cross(b))
+  down = unit((b * (second.range / first.range) - a).cross(along))
+  Strip {
+    origin,
+    from_first: along.cross(a),
+    from_second: b.cross(along),
+    along,
+    down,
+    depth: down.dot(a) * (first.range / cube_size),
+    spread: (widths.along / 2.0).to_radians().sin(),
+    band,
+    weight: min(first.weight, second.weight),
+  }
+}
+
+// Returns what the strip measures for a cube, or none if it doesn't observe it.
+pub inline fn Strip.level_at(self, cell: Cell) -> Level? {
+  sight = cell.center() - @origin
+  if sight.dot(@from_first) < -hair or sight.dot(@from_second) < -hair { return none }
+
+  // This leaves out a center that's at the sonar too, which has no line of sight.
+  (range, depth) = (sight.length(), sight.dot(@down))
+  if depth <= hair or sight.dot(@along).abs() > range * @spread { return none }
+
+  in_bands = range * (@depth - depth) / (depth * @band)
+  if in_bands.abs() > 1.0 { return none }
+  (in_bands * F64(full_level) + 0.5).floor().to_int(-full_level, full_level)
+    else panic("a strip's numbers are finite")
+}
