@@ -1,11 +1,11 @@
 // The surface that's measured between two neighboring beams of a swath. It's flat, goes through
 // both echoes, and is square to the plane of the beams. Lengths are in cubes.
-import vectors { Vec3 }
+import vectors { Vec3, vec3 }
 
 import ../seabed_map { BeamWidths, Reading }
 import ./cube { Level, Weight, full_level }
-import ./grid { Cell }
-import ./ray { unit }
+import ./grid { Address, Cell, block_side }
+import ./ray { slack, unit }
 
 // Two beams that are closer than this many degrees have no plane to speak of.
 const min_angle = 0.001
@@ -22,6 +22,11 @@ const max_footprint = 256.0
 // at the edge of the map, and mustn't leave it out of the strips on both sides of a beam.
 const hair = 1e-7
 
+// No cube's center is further than this from the middle of its block.
+const block_radius = 6.1
+
+pub data Measurement { cell: Cell, level: Level }
+
 // The four directions have a length of 1.
 pub type Strip {
   origin: Vec3<F64>,
@@ -36,6 +41,9 @@ pub type Strip {
   // The sine of the most that a line of sight may leave the plane of the beams.
   spread: F64,
   band: F64,
+  // The corners of a box around every cube that it observes.
+  low: Cell,
+  high: Cell,
   pub readonly weight: Weight,
 }
 
@@ -59,15 +67,25 @@ pub fn Strip.between(
   // The ratio of the ranges gives the slope, since the echoes may be too close to subtract.
   along = unit(a.cross(b))
   down = unit((b * (second.range / first.range) - a).cross(along))
+  half_width = (widths.along / 2.0).to_radians()
+  (from, to) = (a * (first.range / cube_size), b * (second.range / cube_size))
+
+  // The band is along the line of sight, which is never further than `turn` from the first beam.
+  turn = angle + half_width
+  margin = along.abs() * (longer / cube_size * half_width.tan())
+    + (a.abs() + vec3(turn, turn, turn)) * band
+    + vec3(slack, slack, slack)
   Strip {
     origin,
     from_first: along.cross(a),
     from_second: b.cross(along),
     along,
     down,
-    depth: down.dot(a) * (first.range / cube_size),
-    spread: (widths.along / 2.0).to_radians().sin(),
+    depth: down.dot(from),
+    spread: half_width.sin(),
     band,
+    low: Cell.around(origin + from.min(to) - margin + vec3(0.5, 0.5, 0.5)),
+    high: Cell.around(origin + from.max(to) + margin - vec3(0.5, 0.5, 0.5)),
     weight: min(first.weight, second.weight),
   }
 }
@@ -85,4 +103,40 @@ pub inline fn Strip.level_at(self, cell: Cell) -> Level? {
   if in_bands.abs() > 1.0 { return none }
   (in_bands * F64(full_level) + 0.5).floor().to_int(-full_level, full_level)
     else panic("a strip's numbers are finite")
+}
+
+// Visits the key of every block that the strip observes a cube of, and of some others nearby.
+pub inline fn Strip.each_block(self, visit: fn(Address)) {
+  for z in @low.z >> 3..(@high.z >> 3) + 1 {
+    for y in @low.y >> 3..(@high.y >> 3) + 1 {
+      for x in @low.x >> 3..(@high.x >> 3) + 1 {
+        corner = Cell { x: x * block_side, y: y * block_side, z: z * block_side }
+        if @may_reach(corner.center() + vec3(3.5, 3.5, 3.5)) { visit(corner.address()) }
+      }
+    }
+  }
+}
+
+// Lists the cubes that the strip observes in one block, in place of what `found` had.
+pub fn Strip.measure(self, key: Address, edit found: List<Measurement>) {
+  found.clear()
+  corner = Cell.at(key)
+  for z in max(corner.z, @low.z)..min(corner.z + block_side, @high.z + 1) {
+    for y in max(corner.y, @low.y)..min(corner.y + block_side, @high.y + 1) {
+      for x in max(corner.x, @low.x)..min(corner.x + block_side, @high.x + 1) {
+        cell = Cell { x, y, z }
+        if @level_at(cell) is some(level) { found.push(Measurement { cell, level }) }
+      }
+    }
+  }
+}
+
+// Tests the middle of a block much as `level_at` tests a center, with room for the rest of it. Most
+// of a slanting strip's box is empty.
+inline fn Strip.may_reach(self, middle: Vec3<F64>) -> Bool {
+  sight = middle - @origin
+  sight.dot(@from_first) >= -block_radius
+    and sight.dot(@from_second) >= -block_radius
+    and (sight.dot(@down) - @depth).abs() <= @band + block_radius
+    and sight.dot(@along).abs() <= (sight.length() + block_radius) * @spread + block_radius
 }

@@ -1,4 +1,4 @@
-import vectors { vec3 }
+import random { Rng }
 
 const one_degree = BeamWidths { across: 1.0, along: 1.0 }
 
@@ -69,4 +69,64 @@ test "a strip that's next to the sonar observes nothing at it or behind it" {
   expect strip.level_at(Cell { x: 0, y: 0, z: -2 }) == if range == 1.0 { -8192 } else { -16_383 }
   expect strip.level_at(Cell { x: 0, y: 0, z: 0 }) is none
   expect strip.level_at(Cell { x: 0, y: 0, z: 1 }) is none
+}
+
+fn any_direction(edit rng: Rng) -> Vec3<F64> {
+  unit(vec3(rng.normal(), rng.normal(), rng.normal()))
+}
+
+// Returns two directions that are square to each other. Half of the time they're axes, where a
+// strip's box fits it most closely.
+fn any_plane(edit rng: Rng) -> (Vec3<F64>, Vec3<F64>) {
+  if rng.below(2) == 0 {
+    (axes, first) = ([vec3(1.0, 0.0, 0.0), vec3(0.0, -1.0, 0.0), vec3(0.0, 0.0, 1.0)], rng.below(3))
+    return (axes[first], axes[(first + rng.between(1, 2)) % 3])
+  }
+
+  ahead = any_direction(edit rng)
+  (ahead, unit(ahead.cross(any_direction(edit rng))))
+}
+
+// Returns a number from 0 to 1 that's usually one of the two, since the edges are what get lost.
+fn any_share(edit rng: Rng) -> F64 { [0.0, 1.0, rng.float()][rng.below(3)] }
+
+test "a strip of any size lists each cube that it observes, right up to its edges" (seed: u32) {
+  var rng = random.new(seed)
+  (ahead, aside) = any_plane(edit rng)
+  widths = BeamWidths {
+    across: [0.002, 1.0, 10.0][rng.below(3)],
+    along: [0.002, 1.0, 10.0][rng.below(3)],
+  }
+
+  (angle, band) = (widths.across.to_radians(), [1.0, 4.0, 256.0][rng.below(3)])
+  longest = min(255.0 / max(widths.across, widths.along).to_radians(), 900_000.0)
+  longer = longest * [0.001, 0.1, 1.0][rng.below(3)]
+  ranges = [longer, longer / (1.0 + 3.99 * angle * any_share(edit rng))]
+  (a, b) = (ahead, ahead * angle.cos() + aside * angle.sin())
+  (first, second) =
+    (Reading { direction: a, range: ranges[0] }, Reading { direction: b, range: ranges[1] })
+  origin = any_direction(edit rng) * 1000.0
+  strip = (if rng.below(2) == 0 {
+    Strip.between(first, second, widths, origin, 1.0, band)
+  } else {
+    Strip.between(second, first, widths, origin, 1.0, band)
+  }) else panic("they're joined")
+
+  var keys = Set<Address>(), found = List<Measurement>()
+  strip.each_block(key => {
+    expect not keys.has(key)
+    keys.add(key)
+  })
+
+  for _ in 0..200 {
+    between = (a * ranges[0]).mix(b * ranges[1], any_share(edit rng))
+    tilt = widths.along.to_radians() * (any_share(edit rng) - 0.5)
+    on_strip = between + ahead.cross(aside) * (between.length() * tilt.tan())
+    point = on_strip + unit(on_strip) * (band * (2.0 * any_share(edit rng) - 1.0))
+    cell = Cell.around(origin + point + any_direction(edit rng))
+    level = strip.level_at(cell) else continue
+    key = grid.block_key(cell.address())
+    strip.measure(key, edit found)
+    expect keys.has(key) and found.count(each => each == Measurement { cell, level }) == 1
+  }
 }
