@@ -11,7 +11,9 @@ import vectors { Vec3, vec3 }
 import cpu/simd512
 
 import ./core/cast { Probe }
-import ./core/cube { Cube, Packed, full_level, has_weight, is_well_formed, level_of, weight_of }
+import ./core/cube {
+  Cube, Level, Packed, full_level, has_weight, is_well_formed, level_of, weight_of,
+}
 import ./core/fan { fans_of }
 import ./core/fusion { Fusion }
 import ./core/grid {
@@ -22,6 +24,7 @@ import ./core/ranking { Spot, limit_for }
 import ./core/ray { has_direction, unit }
 import ./core/relief { Relief }
 import ./core/storage { Storage }
+import ./core/strip { Strip }
 
 pub type Point = Vec3<F64>
 
@@ -72,6 +75,7 @@ pub table Flaw  | meaning: Str {
   out_of_reach  | "a point isn't within 1,000,000 cubes of the map's origin"
   bad_direction | "a direction is zero, or can't be scaled to a length of 1"
   bad_range     | "a range or a radius isn't a positive number"
+  bad_width     | "a beam's width isn't above 0 and at most 10 degrees"
 }
 
 // `reading` is the index of the reading that's at fault, if one is.
@@ -128,6 +132,30 @@ pub fn SeabedMap.fuse(edit self, position: Point, readings: [Reading]) fails Ref
   }
 
   @fusion.fuse(edit @blocks, origin, fans)
+}
+
+// Adds a multibeam sonar's readings as `fuse` does, and then the strip of surface between each two
+// neighbors, unless there's a gap or a jump between them. They have to be in the order of its
+// beams.
+pub fn SeabedMap.fuse_swath(edit self, position: Point, readings: [Reading], widths: BeamWidths)
+    fails Refused {
+  claim if fails { identical(self, old self) }
+  claim if succeeds { @has_robot_at(position) }
+  claim every address: Address {
+    if (old self).is_observed(address) { @is_observed(address) }
+  }
+
+  claim @sent_out_only_if_full(old self)
+
+  if not (is_width(widths.across) and is_width(widths.along)) { fail Refused { flaw: :bad_width } }
+  @fuse(position, readings)
+
+  (size, band, touching) = (@settings.cube_size, F64(@settings.band), @touching())
+  for i in 1..readings.size {
+    strip =
+      Strip.between(readings[i - 1], readings[i], widths, position / size, size, band) else continue
+    @fusion.fuse_strip(edit @blocks, edit @relief, strip, touching)
+  }
 }
 
 // Returns what the cube around a point holds, or none if that's unknown.
@@ -232,8 +260,14 @@ pub fn SeabedMap.usage(self) -> Usage {
 }
 
 inline fn SeabedMap.probe(self, origin: Point, direction: Point) -> Probe {
-  Probe { origin, direction: unit(direction), touching: full_level.ceil_div(2 * @settings.band) }
+  Probe { origin, direction: unit(direction), touching: @touching() }
 }
+
+// The level of a cube that's half a cube from a surface.
+inline fn SeabedMap.touching(self) -> Level { full_level.ceil_div(2 * @settings.band) }
+
+// This is false for a NaN.
+fn is_width(degrees: F64) -> Bool { 0.0 < degrees <= 10.0 }
 
 fn SeabedMap.address_of(self, point: Point) -> Address? {
   spec at = point / @settings.cube_size

@@ -1,6 +1,6 @@
 // Blends beams into the cubes that they pass through. An average is rounded after each reading, so
-// the beams go in one at a time and in order, though they're traced sixteen at a time. Lengths are
-// in cubes.
+// the beams go in one at a time and in order, though they're traced sixteen at a time. A swath's
+// strips go in after them. Lengths are in cubes.
 import vectors { Vec3 }
 import cpu/simd512
 
@@ -8,15 +8,17 @@ import ./cube {
   Cube, Level, Packed, Weight, blend_lightly, light_weights, lift, may_follow, weight_of,
 }
 import ./fan { Fan, Lane, all_lanes, lanes }
-import ./grid { Address, Cell, CubeIndex, block_key, index_in_block }
+import ./grid { Address, Cell, CubeIndex, block_key, index_in_block, no_cells }
 import ./ramp { Ramp }
 import ./ray { Walk, time_at }
+import ./relief { Relief }
 import ./storage { Storage }
+import ./strip { Measurement, Strip }
 import ./trace { Step, can_trace, fewest_steps, most_steps, trace }
 import ./window { index_of, nowhere, pane_of }
 
-// `steps` is scratch space.
-pub type Fusion { band: F64, max_weight: Weight, steps: List<Step> }
+// `steps` and `found` are scratch space.
+pub type Fusion { band: F64, max_weight: Weight, steps: List<Step>, found: List<Measurement> = [] }
 
 pub fn Fusion.new(band: Size, max_weight: Weight) -> Fusion {
   Fusion { band: F64(band), max_weight, steps: List.filled(max(most_steps(band), 16), Step {}) }
@@ -184,6 +186,53 @@ fn Fusion.walk_beam(self, edit storage: Storage, origin: Vec3<F64>, fan: Fan, la
       ramp.step(walk.step())
     }
   }
+}
+
+// Blends in a strip, and gives the relief each cube that it measures at `touching` or lower. No
+// other measurement can make a cube stop a ray.
+pub fn Fusion.fuse_strip(
+  edit self,
+  edit storage: Storage,
+  edit relief: Relief,
+  strip: Strip,
+  touching: Level,
+) {
+  claim is_fused_from(storage, old storage)
+
+  strip.each_block(key => {
+    invariant is_fused_from(storage, old storage)
+
+    strip.measure(key, edit @found)
+    if not @found.is_empty() {
+      @blend_block(edit storage, key, @found, strip.weight)
+      add_solid_cubes(edit relief, @found, touching)
+    }
+  })
+}
+
+fn Fusion.blend_block(
+  self,
+  edit storage: Storage,
+  key: Address,
+  found: [Measurement],
+  weight: Weight,
+) {
+  claim is_fused_from(storage, old storage)
+
+  home = storage.open(key)
+  for measured in found {
+    index = index_in_block(measured.cell.address())
+    storage.update(home, index, cube => @blend(cube, measured.level, weight))
+  }
+}
+
+fn add_solid_cubes(edit relief: Relief, found: [Measurement], touching: Level) {
+  var box = no_cells
+  for measured in found {
+    if measured.level <= touching { box = box.join(measured.cell.box()) }
+  }
+
+  relief.add(box)
 }
 
 inline fn Fusion.blend(self, cube: Packed, level: Level, weight: Weight) -> Packed {

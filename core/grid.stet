@@ -46,6 +46,11 @@ pub inline fn CellBox.join(self, other: CellBox) -> CellBox {
   }
 }
 
+pub inline fn Cell.box(self) -> CellBox {
+  at = [i32(@x), i32(@y), i32(@z)]
+  CellBox { low: at, high: at }
+}
+
 // Returns how many blocks the box reaches into along an axis.
 pub inline fn CellBox.blocks_along(self, axis: Int) -> Int {
   Int(@high[axis] >> 3) - Int(@low[axis] >> 3) + 1

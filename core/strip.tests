@@ -127,6 +127,6 @@ test "a strip of any size lists each cube that it observes, right up to its edge
     level = strip.level_at(cell) else continue
     key = grid.block_key(cell.address())
     strip.measure(key, edit found)
-    expect keys.has(key) and found.count(each => each == Measurement { cell, level }) == 1
+    expect keys.has(key) and found.count(listed => listed == Measurement { cell, level }) == 1
   }
 }
