@@ -3,7 +3,7 @@ import vectors { vec3 }
 
 import seabed_map { Flaw, Reading, Refused, SeabedMap, Settings }
 
-import ./helpers { center_of, contents, east, origin, point_within, reading_of }
+import ./helpers { Swath, any_swath, center_of, contents, east, origin, point_within, reading_of }
 import ./model { Model }
 
 test "a reading is recorded on both sides of its echo, and nowhere else" {
@@ -49,11 +49,43 @@ test "every cube agrees with the plain model" (seed: u32, band: SmallBand, is_ca
     model.fuse(position, reading)
   }
 
+  expect_same_cubes(map, model)
+}
+
+test "every cube agrees with the plain model when swaths are mixed with pings" (
+  seed: u32,
+  band: SmallBand,
+  is_capped: Bool,
+) {
+  settings = Settings {
+    max_blocks: 64,
+    cube_size: 0.25,
+    band,
+    max_weight: if is_capped { 6 } else { 1000 },
+  }
+
+  var map = SeabedMap(settings), model = Model { settings }, rng = random.new(seed)
+  for is_swath in [true, false, true] {
+    target = point_within(edit rng, 0.5)
+    Swath { position, readings, widths } = any_swath(edit rng, target, 0.25)
+    if is_swath {
+      map.fuse_swath(position, readings, widths)
+      model.fuse_swath(position, readings, widths)
+    } else {
+      map.fuse(position, readings)
+      for reading in readings { model.fuse(position, reading) }
+    }
+  }
+
+  expect_same_cubes(map, model)
+}
+
+fn expect_same_cubes(map: SeabedMap, model: Model) {
   // Each reading can add one level of rounding.
-  level = 0.25 * F64(band) / 32_767.0
+  level = map.settings.cube_size * F64(map.settings.band) / 32_767.0
   expect contents(map).keys().sorted() == model.cubes.keys().sorted()
   for key, expected in model.cubes {
-    expect map.sample(center_of(key, 0.25)) is some(sample)
+    expect map.sample(center_of(key, map.settings.cube_size)) is some(sample)
       and sample.weight == expected.weight
       and sample.distance.is_near(expected.distance, level * F64(expected.readings))
   }

@@ -1,7 +1,7 @@
 import random { Rng }
 import vectors { vec3 }
 
-import seabed_map { Point, Reading, Sample, SeabedMap }
+import seabed_map { BeamWidths, Point, Reading, Sample, SeabedMap }
 
 pub const origin = vec3(0.0, 0.0, 0.0)
 pub const east = vec3(1.0, 0.0, 0.0)
@@ -38,4 +38,34 @@ pub fn scan_wall(edit map: SeabedMap, position: Point, at: F64) {
   map.fuse(position, List.filled_by(26 * 26, i => {
     reading_of(position, vec3(at, F64(i % 26) * 0.04 - 0.5, F64(i / 26) * 0.04 - 0.5))
   }))
+}
+
+pub data Swath { position: Point, readings: List<Reading>, widths: BeamWidths }
+
+// A few beams that face any way, and end near a target. Most neighbors are joined, but some are too
+// far apart, the same, or across a jump. The fan may bend, or double back over itself.
+pub fn any_swath(edit rng: Rng, target: Point, cube_size: F64) -> Swath {
+  (cubes, widest) = [(1.5, 10.0), (25.0, 10.0), (50.0, 10.0), (300.0, 1.0)][rng.below(4)]
+  widths = BeamWidths {
+    across: widest * (1.0 - 0.7 * rng.float()),
+    along: widest * (1.0 - 0.7 * rng.float()),
+  }
+
+  var direction = point_within(edit rng, 1.0).normalize_or_zero(), range = cubes * cube_size
+  var axis = point_within(edit rng, 1.0), readings = List<Reading>()
+  position = target - direction * range
+  for _ in 0..rng.between(2, 6) {
+    readings.push(Reading {
+      direction: direction * (0.5 + rng.float()),
+      range,
+      weight: rng.between(1, 9),
+    })
+
+    if rng.below(4) == 0 { axis = point_within(edit rng, 1.0) }
+    angle = if rng.below(12) == 0 { 0.0 } else { 1.1 * widths.across.to_radians() * rng.float() }
+    direction = direction * angle.cos() + axis.cross(direction).normalize_or_zero() * angle.sin()
+    range *= (1.0 + 4.5 * angle * rng.float()).powi([-1, 1][rng.below(2)])
+  }
+
+  Swath { position, readings, widths }
 }

@@ -2,7 +2,7 @@
 // finds the cubes on a line by testing every cube nearby.
 import vectors { vec3 }
 
-import seabed_map { Point, Reading, Settings }
+import seabed_map { BeamWidths, Point, Reading, Settings }
 
 import ./helpers { Key, center_of, key_of }
 
@@ -23,14 +23,65 @@ pub fn Model.fuse(edit self, position: Point, reading: Reading) {
         center = center_of((x, y, z), size)
         if not passes_through(near, far, center, size) { continue }
         measured = (reading.range - (center - position).dot(direction)).clamp(-depth, depth)
-        edit cube = @cubes.get_or_insert((x, y, z), Average {})
-        total = cube.weight + reading.weight
-        cube.distance += (measured - cube.distance) * F64(reading.weight) / F64(total)
-        cube.weight = min(total, @settings.max_weight)
-        cube.readings += 1
+        @add((x, y, z), measured, reading.weight)
       }
     }
   }
+}
+
+pub fn Model.fuse_swath(edit self, position: Point, readings: [Reading], widths: BeamWidths) {
+  for reading in readings { @fuse(position, reading) }
+  for i in 1..readings.size { @fuse_pair(position, readings[i - 1], readings[i], widths) }
+}
+
+// It goes by angles, in a frame whose x axis is the first beam and whose z axis is square to both.
+fn Model.fuse_pair(
+  edit self,
+  position: Point,
+  first: Reading,
+  second: Reading,
+  widths: BeamWidths,
+) {
+  size = @settings.cube_size
+  depth = F64(@settings.band) * size
+  (ahead, other) =
+    (first.direction / first.direction.length(), second.direction / second.direction.length())
+  angle = 2.0 * (ahead - other).length().atan2((ahead + other).length())
+  footprint = max(first.range, second.range) * max(widths.across, widths.along).to_radians()
+  if angle < 0.001.to_radians() or angle > 1.01 * widths.across.to_radians() { return }
+  if (first.range - second.range).abs() > 4.0 * min(first.range, second.range) * angle { return }
+  if footprint > 256.0 * size { return }
+
+  aside = (other - ahead * angle.cos()) / angle.sin()
+  (from, to) = (position + ahead * first.range, position + other * second.range)
+  spare = vec3(1.0, 1.0, 1.0) * (footprint + depth)
+  (low, high) = (key_of(from.min(to) - spare, size), key_of(from.max(to) + spare, size))
+  for x in low.0..=high.0 {
+    for y in low.1..=high.1 {
+      for z in low.2..=high.2 {
+        sight = center_of((x, y, z), size) - position
+        tilt = (sight.dot(ahead.cross(aside)) / sight.length()).asin()
+        if tilt.abs() > widths.along.to_radians() / 2.0 { continue }
+        bearing = sight.dot(aside).atan2(sight.dot(ahead))
+        hair = 1e-7 * size / (sight.length() * tilt.cos())
+        if not -hair <= bearing <= angle + hair { continue }
+
+        // This is the line through both echoes, in polar form.
+        in_plane =
+          angle.sin() / ((angle - bearing).sin() / first.range + bearing.sin() / second.range)
+        measured = in_plane / tilt.cos() - sight.length()
+        if measured.abs() <= depth { @add((x, y, z), measured, min(first.weight, second.weight)) }
+      }
+    }
+  }
+}
+
+fn Model.add(edit self, key: Key, measured: F64, weight: Int) {
+  edit cube = @cubes.get_or_insert(key, Average {})
+  total = cube.weight + weight
+  cube.distance += (measured - cube.distance) * F64(weight) / F64(total)
+  cube.weight = min(total, @settings.max_weight)
+  cube.readings += 1
 }
 
 // Returns the distance to the first place on a ray where the sign changes from one observed cube to
