@@ -1,9 +1,11 @@
 import random
 import vectors { vec3 }
 
-import seabed_map { Point, Reading, Refused, Residence, SeabedMap, Settings, Usage }
+import seabed_map { BeamWidths, Point, Reading, Refused, Residence, SeabedMap, Settings, Usage }
 
-import ./helpers { Key, center_of, contents, east, key_of, origin, point_within, reading_of }
+import ./helpers {
+  Key, Swath, any_swath, center_of, contents, east, key_of, origin, point_within, reading_of,
+}
 
 // With cubes of 1 m and a band of 1, an echo in the middle of a block touches no other.
 fn small_map(max_blocks: Int) -> SeabedMap {
@@ -136,18 +138,58 @@ test "a cramped map has the same values as a roomy one, and keeps its nearest bl
 
     expect cramped.cast_ray(probe, probe * -1.0) == roomy.cast_ray(probe, probe * -1.0)
 
-    // Memory is filled before the store is used, and there's no block without an observed cube.
-    after = places(cramped)
-    expect cramped.usage().blocks_in_memory == min(after.size, room)
-    expect cramped.usage().blocks_in_store == max(after.size - room, 0)
-
-    // Whatever just went to the store is as far as anything in memory, to a 256th of a cube.
-    for gone, place in after {
-      if place == :memory or before.get(gone) == :store { continue }
-      limit = (center_of(gone, 8.0) - robot).length() + 1.0 / 256.0
-      expect after.all((key, at) => at == :store or (center_of(key, 8.0) - robot).length() < limit)
-    }
+    expect_nearest_kept(cramped, robot, before)
   }
+}
+
+test "a swath leaves the same values in a cramped map, which keeps its nearest blocks" (
+  room: Room,
+  seed: u32,
+) {
+  settings = Settings { cube_size: 1.0, band: 3, max_blocks: 2048 }
+  var roomy = SeabedMap(settings), cramped = SeabedMap(Settings { ..settings, max_blocks: room })
+  var rng = random.new(seed)
+  for _ in 0..4 {
+    target = point_within(edit rng, 7.0)
+    Swath { position, readings, widths } = any_swath(edit rng, target, 1.0)
+    before = places(cramped)
+    roomy.fuse_swath(position, readings, widths)
+    cramped.fuse_swath(position, readings, widths)
+
+    expect contents(cramped) == contents(roomy)
+    expect_nearest_kept(cramped, position, before)
+  }
+}
+
+fn expect_nearest_kept(cramped: SeabedMap, robot: Point, before: Map<Key, Residence>) {
+  room = cramped.settings.max_blocks
+
+  // Memory is filled before the store is used, and there's no block without an observed cube.
+  after = places(cramped)
+  expect cramped.usage().blocks_in_memory == min(after.size, room)
+  expect cramped.usage().blocks_in_store == max(after.size - room, 0)
+
+  // Whatever just went to the store is as far as anything in memory, to a 256th of a cube.
+  for gone, place in after {
+    if place == :memory or before.get(gone) == :store { continue }
+    limit = (center_of(gone, 8.0) - robot).length() + 1.0 / 256.0
+    expect after.all((key, at) => at == :store or (center_of(key, 8.0) - robot).length() < limit)
+  }
+}
+
+test "a strip counts once for each block that it changes in the store" {
+  (sonar, settings) = (vec3(0.0, 0.0, 200.0), Settings { cube_size: 1.0, max_blocks: 1 })
+  readings = [reading_of(sonar, vec3(0.0, -12.0, 0.0)), reading_of(sonar, vec3(0.0, 12.0, 0.0))]
+  var map = SeabedMap(settings)
+
+  // Memory's one block is right by the sonar, so it stays.
+  map.fuse(sonar, [Reading { direction: east, range: 0.1 }])
+  var pinged = copy map
+  pinged.fuse(sonar, readings)
+  blocks = map.usage().blocks_in_store
+  map.fuse_swath(sonar, readings, BeamWidths { across: 10.0, along: 10.0 })
+  expect map.usage().store_updates - pinged.usage().store_updates
+    == map.usage().blocks_in_store - blocks
 }
 
 data Trip { to: [Near; 3], radius: Room, is_return: Bool }

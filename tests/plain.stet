@@ -1,14 +1,15 @@
 // The package without its tuning, and with a Map in place of its blocks. It takes one reading and
 // one cube at a time, and skips nothing. The tuned code has to give the same answers, to the last
 // bit.
-import vectors { Vec3 }
+import vectors { Vec3, vec3 }
 
-import seabed_map { Point, Reading, Sample, SeabedMap, Settings, Sighting }
+import seabed_map { BeamWidths, Point, Reading, Sample, SeabedMap, Settings, Sighting }
 
 import ../core/cube { Cube, full_level, surface_between, unobserved }
 import ../core/grid { Address, Cell }
 import ../core/ramp { Ramp }
 import ../core/ray { Walk, time_at }
+import ../core/strip { Strip }
 
 pub data PlainMap { settings: Settings, cubes: Map<Address, Cube> = Map() }
 
@@ -24,6 +25,30 @@ pub fn PlainMap.fuse(edit self, position: Point, readings: [Reading]) {
       edit cube = @cubes.get_or_insert(walk.address, unobserved)
       cube = cube.blend(ramp.level(), reading.weight, @settings.max_weight)
       ramp.step(walk.step())
+    }
+  }
+}
+
+// It tries every cube that's anywhere near a strip.
+pub fn PlainMap.fuse_swath(edit self, position: Point, readings: [Reading], widths: BeamWidths) {
+  @fuse(position, readings)
+  (size, band) = (@settings.cube_size, F64(@settings.band))
+  origin = position / size
+  for i in 1..readings.size {
+    (first, second) = (readings[i - 1], readings[i])
+    strip = Strip.between(first, second, widths, origin, size, band) else continue
+    from = origin + unit(first.direction) * (first.range / size)
+    to = origin + unit(second.direction) * (second.range / size)
+    spare = vec3(1.0, 1.0, 1.0) * (first.range / size * widths.along.to_radians() + band + 1.0)
+    (low, high) = (Cell.around(from.min(to) - spare), Cell.around(from.max(to) + spare))
+    for z in low.z..=high.z {
+      for y in low.y..=high.y {
+        for x in low.x..=high.x {
+          level = strip.level_at(Cell { x, y, z }) else continue
+          edit cube = @cubes.get_or_insert(Cell { x, y, z }.address(), unobserved)
+          cube = cube.blend(level, strip.weight, @settings.max_weight)
+        }
+      }
     }
   }
 }

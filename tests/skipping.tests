@@ -3,10 +3,10 @@
 import random { Rng }
 import vectors { vec3 }
 
-import seabed_map { Point, Reading, SeabedMap, Settings, Sighting }
+import seabed_map { BeamWidths, Point, Reading, SeabedMap, Settings, Sighting }
 
-import ../core/grid { Cell }
-import ./helpers { east, origin, point_within, reading_of }
+import ../core/grid { Address, Cell }
+import ./helpers { Swath, any_swath, east, origin, point_within, reading_of }
 import ./plain { PlainMap }
 
 // Cubes are 1 m wide, so every length here is in cubes too.
@@ -66,23 +66,65 @@ fn sparse_maps(edit rng: Rng) -> Maps {
 test "a ray at any cube of a sparse map, from any side, stops where the plain one does" (
   seed: u32,
 ) {
-  var rng = random.new(seed), hits = 0
+  var rng = random.new(seed)
   maps = sparse_maps(edit rng)
-  for address, _ in maps.plain.cubes {
+  maps.cast_rays_at(maps.plain.cubes.keys(), edit rng)
+}
+
+test "a ray at any cube of a swath, from any side, stops where the plain one does" (seed: u32) {
+  var rng = random.new(seed)
+  var maps = Maps([1, 16, 1024][rng.below(3)], [1, 2, 4, 9][rng.below(4)])
+  site = point_within(edit rng, [10.0, 990_000.0][rng.below(2)])
+  for _ in 0..rng.between(1, 2) {
+    target = site + point_within(edit rng, 40.0)
+    Swath { position, readings, widths } = any_swath(edit rng, target, 1.0)
+    maps.tuned.fuse_swath(position, readings, widths)
+    maps.plain.fuse_swath(position, readings, widths)
+  }
+
+  expect maps.plain.has_same_cubes_as(maps.tuned)
+  var addresses = maps.plain.cubes.keys()
+  rng.shuffle(edit addresses)
+  maps.cast_rays_at(addresses.first_items(100), edit rng)
+}
+
+fn Maps.cast_rays_at(self, addresses: [Address], edit rng: Rng) {
+  var hits = 0
+  for address in addresses {
     for flatness in [0.0, 0.03, 1.0, 30.0] {
       raw = point_within(edit rng, 1.0) * vec3(1.0, 1.0, flatness)
       direction = raw / raw.length()
       back = [1.0, 20.0, 300.0][rng.below(3)] * rng.float()
       from = Cell.at(address).center() + point_within(edit rng, 0.5) - direction * back
-      :surface(distance) = maps.cast_ray(from, direction, back + 5.0) else continue
+      :surface(distance) = @cast_ray(from, direction, back + 5.0) else continue
       hits += 1
 
       // A surface still counts at the very end of a ray's range.
       if distance > 0.0 {
-        expect maps.tuned.cast_ray(from, direction, distance) == :surface(distance)
+        expect @tuned.cast_ray(from, direction, distance) == :surface(distance)
       }
     }
   }
 
   expect hits > 0
+}
+
+test "a ray finds the widest strip anywhere on it, however it's tilted" (seed: u8) {
+  var rng = random.new(seed), map = SeabedMap(Settings { cube_size: 1.0, max_blocks: 1024 })
+  ahead = point_within(edit rng, 1.0).normalize_or_zero()
+  aside = ahead.cross(point_within(edit rng, 1.0)).normalize_or_zero()
+
+  // The strip is 250 cubes square, and its beams are at the middles of two sides.
+  (sonar, across) = (ahead * -1440.0, aside * 125.0)
+  readings = [reading_of(sonar, across * -1.0), reading_of(sonar, across)]
+  map.fuse_swath(sonar, readings, BeamWidths { across: 10.0, along: 10.0 })
+  for _ in 0..200 {
+    spot = point_within(edit rng, 118.0)
+    target = aside * spot.x + ahead.cross(aside) * spot.y
+    direction = point_within(edit rng, 1.0).normalize_or_zero()
+    steepness = direction.dot(ahead).abs()
+    if steepness < 0.25 { continue }
+    expect map.cast_ray(target - direction * 300.0, direction) is :surface(distance)
+      and (distance - 300.0).abs() * steepness < 1.5
+  }
 }
