@@ -1,5 +1,5 @@
 // Times one kind of call, and keeps a digest of its answers that doesn't depend on their order.
-import seabed_map { Point, Reading, SeabedMap }
+import seabed_map { BeamWidths, Point, Reading, SeabedMap }
 
 pub type Job { name: Text, count: Int = 0, spent: Duration = 0s, found: Int = 0, digest: u64 = 0 }
 
@@ -9,6 +9,18 @@ pub fn Job.fuse(edit self, edit map: SeabedMap, position: Point, readings: [Read
   start = Clock.monotonic()
   map.fuse(position, readings)
   @finish(start, readings.size)
+}
+
+pub fn Job.fuse_swath(
+  edit self,
+  edit map: SeabedMap,
+  position: Point,
+  readings: [Reading],
+  widths: BeamWidths,
+) {
+  start = Clock.monotonic()
+  map.fuse_swath(position, readings, widths)
+  @finish(start, 1)
 }
 
 pub fn Job.cast_rays(edit self, map: SeabedMap, position: Point, directions: [Point]) {

@@ -48,3 +48,12 @@ pub fn ping(position: Point, beams: Size, edit rng: Rng) -> List<Reading> {
     Reading { direction, range: true_range(position, direction) + 0.01 * rng.normal() }
   })
 }
+
+// One ping of a wider sonar, over the seabed alone: 256 beams across the x axis, from 60 degrees on
+// one side to 60 on the other, with no noise.
+pub fn bare_ping(altitude: F64) -> List<Reading> {
+  List.filled_by(256, i => {
+    angle = (120.0 * F64(i) / 255.0 - 60.0).to_radians()
+    Reading { direction: vec3(0.0, angle.sin(), -angle.cos()), range: altitude / angle.cos() }
+  })
+}

@@ -1,0 +1,32 @@
+// An ordinary survey of a flat seabed, whose beams are many cubes apart.
+import vectors { vec3 }
+
+import seabed_map { BeamWidths, SeabedMap, Settings }
+
+import ../demo/wreck
+import ./helpers { contents }
+
+fn survey(settings: Settings) -> SeabedMap {
+  var map = SeabedMap(settings)
+  for i in 0..7 {
+    position = vec3(0.01 + 0.3 * F64(i), 0.01, 20.0)
+    map.fuse_swath(position, wreck.bare_ping(20.0), BeamWidths { across: 1.0, along: 1.0 })
+  }
+
+  map
+}
+
+test "swaths leave no hole in the seabed, however small memory is" {
+  (roomy, cramped) = (survey(Settings {}), survey(Settings { max_blocks: each(1, 50) }))
+  expect contents(cramped) == contents(roomy)
+
+  // That's a ray through the middle of every column of cubes, and along each face and edge.
+  for x in 0..=72 {
+    for y in -1360..=1360 {
+      (from, down) = (vec3(F64(x) / 40.0, F64(y) / 40.0, 3.0), vec3(0.0, 0.0, -1.0))
+      sighting = roomy.cast_ray(from, down)
+      expect sighting is :surface(distance) and distance.is_near(3.0, 0.02)
+      expect cramped.cast_ray(from, down) == sighting
+    }
+  }
+}
