@@ -149,9 +149,18 @@ pub fn SeabedMap.fuse_swath(edit self, position: Point, readings: [Reading], wid
 
   if not (is_width(widths.across) and is_width(widths.along)) { fail Refused { flaw: :bad_width } }
   @fuse(position, readings)
+  spec pinged = @blocks
+  prove every key: Address {
+    if (old @blocks).is_in_memory(key) { pinged.has_its_due(key) }
+  }
 
   (size, band, touching) = (@settings.cube_size, F64(@settings.band), @touching())
   for i in 1..readings.size {
+    invariant @blocks.keeps_dues_of(pinged)
+    invariant every address: Address {
+      if (old self).is_observed(address) { @is_observed(address) }
+    }
+
     strip =
       Strip.between(readings[i - 1], readings[i], widths, position / size, size, band) else continue
     @fusion.fuse_strip(edit @blocks, edit @relief, strip, touching)

@@ -5,15 +5,18 @@ import vectors { Vec3 }
 import cpu/simd512
 
 import ./cube {
-  Cube, Level, Packed, Weight, blend_lightly, light_weights, lift, may_follow, weight_of,
+  Cube, Level, Packed, Weight, blend_lightly, has_weight, is_well_formed, light_weights, lift,
+  may_follow, weight_of,
 }
 import ./fan { Fan, Lane, all_lanes, lanes }
-import ./grid { Address, Cell, CubeIndex, block_key, index_in_block, no_cells }
+import ./grid {
+  Address, Cell, CubeIndex, block_key, cell_in_block, index_in_block, is_key, no_cells,
+}
 import ./ramp { Ramp }
 import ./ray { Walk, time_at }
 import ./relief { Relief }
 import ./storage { Storage }
-import ./strip { Measurement, Strip }
+import ./strip { Measurement, Strip, are_in_order }
 import ./trace { Step, can_trace, fewest_steps, most_steps, trace }
 import ./window { index_of, nowhere, pane_of }
 
@@ -198,14 +201,20 @@ pub fn Fusion.fuse_strip(
   touching: Level,
 ) {
   claim is_fused_from(storage, old storage)
+  claim keeps_to(strip, storage, old storage, relief, touching)
+  claim makes_no_empty_block(storage, old storage)
+  claim relief.has_all_of(old relief)
 
   strip.each_block(key => {
     invariant is_fused_from(storage, old storage)
+    invariant keeps_to(strip, storage, old storage, relief, touching)
+    invariant makes_no_empty_block(storage, old storage)
+    invariant relief.has_all_of(old relief)
 
     strip.measure(key, edit @found)
     if not @found.is_empty() {
       @blend_block(edit storage, key, @found, strip.weight)
-      add_solid_cubes(edit relief, @found, touching)
+      add_solid_cubes(edit relief, key, @found, touching)
     }
   })
 }
@@ -217,19 +226,52 @@ fn Fusion.blend_block(
   found: [Measurement],
   weight: Weight,
 ) {
+  proved require is_key(key), not found.is_empty(), are_in_order(found)
   claim is_fused_from(storage, old storage)
+  claim makes_no_empty_block(storage, old storage)
+
+  // Each measurement is blended in once, and no other cube changes.
+  claim every measured in found {
+    storage.cube(key, measured.index)
+      == @blend((old storage).cube(key, measured.index), measured.level, weight)
+  }
+
+  claim changes_only(key, found, storage, old storage)
 
   home = storage.open(key)
-  for measured in found {
-    index = index_in_block(measured.cell.address())
-    storage.update(home, index, cube => @blend(cube, measured.level, weight))
+  for done, measured in found {
+    invariant is_fused_from(storage, old storage) and storage.home_of(key) == home
+    invariant every other: Address {
+      storage.has(other) == (other == key or (old storage).has(other))
+    }
+
+    invariant changes_only(key, found[..done], storage, old storage)
+    invariant every i in 0..done {
+      storage.cube(key, found[i].index)
+        == @blend((old storage).cube(key, found[i].index), found[i].level, weight)
+    }
+
+    prove storage.cube(key, measured.index) == (old storage).cube(key, measured.index)
+    storage.update(home, measured.index, cube => @blend(cube, measured.level, weight))
   }
+
+  prove (old storage).has(key) or is_observed(storage.cube(key, found[0].index))
 }
 
-fn add_solid_cubes(edit relief: Relief, found: [Measurement], touching: Level) {
+fn add_solid_cubes(edit relief: Relief, key: Address, found: [Measurement], touching: Level) {
+  claim relief.has_all_of(old relief)
+  claim every measured in found {
+    if measured.level <= touching { relief.takes_in_cell(cell_in_block(key, measured.index)) }
+  }
+
   var box = no_cells
-  for measured in found {
-    if measured.level <= touching { box = box.join(measured.cell.box()) }
+  for done, measured in found {
+    invariant every earlier in found[..done] {
+      cell = cell_in_block(key, earlier.index)
+      earlier.level > touching or box.has(i32(cell.x), i32(cell.y), i32(cell.z))
+    }
+
+    if measured.level <= touching { box = box.join(cell_in_block(key, measured.index).box()) }
   }
 
   relief.add(box)
@@ -253,3 +295,46 @@ spec fn is_fused_from(storage: Storage, before: Storage) -> Bool {
     }
   }
 }
+
+spec fn changes_only(
+  key: Address,
+  found: [Measurement],
+  storage: Storage,
+  before: Storage,
+) -> Bool {
+  every other: Address {
+    every index: CubeIndex {
+      storage.cube(other, index) == before.cube(other, index)
+        or (other == key and any measured in found { measured.index == index })
+    }
+  }
+}
+
+// A cube has only changed if the strip observes it, and a ray has to look at it if the strip found
+// it solid.
+spec fn keeps_to(
+  strip: Strip,
+  storage: Storage,
+  before: Storage,
+  relief: Relief,
+  touching: Level,
+) -> Bool {
+  every key: Address {
+    every index: CubeIndex {
+      cell = cell_in_block(key, index)
+      storage.cube(key, index) == before.cube(key, index)
+        or (strip.level_at(cell) is some(level)
+          and (level > touching or relief.takes_in_cell(cell)))
+    }
+  }
+}
+
+spec fn makes_no_empty_block(storage: Storage, before: Storage) -> Bool {
+  every key: Address {
+    if storage.has(key) and not before.has(key) {
+      any index: CubeIndex { is_observed(storage.cube(key, index)) }
+    }
+  }
+}
+
+spec fn is_observed(cube: Packed) -> Bool { has_weight(cube) and is_well_formed(cube) }

@@ -148,6 +148,10 @@ pub inline fn address_in_block(key: Address, index: CubeIndex) -> Address {
     | ((index & 0o700) << (2 * axis_bits - 6))
 }
 
+pub inline fn cell_in_block(key: Address, index: CubeIndex) -> Cell {
+  Cell.at(address_in_block(key, index))
+}
+
 // A block's cubes go by rows within a layer.
 pub proof fn cubes_are_in_order(key: Address, z: LayerNumber, k: Int) {
   require is_key(key), 0 <= k < cubes_per_layer

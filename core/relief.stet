@@ -4,7 +4,7 @@
 //
 // The finest tiles are 32 cubes wide, and each tier's are twice as wide as the last one's. The size
 // is fixed, so the grid wraps around. Places that share a tile only make it rule out less.
-import ./grid { CellBox, no_cells }
+import ./grid { Cell, CellBox, no_cells }
 
 const finest_bits = 5
 
@@ -35,6 +35,16 @@ pub type Relief { top: Tier, tiles: List<Heights>, pub readonly bounds: CellBox 
 // Whether a ray has to look at this cell.
 pub spec fn Relief.takes_in(self, x: i32, y: i32, z: i32) -> Bool {
   @bounds.has(x, y, z) and tile_at(@tiles, @top, 0, x, y).has_height(z)
+}
+
+pub spec fn Relief.takes_in_cell(self, cell: Cell) -> Bool {
+  @takes_in(i32(cell.x), i32(cell.y), i32(cell.z))
+}
+
+pub spec fn Relief.has_all_of(self, before: Relief) -> Bool {
+  every cell: Cell {
+    if before.takes_in_cell(cell) { @takes_in_cell(cell) }
+  }
 }
 
 // Its finest tier has at most `room` tiles.

@@ -4,7 +4,7 @@ import vectors { Vec3, vec3 }
 
 import ../seabed_map { BeamWidths, Reading }
 import ./cube { Level, Weight, full_level }
-import ./grid { Address, Cell, block_side }
+import ./grid { Address, Cell, CubeIndex, block_side, cell_in_block, cubes_per_layer, is_key }
 import ./ray { slack, unit }
 
 // Two beams that are closer than this many degrees have no plane to speak of.
@@ -25,7 +25,8 @@ const hair = 1e-7
 // No cube's center is further than this from the middle of its block.
 const block_radius = 6.1
 
-pub data Measurement { cell: Cell, level: Level }
+// What a strip measures for one cube of a block.
+pub data Measurement { index: CubeIndex, level: Level }
 
 // The four directions have a length of 1.
 pub type Strip {
@@ -119,13 +120,32 @@ pub inline fn Strip.each_block(self, visit: fn(Address)) {
 
 // Lists the cubes that the strip observes in one block, in place of what `found` had.
 pub fn Strip.measure(self, key: Address, edit found: List<Measurement>) {
+  proved require is_key(key)
+  claim @gives(key, found) and are_in_order(found)
+
   found.clear()
   corner = Cell.at(key)
-  for z in max(corner.z, @low.z)..min(corner.z + block_side, @high.z + 1) {
-    for y in max(corner.y, @low.y)..min(corner.y + block_side, @high.y + 1) {
-      for x in max(corner.x, @low.x)..min(corner.x + block_side, @high.x + 1) {
-        cell = Cell { x, y, z }
-        if @level_at(cell) is some(level) { found.push(Measurement { cell, level }) }
+  for z in max(@low.z - corner.z, 0)..min(@high.z - corner.z + 1, block_side) {
+    invariant @gives(key, found) and are_in_order(found)
+    invariant every listed in found { listed.index < z * cubes_per_layer }
+
+    for y in max(@low.y - corner.y, 0)..min(@high.y - corner.y + 1, block_side) {
+      invariant @gives(key, found) and are_in_order(found)
+      invariant every listed in found {
+        listed.index < z * cubes_per_layer + min(y, block_side) * block_side
+      }
+
+      row = z * cubes_per_layer + y * block_side
+      for x in max(@low.x - corner.x, 0)..min(@high.x - corner.x + 1, block_side) {
+        invariant @gives(key, found) and are_in_order(found)
+        invariant every listed in found { listed.index < row + min(x, block_side) }
+
+        cell = Cell { x: corner.x + x, y: corner.y + y, z: corner.z + z }
+        prove cell == cell_in_block(key, row + x) by {
+          grid.cubes_are_in_order(key, z, y * block_side + x)
+        }
+
+        if @level_at(cell) is some(level) { found.push(Measurement { index: row + x, level }) }
       }
     }
   }
@@ -139,4 +159,16 @@ inline fn Strip.may_reach(self, middle: Vec3<F64>) -> Bool {
     and sight.dot(@from_second) >= -block_radius
     and (sight.dot(@down) - @depth).abs() <= @band + block_radius
     and sight.dot(@along).abs() <= (sight.length() + block_radius) * @spread + block_radius
+}
+
+// Whether each of these is the strip's measurement for its cube.
+spec fn Strip.gives(self, key: Address, found: [Measurement]) -> Bool {
+  every listed in found { @level_at(cell_in_block(key, listed.index)) == listed.level }
+}
+
+// So no cube is listed twice.
+pub spec fn are_in_order(found: [Measurement]) -> Bool {
+  every j, later in found {
+    every i in 0..j { found[i].index < later.index }
+  }
 }

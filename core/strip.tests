@@ -125,8 +125,8 @@ test "a strip of any size lists each cube that it observes, right up to its edge
     point = on_strip + unit(on_strip) * (band * (2.0 * any_share(edit rng) - 1.0))
     cell = Cell.around(origin + point + any_direction(edit rng))
     level = strip.level_at(cell) else continue
-    key = grid.block_key(cell.address())
+    (key, index) = (grid.block_key(cell.address()), grid.index_in_block(cell.address()))
     strip.measure(key, edit found)
-    expect keys.has(key) and found.count(listed => listed == Measurement { cell, level }) == 1
+    expect keys.has(key) and found.count(listed => listed == Measurement { index, level }) == 1
   }
 }
