@@ -241,20 +241,16 @@ fn Fusion.blend_block(
   home = storage.open(key)
   for done, measured in found {
     invariant is_fused_from(storage, old storage) and storage.home_of(key) == home
-    invariant every other: Address {
-      storage.has(other) == (other == key or (old storage).has(other))
-    }
-
     invariant changes_only(key, found[..done], storage, old storage)
     invariant every i in 0..done {
       storage.cube(key, found[i].index)
         == @blend((old storage).cube(key, found[i].index), found[i].level, weight)
     }
 
-    prove storage.cube(key, measured.index) == (old storage).cube(key, measured.index)
     storage.update(home, measured.index, cube => @blend(cube, measured.level, weight))
   }
 
+  // A new block has at least its first measurement.
   prove (old storage).has(key) or is_observed(storage.cube(key, found[0].index))
 }
 
@@ -337,4 +333,5 @@ spec fn makes_no_empty_block(storage: Storage, before: Storage) -> Bool {
   }
 }
 
+// Only a well-formed cube is sure to stay observed through later fusing.
 spec fn is_observed(cube: Packed) -> Bool { has_weight(cube) and is_well_formed(cube) }

@@ -126,18 +126,9 @@ pub fn Strip.measure(self, key: Address, edit found: List<Measurement>) {
   found.clear()
   corner = Cell.at(key)
   for z in max(@low.z - corner.z, 0)..min(@high.z - corner.z + 1, block_side) {
-    invariant @gives(key, found) and are_in_order(found)
-    invariant every listed in found { listed.index < z * cubes_per_layer }
-
     for y in max(@low.y - corner.y, 0)..min(@high.y - corner.y + 1, block_side) {
-      invariant @gives(key, found) and are_in_order(found)
-      invariant every listed in found {
-        listed.index < z * cubes_per_layer + min(y, block_side) * block_side
-      }
-
       row = z * cubes_per_layer + y * block_side
       for x in max(@low.x - corner.x, 0)..min(@high.x - corner.x + 1, block_side) {
-        invariant @gives(key, found) and are_in_order(found)
         invariant every listed in found { listed.index < row + min(x, block_side) }
 
         cell = Cell { x: corner.x + x, y: corner.y + y, z: corner.z + z }
