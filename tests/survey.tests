@@ -1,7 +1,7 @@
 // An ordinary survey of a flat seabed, whose beams are many cubes apart.
 import vectors { vec3 }
 
-import seabed_map { BeamWidths, SeabedMap, Settings }
+import seabed_map { BeamWidths, Reading, SeabedMap, Settings }
 
 import ../demo/wreck
 import ./helpers { contents }
@@ -27,6 +27,38 @@ test "swaths leave no hole in the seabed, however small memory is" {
       sighting = roomy.cast_ray(from, down)
       expect sighting is :surface(distance) and distance.is_near(3.0, 0.02)
       expect cramped.cast_ray(from, down) == sighting
+    }
+  }
+}
+
+test "swaths close a container's side, and fill nothing in behind it" {
+  // The container is from y = 15 to 17.4, and 2.6 m tall.
+  readings = wreck.bare_ping(20.0).map(reading => {
+    (aside, down) = (reading.direction.y, -reading.direction.z)
+    range = max(15.0 / aside, 17.4 / down)
+    if range <= reading.range and 0.0 < range * aside <= 17.4 {
+      Reading { ..reading, range }
+    } else {
+      reading
+    }
+  })
+
+  var map = SeabedMap()
+  for i in 0..7 {
+    position = vec3(0.01 + 0.3 * F64(i), 0.0, 20.0)
+    map.fuse_swath(position, readings, BeamWidths { across: 1.0, along: 1.0 })
+  }
+
+  for i in 0..=36 {
+    x = 0.05 * F64(i)
+    for k in 8..=44 {
+      expect map.cast_ray(vec3(x, 12.0, 0.05 * F64(k)), vec3(0.0, 1.0, 0.0)) is :surface(distance)
+        and distance.is_near(3.0, 0.02)
+    }
+
+    // The sonar can't see the seabed from y = 17.4 to 20.
+    for k in 353..=395 {
+      expect map.cast_ray(vec3(x, 0.05 * F64(k), 5.0), vec3(0.0, 0.0, -1.0)) == :unknown
     }
   }
 }
