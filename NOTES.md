@@ -1,7 +1,7 @@
 # Notes
 
 ## Open questions
-None.
+- **Should a strip keep some depth where the beams graze it?** Its band is measured along the line of sight, as specified, so with a `band` below 4 it can pass between the cubes' centers and leave holes. Rays start to miss a flat surface that the beams meet at about 45 degrees with a `band` of 1, 30 with 2, and 15 with 3. With 1, a quarter of them miss at 35 degrees. None missed with 4 or more. Closing the holes would mean observing cubes that rule 8 leaves out.
 
 ## Rules that must always hold
 1. Space that no reading or joined strip has reached is reported as unknown, and no surface is made up there.
