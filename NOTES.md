@@ -1,17 +1,18 @@
 # Notes
 
 ## Open questions
-- **Should a strip keep some depth where the beams graze it?** Its band is measured along the line of sight, as specified, so with a `band` below 4 it can pass between the cubes' centers and leave holes. Rays start to miss a flat surface that the beams meet at about 45 degrees with a `band` of 1, 30 with 2, and 15 with 3. With 1, a quarter of them miss at 35 degrees. None missed with 4 or more. Closing the holes would mean observing cubes that rule 8 leaves out.
+None.
 
 ## Rules that must always hold
-1. Space that no reading or joined strip has reached is reported as unknown, and no surface is made up there.
+1. Space that no reading or joined strip has reached, or none since it was forgotten, is reported as unknown, and no surface is made up there.
 2. A block that's moved out and brought back keeps exactly the same values. No answer depends on how much memory the map has.
 3. Memory never holds more blocks than it was given room for. When it fills, the blocks farthest from the robot leave first.
-4. Blocks are made only near a measured surface, and none without an observed cube. Open water costs nothing.
-5. A cube holds the weighted average of the signed distances that were measured for it.
+4. Blocks are made only near a measured surface, and none is made or kept without an observed cube. Open water costs nothing.
+5. A cube holds the weighted average of the signed distances that were measured for it, since it was last forgotten.
 6. A ray gives the distance to the nearest known surface along it, and never skips one. It finds a strip's surface as surely as any other, from any side.
-7. A ping or a swath that's refused changes nothing.
+7. A call that's refused changes nothing.
 8. A swath observes only the cubes of its readings and of its joined strips, and all of those. Nothing is filled in across a jump, across a wider gap or past the outer beams.
+9. Forgetting a ball forgets and counts exactly the observed cubes whose centers are in it. Every other cube keeps its distance and its weight, to the last bit.
 
 ## Other rules
 - Open water isn't recorded, so water that a beam crossed is unknown, like water that nobody looked at. A ray never answers "clear".
@@ -23,7 +24,7 @@
 - A ray looks back by one cube's length, and gives 0 if it went from the water to behind a surface there. So one that starts up to a cube and a half behind a surface can still report it.
 - A ray that starts deeper behind a surface, and leads away from it, doesn't report that surface. `sample` gives a negative distance there, within the band.
 - `sample` and `residence` never fail. A point that's far out of reach, or has a NaN, is unknown.
-- A block's distance is from its center to the position in the latest call that changed the map, in 256ths of a cube. Of equally distant blocks in memory, any may leave first, and of those in the store, any may come back first.
+- A block's distance is from its center to the position in the latest ping, swath or move that was accepted, in 256ths of a cube. Of equally distant blocks in memory, any may leave first, and of those in the store, any may come back first.
 
 ### Swaths
 - A swath is refused for its width, naming no reading, unless both widths are above 0 and at most 10 degrees. That's checked first, even if it's empty. Then it's refused for whatever a ping is.
@@ -38,6 +39,14 @@
 - A strip gives each of its cubes one measurement, which is the distance along that line of sight from the center to the strip, positive in front. It has the lesser of the two readings' weights. So a cube that's also on a beam's center line is measured by both the reading and the strip.
 - `store_updates` counts a strip once for each block that it changes in the store.
 
+### Forgetting
+- `forget` is refused as a move is, naming no reading: first for a point that's out of reach or has a NaN, and then for a radius that isn't a positive number. An infinite radius forgets everything.
+- A center that's exactly at the radius is inside. To allow for rounding, the radius is lengthened by 9 parts in 10^16 of itself and of the point's largest coordinate. That's about a billionth of a cube at the edge of the map.
+- To samples, exports and rays, a forgotten cube is like one that was never observed. If it's observed again, its average and its weight start afresh.
+- The point isn't the robot's position. No block moves between memory and the store, even into room that the call has freed, and the counts of the store's traffic stay as they are.
+- A block that loses its last observed cube is gone, from memory or the store, so `residence` gives none for it and `usage` doesn't count it.
+- A ball of 1 m radius takes well under 20 ms, however large the map is.
+
 ### Known limits
 The owner has settled that these stay as they are.
 - A ray doesn't stop at a cube that's behind a surface, unless it came there from observed water. So a level ray 10 cm under a deck that was scanned from above reports the wall beyond it. That also lets a ray through these measured surfaces:
@@ -46,5 +55,6 @@ The owner has settled that these stay as they are.
 - A lone echo's cube only stops a ray if its center is within half a cube of the echo, along the beam. So about 1 in 75 rays that are aimed across a lone echo miss it.
 - Where the back of one band meets the front of another, the sign changes, and that counts as a surface. So a ray between two plates that are 45 cm apart can stop in the water between them.
 - An average is rounded to 1/32,767 of the band's depth after each measurement, so small changes are lost, however often they're measured. A cube at its full weight never follows a shift of 3 mm by default, 4 cm with a `band` of 64, or 10 cm with a `max_weight` of 65,535.
-- A beam doesn't erase what it passes through on its way to the band. So one echo of a fish stops rays until other readings end near it, even after thousands of beams have gone through it.
+- A beam doesn't erase what it passes through on its way to the band. So one echo of a fish stops rays until it's forgotten or other readings end near it, even after thousands of beams have gone through it.
 - A low step between two joined beams becomes a ramp, and a strip knows nothing of the slope along the track.
+- A strip's band is measured along the line of sight, so with a `band` below 4 it can pass between the cubes' centers and leave holes. Rays start to miss a flat surface that the beams meet at about 45 degrees with a `band` of 1, 30 with 2, and 15 with 3. With 1, a quarter of them miss at 35 degrees.
