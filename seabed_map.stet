@@ -114,6 +114,7 @@ pub fn SeabedMap.new(settings: Settings = Settings {}) -> SeabedMap {
 
 // Adds the readings that the robot took at one position. Leave out any beam that had no echo.
 pub fn SeabedMap.fuse(edit self, position: Point, readings: [Reading]) fails Refused {
+  claim never (fails Refused { flaw: :bad_width, .. })
   claim if fails { identical(self, old self) }
   claim if succeeds { @has_robot_at(position) }
   claim every address: Address {
@@ -139,6 +140,8 @@ pub fn SeabedMap.fuse(edit self, position: Point, readings: [Reading]) fails Ref
 // beams.
 pub fn SeabedMap.fuse_swath(edit self, position: Point, readings: [Reading], widths: BeamWidths)
     fails Refused {
+  claim (fails Refused { flaw: :bad_width, .. })
+    == not (0.0 < widths.across <= 10.0 and 0.0 < widths.along <= 10.0)
   claim if fails { identical(self, old self) }
   claim if succeeds { @has_robot_at(position) }
   claim every address: Address {
