@@ -94,6 +94,15 @@ pub inline fn Cell.around(point: Vec3<F64>) -> Cell {
   Cell { x: coordinate_of(point.x), y: coordinate_of(point.y), z: coordinate_of(point.z) }
 }
 
+// The same for a point that may be beyond every cell, or infinitely far.
+pub fn Cell.nearest(point: Vec3<F64>) -> Cell {
+  Cell {
+    x: point.x.floor().to_int_clamped(-bias, bias - 1),
+    y: point.y.floor().to_int_clamped(-bias, bias - 1),
+    z: point.z.floor().to_int_clamped(-bias, bias - 1),
+  }
+}
+
 pub spec fn Cell.has(self, point: Vec3<F64>) -> Bool {
   F64(@x) == point.x.floor() and F64(@y) == point.y.floor() and F64(@z) == point.z.floor()
 }
