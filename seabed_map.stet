@@ -40,9 +40,9 @@ pub type Weight = Int where 1 <= it <= 65_535
 pub type MaxBlocks = Int where 1 <= it < 1 << 32
 
 // The most onboard memory that each of `max_blocks` takes: 2048 bytes of cubes, up to 48 in the
-// hash table, 16 to rank it by distance, up to 11 in the relief, 5 in the filter for open water,
+// hash table, 17 to rank it by distance, up to 11 in the relief, 5 in the filter for open water,
 // and 4 to list its slot as free. A map also takes up to about 0.7 MB, whatever its size.
-pub const bytes_per_block = 2132
+pub const bytes_per_block = 2133
 
 pub data Settings {
   // How many blocks fit in onboard memory. It's all reserved when the map is made.

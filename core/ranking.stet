@@ -84,6 +84,8 @@ pub fn Ranking.new(room: Size) -> Ranking {
   Ranking { heap, robot: Spot { x: 0, y: 0, z: 0 }, traveled: 0 }
 }
 
+pub inline fn Ranking.size(self) -> Size { @heap.size }
+
 pub fn Ranking.move_robot(edit self, to: Spot) {
   claim @robot == to and every key: Int { @count(key) == (old self).count(key) }
 
@@ -119,6 +121,12 @@ pub fn Ranking.add(edit self, key: Address) {
   claim every other: Int { @count(other) == (old self).count(other) + Int(other == key) }
 
   @heap.push(@measure(key), is_farther)
+}
+
+// Ranks these blocks, in place of those that it had.
+pub fn Ranking.restart(edit self, keys: [Address]) {
+  @heap.clear()
+  for key in keys { @add(key) }
 }
 
 // Removes and returns the farthest block, provided that its distance is more than `limit`.

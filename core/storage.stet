@@ -44,8 +44,9 @@ pub type Storage {
     if @memory.has(key) or @store.has(key) { is_key(key) and @presence.may_have(key) }
   }
   claim points_into(@window, @memory)
-  // The ranking has exactly the blocks that are in memory.
-  claim every key: Address { @ranking.count(key) == Int(@memory.has(key)) }
+  // The ranking has every block that's in memory. It may also have leftovers of dropped blocks.
+  claim every key: Address { @ranking.count(key) >= Int(@memory.has(key)) }
+  claim @ranking.size() <= ranking_room(@max_blocks)
   // Memory never has more blocks than it was given room for, nor more slots.
   claim @memory.size() <= @memory.slot_count() <= @max_blocks
 
@@ -109,12 +110,16 @@ pub fn Storage.new(max_blocks: Size) -> Storage {
   Storage {
     max_blocks,
     memory: Pool.new(max_blocks),
-    ranking: Ranking.new(max_blocks),
+    ranking: Ranking.new(ranking_room(max_blocks)),
     store: Store.new(),
     // That's 5 bytes a block.
     presence: Presence.new(max(max_blocks * 5 / 8, 1)),
   }
 }
+
+// Finding a dropped block in the ranking would take a search of all of it. So its entry is left
+// there, and the leftovers are cleared together once they've used up this room.
+inline fn ranking_room(max_blocks: Size) -> Int { max_blocks + max_blocks / 16 }
 
 // The position is in cubes.
 pub fn Storage.move_robot(edit self, position: Vec3<F64>) {
@@ -223,6 +228,12 @@ pub inline fn Storage.open_pane(edit self, pane: Pane) -> Home {
 // Returns the memory's cubes, as far as the window can point.
 pub inline fn Storage.cubes(self) -> edit [Packed] { @memory.first_cubes(window.max_cubes) }
 
+// Takes a block out of memory for good.
+fn Storage.drop_from_memory(edit self, key: Address) {
+  _ = @memory.remove(key)
+  @window.forget(key)
+}
+
 // Moves out every block whose center is more than `radius` cubes from the robot.
 pub fn Storage.move_out_beyond(edit self, radius: F64) {
   claim @robot() == (old self).robot() and @max_blocks == old @max_blocks
@@ -261,7 +272,7 @@ pub fn Storage.move_out_beyond(edit self, radius: F64) {
 
     found.push(key)
     if found.size - moved > 3 {
-      move_out(found[moved], edit @memory, edit @store, edit @window)
+      @moved_out += Int(move_out(found[moved], edit @memory, edit @store, edit @window))
       moved += 1
     }
   }
@@ -279,10 +290,8 @@ pub fn Storage.move_out_beyond(edit self, radius: F64) {
       and are_same_blocks(@memory, @store, old @memory, old @store)
     invariant are_same_cubes(@memory, @store, old @memory, old @store)
 
-    move_out(found[i], edit @memory, edit @store, edit @window)
+    @moved_out += Int(move_out(found[i], edit @memory, edit @store, edit @window))
   }
-
-  @moved_out += found.size
 }
 
 // Brings back the stored blocks whose centers are within `radius` cubes of the robot. The nearest
@@ -378,6 +387,7 @@ fn Storage.bring_in(edit self, key: Address, may_be_stored: Bool) -> Slot? {
     return none
   }
 
+  if @ranking.size() == ranking_room(@max_blocks) { @clear_leftovers() }
   @ranking.add(key)
   slot = @memory.add(key)
   edit block = @memory.block(slot)
@@ -389,6 +399,8 @@ fn Storage.bring_in(edit self, key: Address, may_be_stored: Bool) -> Slot? {
 
   slot
 }
+
+fn Storage.clear_leftovers(edit self) { @ranking.restart(@memory.table.keys_where(_ => true)) }
 
 // Returns false if no block is beyond the limit.
 fn Storage.move_out_farthest(edit self, limit: Int) -> Bool {
@@ -409,19 +421,24 @@ fn Storage.move_out_farthest(edit self, limit: Int) -> Bool {
     any key: Address { (old @memory).has(key) and not @memory.has(key) }
   }
 
-  key = @ranking.take_farthest_beyond(limit) else return false
-  move_out(key, edit @memory, edit @store, edit @window)
-  @moved_out += 1
-  true
+  while @ranking.take_farthest_beyond(limit) is some(key) {
+    if move_out(key, edit @memory, edit @store, edit @window) {
+      @moved_out += 1
+      return true
+    }
+  }
+
+  false
 }
 
-// This is the only way for a block to leave memory, and it's only for one that the ranking gave up.
-// It takes the storage's parts, since they disagree with the ranking until it has returned.
-fn move_out(key: Address, edit memory: Pool, edit store: Store, edit window: Window) {
+// This is the only way from memory to the store, and it's only for a block that the ranking gave
+// up. Returns false if that was a leftover. It takes the storage's parts, since they disagree with
+// the ranking until it has returned.
+fn move_out(key: Address, edit memory: Pool, edit store: Store, edit window: Window) -> Bool {
   proved require are_apart(memory, store), points_into(window, memory)
   claim points_into(window, memory)
-  claim (old memory).has(key)
-    and memory.size() == (old memory).size() - 1
+  claim result == (old memory).has(key)
+    and memory.size() == (old memory).size() - Int(result)
     and memory.slot_count() == (old memory).slot_count()
   claim are_apart(memory, store) and are_same_blocks(memory, store, old memory, old store)
   claim are_same_cubes(memory, store, old memory, old store)
@@ -429,9 +446,10 @@ fn move_out(key: Address, edit memory: Pool, edit store: Store, edit window: Win
     memory.slot_of(other) == if other == key { none } else { (old memory).slot_of(other) }
   }
 
-  slot = memory.remove(key) else panic("a ranked block is in memory")
+  slot = memory.remove(key) else return false
   store.add(key, memory.block(slot))
   window.forget(key)
+  true
 }
 
 // The window never sends a reading to a slot that its block has left.

@@ -91,6 +91,16 @@ pub inline fn Table.each(self, visit: fn(Address, Slot)) {
   }
 }
 
+// Returns the keys that pass a test, in no particular order.
+pub inline fn Table.keys_where(self, test: fn(Address) -> Bool) -> List<Address> {
+  var keys = List<Address>()
+  for entry in @entries {
+    if entry.key != vacant.key and test(entry.key) { keys.push(entry.key) }
+  }
+
+  keys
+}
+
 // Returns the position of the key, or else of the vacant entry where it would go.
 pub inline fn Table.position_for(self, key: Address) -> Int { search(@entries, key) }
 
