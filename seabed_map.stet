@@ -10,6 +10,7 @@ import masks
 import vectors { Vec3, vec3 }
 import cpu/simd512
 
+import ./core/ball { Ball }
 import ./core/cast { Probe }
 import ./core/cube {
   Cube, Level, Packed, full_level, has_weight, is_well_formed, level_of, weight_of,
@@ -98,8 +99,8 @@ pub type SeabedMap {
   claim every key: Address {
     every index: CubeIndex { is_well_formed(@blocks.cube(key, index)) }
   }
-  // No call moves a block out while a farther one stays in memory.
-  claim every method { @sent_farthest_out(old self) }
+  // No call moves a block out while a farther one stays in memory. `forget` moves none.
+  claim every method except [forget] { @sent_farthest_out(old self) }
 
 pub fn SeabedMap.new(settings: Settings = Settings {}) -> SeabedMap {
   claim every address: Address { not result.is_observed(address) }
@@ -168,6 +169,14 @@ pub fn SeabedMap.fuse_swath(edit self, position: Point, readings: [Reading], wid
       Strip.between(readings[i - 1], readings[i], widths, position / size, size, band) else continue
     @fusion.fuse_strip(edit @blocks, edit @relief, strip, touching)
   }
+}
+
+// Makes every cube unknown whose center is within `radius` of a point, and returns how many of them
+// had been observed. The point isn't taken as the robot's position, and no block is moved.
+pub fn SeabedMap.forget(edit self, point: Point, radius: F64) -> ignorable Int fails Refused {
+  middle = @locate(point)
+  if not radius > 0.0 { fail Refused { flaw: :bad_range } }
+  @blocks.forget(Ball(middle, radius / @settings.cube_size))
 }
 
 // Returns what the cube around a point holds, or none if that's unknown.

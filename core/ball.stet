@@ -2,7 +2,7 @@
 import vectors { Vec3 }
 
 import ./cube { Packed, has_weight }
-import ./grid { Address, Cell, Coordinate, block_side, cubes_per_block, cubes_per_layer }
+import ./grid { Address, Cell, Coordinate, CubeIndex, block_side, cell_in_block, cubes_per_block }
 
 // Converting from meters moves a center by less than this share of the lengths that are involved.
 const rounding = 4.0 * F64.epsilon()
@@ -56,13 +56,20 @@ pub inline fn Ball.keys_where(self, test: fn(Address) -> Bool) -> List<Address> 
   keys
 }
 
+// Whether it has none of a block's observed cubes.
+pub inline fn Ball.spares(self, key: Address, cube_at: fn(CubeIndex) -> Packed) -> Bool {
+  cubes_per_block.all_below(index => {
+    not (has_weight(cube_at(index)) and @has(cell_in_block(key, index)))
+  })
+}
+
 // Clears the observed cubes that it has in one block, and returns how many there were.
 pub fn Ball.erase(self, key: Address, edit block: [Packed]) -> Size {
   require block.size == cubes_per_block
 
   var count = 0
   for index in 0..cubes_per_block {
-    if has_weight(block[index]) and @has(grid.cell_in_block(key, index)) {
+    if has_weight(block[index]) and @has(cell_in_block(key, index)) {
       block[index] = 0
       count += 1
     }

@@ -1,7 +1,7 @@
 import random
 import vectors { vec3 }
 
-import ./grid { block_key, cell_in_block }
+import ./grid { block_key }
 
 // Erases a ball from a space where every cube is observed, and returns the cubes that it cleared.
 fn cleared_by(ball: Ball) -> Set<Cell> {

@@ -2,9 +2,11 @@
 // store, which can grow. The traffic between them is counted.
 import vectors { Vec3 }
 
-import ./cube { Packed }
+import ./ball { Ball }
+import ./cube { Packed, has_weight }
 import ./grid {
-  Address, CellBox, CubeIndex, LayerNumber, block_key, cubes_per_layer, index_in_block, is_key,
+  Address, CellBox, CubeIndex, LayerNumber, block_key, cubes_per_block, cubes_per_layer,
+  index_in_block, is_key,
 }
 import ./pool { Pool }
 import ./presence { Presence }
@@ -227,6 +229,50 @@ pub inline fn Storage.open_pane(edit self, pane: Pane) -> Home {
 
 // Returns the memory's cubes, as far as the window can point.
 pub inline fn Storage.cubes(self) -> edit [Packed] { @memory.first_cubes(window.max_cubes) }
+
+// Clears the observed cubes in a ball, and returns how many there were. Each block stays where it
+// is, or is dropped if that was all that it had.
+pub fn Storage.forget(edit self, ball: Ball) -> Int {
+  var count = 0
+  for key in @keys_near(ball) {
+    home = @find(key) else panic("a listed block is kept")
+    count += match home.residence {
+      :memory => @forget_in_memory(ball, key, home.slot)
+      :store => @forget_in_store(ball, key, home.slot)
+    }
+  }
+
+  count
+}
+
+// It goes through the ball's blocks or the map's, whichever is less work. Going through memory's
+// table takes as long when it's empty as when it's full.
+fn Storage.keys_near(self, ball: Ball) -> List<Address> {
+  if ball.block_count() <= @max_blocks + @store.size() {
+    ball.keys_where(key => @may_have(key) and @find(key) is not none)
+  } else {
+    @memory.table.keys_where(key => ball.is_near(key)) + @store.keys_where(key => ball.is_near(key))
+  }
+}
+
+fn Storage.forget_in_memory(edit self, ball: Ball, key: Address, slot: Slot) -> Size {
+  count = ball.erase(key, edit @memory.block(slot))
+  if is_unobserved(@memory.block(slot)) { @drop_from_memory(key) }
+  count
+}
+
+// The block is stored afresh, so that a layer that's been cleared takes no room.
+fn Storage.forget_in_store(edit self, ball: Ball, key: Address, slot: Slot) -> Size {
+  if ball.spares(key, index => @store.get(slot, index)) { return 0 }
+
+  var block = [Packed(0); cubes_per_block]
+  _ = @store.take_out(key, edit block)
+  count = ball.erase(key, edit block)
+  if not is_unobserved(block) { @store.add(key, block) }
+  count
+}
+
+fn is_unobserved(block: [Packed]) -> Bool { not block.any(cube => has_weight(cube)) }
 
 // Takes a block out of memory for good.
 fn Storage.drop_from_memory(edit self, key: Address) {

@@ -25,6 +25,16 @@ pub fn contents(map: SeabedMap) -> Map<Key, Sample> {
   cubes
 }
 
+pub fn holds(map: SeabedMap, point: Point, distance: F64, weight: Int) -> Bool {
+  map.sample(point) is some(sample)
+    and sample.distance.is_near(distance, 0.001)
+    and sample.weight == weight
+}
+
+pub fn ray_gives(map: SeabedMap, from: Point, direction: Point, expected: F64) -> Bool {
+  map.cast_ray(from, direction) is :surface(distance) and distance.is_near(expected, 0.001)
+}
+
 pub fn point_within(edit rng: Rng, radius: F64) -> Point {
   vec3(rng.float() - 0.5, rng.float() - 0.5, rng.float() - 0.5) * (2.0 * radius)
 }

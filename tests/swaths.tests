@@ -1,9 +1,9 @@
 // Small swaths whose answers were worked out by hand.
 import vectors { vec3 }
 
-import seabed_map { BeamWidths, Point, Reading, Refused, SeabedMap, Settings }
+import seabed_map { BeamWidths, Reading, Refused, SeabedMap, Settings }
 
-import ./helpers { center_of, contents, reading_of }
+import ./helpers { center_of, contents, holds, ray_gives, reading_of }
 
 const sonar = vec3(0.01, 0.01, 20.0)
 const down = vec3(0.0, 0.0, -1.0)
@@ -23,16 +23,6 @@ fn ping(readings: [Reading], cube_size: F64 = 0.05) -> SeabedMap {
   var map = SeabedMap(Settings { cube_size })
   map.fuse(sonar, readings)
   map
-}
-
-fn holds(map: SeabedMap, point: Point, distance: F64, weight: Int) -> Bool {
-  map.sample(point) is some(sample)
-    and sample.distance.is_near(distance, 0.001)
-    and sample.weight == weight
-}
-
-fn ray_gives(map: SeabedMap, from: Point, direction: Point, expected: F64) -> Bool {
-  map.cast_ray(from, direction) is :surface(distance) and distance.is_near(expected, 0.001)
 }
 
 test "a strip fills in the cubes between two beams, and no others" {

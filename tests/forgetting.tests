@@ -1,0 +1,105 @@
+// Small balls whose answers were worked out by hand.
+import vectors { vec3 }
+
+import seabed_map { BeamWidths, Reading, Refused, SeabedMap, Settings }
+
+import ./helpers { center_of, contents, east, holds, origin, ray_gives, reading_of }
+
+const down = vec3(0.0, 0.0, -1.0)
+const spot = vec3(0.125, 0.025, 0.0)
+
+// With room for one block, most of a map is in the store.
+fn new_map(cube_size: F64 = 0.05) -> SeabedMap {
+  SeabedMap(Settings { cube_size, max_blocks: each(16_384, 1) })
+}
+
+fn fuse_the_swath(edit map: SeabedMap) {
+  sonar = vec3(0.01, 0.01, 20.0)
+  readings = [-0.14, 0.16].map(y => reading_of(sonar, vec3(0.01, y, 0.0)))
+  map.fuse_swath(sonar, readings, BeamWidths { across: 1.0, along: 1.0 })
+}
+
+fn swath_with_hole() -> SeabedMap {
+  var map = new_map()
+  fuse_the_swath(edit map)
+  expect contents(map).size == 344
+  expect map.forget(spot, 0.06) == 10
+  map
+}
+
+test "the cubes in a ball become unknown, and the rest stay" {
+  map = swath_with_hole()
+  expect contents(map).size == 334
+  expect map.sample(vec3(0.125, 0.025, 0.025)) is none
+  expect map.sample(vec3(0.075, 0.025, -0.025)) is none
+  expect holds(map, vec3(0.125, 0.025, 0.075), 0.075, 1)
+}
+
+test "a ray goes through the hole from either side, and still stops beside it" {
+  map = swath_with_hole()
+  expect map.cast_ray(vec3(0.125, 0.025, 3.0), down) == :unknown
+  expect map.cast_ray(vec3(0.125, 0.025, -3.0), down * -1.0) == :unknown
+  expect ray_gives(map, vec3(0.075, 0.075, 3.0), down, 3.0)
+}
+
+test "a ball with no observed cube changes nothing" {
+  var map = swath_with_hole()
+  (cubes, usage) = (contents(map), map.usage())
+  expect map.forget(spot, 0.06) == 0
+  expect map.forget(vec3(0.0, 0.0, 10.0), 2.0) == 0
+  expect contents(map) == cubes and contents(map).keys() == cubes.keys() and map.usage() == usage
+}
+
+test "a forgotten cube starts afresh when it's observed again" {
+  var map = swath_with_hole()
+  fuse_the_swath(edit map)
+  expect contents(map).size == 344
+  expect holds(map, vec3(0.125, 0.025, 0.025), 0.025, 1)
+  expect holds(map, vec3(0.125, 0.025, 0.075), 0.075, 2)
+  expect ray_gives(map, vec3(0.125, 0.025, 3.0), down, 3.0)
+}
+
+test "a ray reaches the seabed once a fish is forgotten, and a mast beside it stays" {
+  var map = new_map()
+  (over_fish, over_mast) = (vec3(0.025, 0.025, 7.0), vec3(0.375, 0.375, 7.0))
+  map.fuse(over_fish, [3.01, 7.01].map(range => Reading { direction: down, range }))
+  map.fuse(over_mast, [Reading { direction: down, range: 3.01 }])
+  expect ray_gives(map, over_fish, down, 3.01)
+  expect map.forget(vec3(0.025, 0.025, 4.0), 0.3) == 9
+  expect ray_gives(map, over_fish, down, 7.01) and ray_gives(map, over_mast, down, 3.01)
+}
+
+test "a center that's exactly at the radius is inside, and any positive radius will do" {
+  (radius, count) = each((1.0, 3), (0.999, 1), (5e-324, 1), (1e300, 9), (F64.infinity(), 9))
+  var map = new_map(cube_size: 1.0)
+  map.fuse(vec3(0.5, 0.5, 20.0), [Reading { direction: down, range: 19.75 }])
+  expect contents(map).size == 9
+  expect map.forget(vec3(0.5, 0.5, 0.5), radius) == count
+  expect contents(map).size == 9 - count
+}
+
+test "a ball reaches the cubes that are beyond the edge of the map's reach" {
+  outward = east * each(1.0, -1.0)
+  var map = SeabedMap(Settings { cube_size: 1.0, band: 256 })
+  map.fuse(outward * -1e6, [Reading { direction: outward, range: 2e6 }])
+  count = contents(map).size
+  expect map.forget(outward * 1e6, each(257.0, 1e5)) == count and contents(map).is_empty()
+}
+
+test "a refused call changes nothing, and a bad point comes before a bad radius" {
+  var map = swath_with_hole()
+  (cubes, usage) = (contents(map), map.usage())
+  places = cubes.keys().map(key => map.residence(center_of(key, 0.05)))
+  for radius in [0.0, -1.0, F64.nan()] {
+    expect map.forget(origin, radius) fails Refused { flaw: :bad_range, reading: none }
+  }
+
+  for point in [vec3(60_000.0, 0.0, 0.0), vec3(F64.nan(), 0.0, 0.0)] {
+    for radius in [1.0, 0.0, F64.infinity()] {
+      expect map.forget(point, radius) fails Refused { flaw: :out_of_reach, reading: none }
+    }
+  }
+
+  expect contents(map) == cubes and map.usage() == usage
+  expect cubes.keys().map(key => map.residence(center_of(key, 0.05))) == places
+}
