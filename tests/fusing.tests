@@ -80,6 +80,24 @@ test "every cube agrees with the plain model when swaths are mixed with pings" (
   expect_same_cubes(map, model)
 }
 
+test "every cube agrees with the plain model when balls are forgotten and observed again" (
+  seed: u32,
+  band: SmallBand,
+) {
+  var rng = random.new(seed)
+  settings = Settings { max_blocks: [2, 64][rng.below(2)], cube_size: 0.25, band }
+  var map = SeabedMap(settings), model = Model { settings }
+  target = point_within(edit rng, 0.5)
+  Swath { position, readings, widths } = any_swath(edit rng, target, 0.25)
+  for _ in 0..2 {
+    map.fuse_swath(position, readings, widths)
+    model.fuse_swath(position, readings, widths)
+    (point, radius) = (point_within(edit rng, 1.0), 0.01 + 3.0 * rng.float())
+    expect map.forget(point, radius) == model.forget(point, radius)
+    expect_same_cubes(map, model)
+  }
+}
+
 fn expect_same_cubes(map: SeabedMap, model: Model) {
   // Each reading can add one level of rounding.
   level = map.settings.cube_size * F64(map.settings.band) / 32_767.0

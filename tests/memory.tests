@@ -95,6 +95,22 @@ test "if they don't all fit, only the nearest come back" {
   expect kept_in(map, :memory) == [8, 9] and map.usage().brought_back == 2
 }
 
+test "a block that's been emptied is gone, and its room goes to the next new one" {
+  var map = small_map(2)
+  ping(edit map, from: 0, at: [1, 2, 5, 6])
+  before = map.usage()
+  map.forget(block(1), 3.0)
+  map.forget(block(5), 3.0)
+  expect kept_in(map, :memory) == [2] and kept_in(map, :store) == [6]
+  expect map.usage() == Usage { ..before, blocks_in_memory: 1, blocks_in_store: 1 }
+
+  ping(edit map, from: 0, at: [9])
+  expect kept_in(map, :memory) == [2, 9] and map.usage().moved_out == 0
+  ping(edit map, from: 0, at: [5])
+  expect kept_in(map, :memory) == [2, 5] and map.usage().brought_back == 0
+  expect map.sample(block(5))?.weight == 1
+}
+
 test "a radius that isn't positive is refused" {
   radius = each(0.0, -1.0, F64.nan())
   var map = small_map(1)
@@ -168,12 +184,37 @@ fn expect_nearest_kept(cramped: SeabedMap, robot: Point, before: Map<Key, Reside
   after = places(cramped)
   expect cramped.usage().blocks_in_memory == min(after.size, room)
   expect cramped.usage().blocks_in_store == max(after.size - room, 0)
+  expect_farthest_left(after, robot, before)
+}
 
-  // Whatever just went to the store is as far as anything in memory, to a 256th of a cube.
+// Whatever just went to the store is as far as anything in memory, to a 256th of a cube.
+fn expect_farthest_left(after: Map<Key, Residence>, robot: Point, before: Map<Key, Residence>) {
   for gone, place in after {
     if place == :memory or before.get(gone) == :store { continue }
     limit = (center_of(gone, 8.0) - robot).length() + 1.0 / 256.0
     expect after.all((key, at) => at == :store or (center_of(key, 8.0) - robot).length() < limit)
+  }
+}
+
+test "forgetting moves no block, and keeps none that's empty" (room: Room, pings: List<Ping>) {
+  var map = SeabedMap(Settings { cube_size: 1.0, band: 3, max_blocks: room })
+  for step in pings {
+    var rng = random.new(step.seed)
+    robot = vec3(F64(step.from[0]), F64(step.from[1]), F64(step.from[2]))
+    earlier = places(map)
+    map.fuse(robot, List.filled_by(4, _ => reading_of(robot, point_within(edit rng, 9.0))))
+    (before, usage) = (places(map), map.usage())
+    expect_farthest_left(before, robot, earlier)
+
+    map.forget(point_within(edit rng, 9.0), 0.1 + 12.0 * rng.float())
+    after = places(map)
+    expect before.all((key, _) => map.residence(center_of(key, 8.0)) == after.get(key))
+    expect after.all((key, place) => before.get(key) == place)
+    expect map.usage() == Usage {
+      ..usage,
+      blocks_in_memory: after.count((_, place) => place == :memory),
+      blocks_in_store: after.count((_, place) => place == :store),
+    }
   }
 }
 

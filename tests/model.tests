@@ -76,6 +76,13 @@ fn Model.fuse_pair(
   }
 }
 
+// Returns how many cubes it forgot.
+pub fn Model.forget(edit self, point: Point, radius: F64) -> Int {
+  (size, before) = (@settings.cube_size, @cubes.size)
+  @cubes.retain((key, _) => (center_of(key, size) - point).length() > radius)
+  before - @cubes.size
+}
+
 fn Model.add(edit self, key: Key, measured: F64, weight: Int) {
   edit cube = @cubes.get_or_insert(key, Average {})
   total = cube.weight + weight

@@ -53,6 +53,13 @@ pub fn PlainMap.fuse_swath(edit self, position: Point, readings: [Reading], widt
   }
 }
 
+// It tries every cube of the map, in meters. A center that's at the radius may go either way.
+pub fn PlainMap.forget(edit self, point: Point, radius: F64) -> Int {
+  (size, before) = (@settings.cube_size, @cubes.size)
+  @cubes.retain((address, _) => (Cell.at(address).center() * size - point).length() > radius)
+  before - @cubes.size
+}
+
 // It visits every cube as far as `max_range`, so that has to be modest.
 pub fn PlainMap.cast_ray(self, position: Point, toward: Point, max_range: F64) -> Sighting {
   size = @settings.cube_size

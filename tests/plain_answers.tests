@@ -64,17 +64,52 @@ test "every cube and every ray is exactly what the plain version gives" (seed: u
     if rng.below(3) == 0 { map.bring_back_within(position, 30.0 * size) }
 
     for _ in 0..8 {
-      reading = pick(edit rng, readings)
-      echo = position + reading.direction * (reading.range / reading.direction.length())
-      direction = any_direction(edit rng)
-      back = pick(edit rng, [0.0, 1.0, 6.0, 90.0])
-      from = echo + (any_vector(edit rng) - direction * back) * size
-      reach = (back + 20.0) * pick(edit rng, [0.5, 1.0, 2.0]) * size
-      expect map.cast_ray(from, direction, reach) == plain.cast_ray(from, direction, reach)
+      expect_same_ray(map, plain, any_echo(edit rng, position, readings), edit rng)
     }
   }
 
   expect plain.has_same_cubes_as(map)
+}
+
+test "every cube and every ray is the same when balls are forgotten between pings" (seed: u32) {
+  var rng = random.new(seed)
+  settings = any_settings(edit rng)
+  size = settings.cube_size
+  position = any_vector(edit rng) * (pick(edit rng, [8.0, 500.0, 990_000.0]) * size)
+  fans = List.filled_by(2, _ => any_fan(edit rng, pick(edit rng, [3.0, 12.0, 40.0]), size))
+  var map = SeabedMap(settings), plain = PlainMap { settings }
+  for _ in 0..5 {
+    readings = pick(edit rng, fans)
+    map.fuse(position, readings)
+    plain.fuse(position, readings)
+    if rng.below(3) == 0 { map.move_out_beyond(position, 10.0 * size) }
+
+    point = any_echo(edit rng, position, readings) + point_within(edit rng, size)
+    radius = pick(edit rng, [1.0, 3.0, 10.0, 30.0, 1e4]) * (1.0 - 0.5 * rng.float()) * size
+    expect map.forget(point, radius) == plain.forget(point, radius)
+    if rng.below(3) == 0 { map.bring_back_within(position, 30.0 * size) }
+
+    for _ in 0..6 {
+      expect_same_ray(map, plain, any_echo(edit rng, position, readings), edit rng)
+    }
+
+    expect plain.has_same_cubes_as(map)
+  }
+}
+
+fn any_echo(edit rng: Rng, position: Point, readings: [Reading]) -> Point {
+  reading = pick(edit rng, readings)
+  position + reading.direction * (reading.range / reading.direction.length())
+}
+
+// Compares a ray that passes close to an echo.
+fn expect_same_ray(map: SeabedMap, plain: PlainMap, echo: Point, edit rng: Rng) {
+  size = map.settings.cube_size
+  direction = any_direction(edit rng)
+  back = pick(edit rng, [0.0, 1.0, 6.0, 90.0])
+  from = echo + (any_vector(edit rng) - direction * back) * size
+  reach = (back + 20.0) * pick(edit rng, [0.5, 1.0, 2.0]) * size
+  expect map.cast_ray(from, direction, reach) == plain.cast_ray(from, direction, reach)
 }
 
 test "full layers are exported exactly too, from memory and from the store" {
