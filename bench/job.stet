@@ -1,7 +1,13 @@
 // Times one kind of call, and keeps a digest of its answers that doesn't depend on their order.
 import seabed_map { BeamWidths, Point, Reading, SeabedMap }
 
-pub type Job { name: Text, count: Int = 0, spent: Duration = 0s, found: Int = 0, digest: u64 = 0 }
+pub type Job {
+  name: Text,
+  count: Int = 0,
+  pub readonly spent: Duration = 0s,
+  found: Int = 0,
+  digest: u64 = 0,
+}
 
 pub fn Job.new(name: Str) -> Job { Job { name } }
 
@@ -20,6 +26,12 @@ pub fn Job.fuse_swath(
 ) {
   start = Clock.monotonic()
   map.fuse_swath(position, readings, widths)
+  @finish(start, 1)
+}
+
+pub fn Job.forget(edit self, edit map: SeabedMap, point: Point, radius: F64) {
+  start = Clock.monotonic()
+  @found += map.forget(point, radius)
   @finish(start, 1)
 }
 
