@@ -174,8 +174,37 @@ pub fn SeabedMap.fuse_swath(edit self, position: Point, readings: [Reading], wid
 // Makes every cube unknown whose center is within `radius` of a point, and returns how many of them
 // had been observed. The point isn't taken as the robot's position, and no block is moved.
 pub fn SeabedMap.forget(edit self, point: Point, radius: F64) -> ignorable Int fails Refused {
+  claim succeeds == (@can_reach(point) and radius > 0.0)
+  claim (fails Refused { flaw: :out_of_reach, reading: none }) == not @can_reach(point)
+  claim (fails Refused { flaw: :bad_range, reading: none })
+    == (@can_reach(point) and not radius > 0.0)
+  claim if fails { identical(self, old self) }
+
+  // Exactly the observed cubes in the ball are forgotten and counted, and the rest keep every bit.
+  claim if succeeds {
+    ball = Ball(point / @settings.cube_size, radius / @settings.cube_size)
+    (old @blocks).has_count_in(ball, result) and every address: Address {
+      @blocks.cube_at(address)
+        == if ball.has(Cell.at(address)) { 0 } else { (old @blocks).cube_at(address) }
+    }
+  }
+
+  claim @blocks.moves_nothing_from(old @blocks)
+  claim identical(@settings, old @settings) and identical(@relief, old @relief)
+
+  // It leaves no block empty.
+  claim every key: Address {
+    if @blocks.has(key) and (old self).has_observed_cube(key) { @has_observed_cube(key) }
+  }
+
   middle = @locate(point)
   if not radius > 0.0 { fail Refused { flaw: :bad_range } }
+  prove every address: Address {
+    grid.cell_in_block(block_key(address), index_in_block(address)) == Cell.at(address)
+  }
+
+  prove every address: Address { is_well_formed(@blocks.cube_at(address)) }
+  prove every address: Address { @is_observed(address) or @blocks.cube_at(address) == 0 }
   @blocks.forget(Ball(middle, radius / @settings.cube_size))
 }
 
@@ -422,6 +451,10 @@ spec fn SeabedMap.has_same_contents_as(self, before: SeabedMap) -> Bool {
 
 spec fn SeabedMap.is_observed(self, address: Address) -> Bool {
   has_weight(@blocks.cube_at(address))
+}
+
+spec fn SeabedMap.has_observed_cube(self, key: Address) -> Bool {
+  any index: CubeIndex { has_weight(@blocks.cube(key, index)) }
 }
 
 // Whether a cube is observed, and has this sample's weight and distance.

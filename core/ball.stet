@@ -2,18 +2,50 @@
 import vectors { Vec3 }
 
 import ./cube { Packed, has_weight }
-import ./grid { Address, Cell, Coordinate, CubeIndex, block_side, cell_in_block, cubes_per_block }
+import ./grid {
+  Address, Cell, Coordinate, CubeIndex, block_side, cell_in_block, cubes_per_block, is_in_reach,
+  is_key,
+}
 
 // Converting from meters moves a center by less than this share of the lengths that are involved.
 const rounding = 4.0 * F64.epsilon()
 
 // `low` and `high` are the corners of a box around every cube that it has.
 pub type Ball { middle: Vec3<F64>, radius: F64, low: Cell, high: Cell }
+  claim every cell: Cell {
+    if @has(cell) {
+      @low.x <= cell.x <= @high.x and @low.y <= cell.y <= @high.y and @low.z <= cell.z <= @high.z
+    }
+  }
+
+// Whether it takes away what a cube of a block holds.
+pub spec fn Ball.clears(self, key: Address, index: CubeIndex, cube: Packed) -> Bool {
+  has_weight(cube) and @has(cell_in_block(key, index))
+}
 
 // The radius may be infinite. It's lengthened a little, so that rounding never leaves out a center
 // that's exactly on it.
 pub fn Ball.new(middle: Vec3<F64>, given_radius: F64) -> Ball {
+  proved require is_in_reach(middle), given_radius >= 0.0
+
   radius = given_radius + rounding * (given_radius + middle.max_abs_component())
+  prove radius >= 0.0
+  prove every cell: Cell {
+    if (cell.center() - middle).length_squared() <= radius * radius {
+      is_spanned(cell.x, middle.x, radius)
+        and is_spanned(cell.y, middle.y, radius)
+        and is_spanned(cell.z, middle.z, radius)
+    }
+  } by {
+    offset = cell.center() - middle
+    prove offset.x * offset.x <= radius * radius
+    prove offset.y * offset.y <= radius * radius
+    prove offset.z * offset.z <= radius * radius
+    box_spans_axis(cell.x, middle.x, radius)
+    box_spans_axis(cell.y, middle.y, radius)
+    box_spans_axis(cell.z, middle.z, radius)
+  }
+
   Ball {
     middle,
     radius,
@@ -29,9 +61,19 @@ pub inline fn Ball.has(self, cell: Cell) -> Bool {
 // Whether a block reaches into its box.
 pub inline fn Ball.is_near(self, key: Address) -> Bool {
   corner = Cell.at(key)
-  @low.x - block_side < corner.x <= @high.x
-    and @low.y - block_side < corner.y <= @high.y
-    and @low.z - block_side < corner.z <= @high.z
+  @low.x >> 3 <= corner.x >> 3 <= @high.x >> 3
+    and @low.y >> 3 <= corner.y >> 3 <= @high.y >> 3
+    and @low.z >> 3 <= corner.z >> 3 <= @high.z >> 3
+}
+
+// So only a block that's near it can lose a cube.
+pub proof fn has_only_near_cubes(ball: Ball, key: Address, index: CubeIndex) {
+  claim if is_key(key) and ball.has(cell_in_block(key, index)) { ball.is_near(key) }
+
+  (cell, corner) = (cell_in_block(key, index), Cell.at(key))
+  prove if is_key(key) {
+    cell.x >> 3 == corner.x >> 3 and cell.y >> 3 == corner.y >> 3 and cell.z >> 3 == corner.z >> 3
+  }
 }
 
 // How many blocks are near it, whether or not a map has them.
@@ -43,11 +85,30 @@ fn blocks_along(low: Coordinate, high: Coordinate) -> Int { (high >> 3) - (low >
 
 // Returns the keys that pass a test, of all the blocks that are near it.
 pub inline fn Ball.keys_where(self, test: fn(Address) -> Bool) -> List<Address> {
+  claim every key: Address {
+    result.has(key) == (is_key(key) and @is_near(key) and test(key))
+  }
+
+  claim result.all_distinct(key => key)
+
   var keys = List<Address>()
   for z in @low.z >> 3..(@high.z >> 3) + 1 {
+    invariant keys.all_distinct(key => key)
+    invariant every key: Address {
+      keys.has(key) == (@is_before(key, @low.x >> 3, @low.y >> 3, z) and test(key))
+    }
+
     for y in @low.y >> 3..(@high.y >> 3) + 1 {
+      invariant keys.all_distinct(key => key)
+      invariant every key: Address {
+        keys.has(key) == (@is_before(key, @low.x >> 3, y, z) and test(key))
+      }
+
       for x in @low.x >> 3..(@high.x >> 3) + 1 {
-        key = Cell { x: x * block_side, y: y * block_side, z: z * block_side }.address()
+        invariant keys.all_distinct(key => key)
+        invariant every key: Address { keys.has(key) == (@is_before(key, x, y, z) and test(key)) }
+
+        key = key_at(x, y, z)
         if test(key) { keys.push(key) }
       }
     }
@@ -56,8 +117,27 @@ pub inline fn Ball.keys_where(self, test: fn(Address) -> Bool) -> List<Address> 
   keys
 }
 
+// The coordinates are in blocks.
+inline fn key_at(x: Int, y: Int, z: Int) -> Address {
+  claim every key: Address {
+    corner = Cell.at(key)
+    (key == result)
+      == (is_key(key) and corner.x >> 3 == x and corner.y >> 3 == y and corner.z >> 3 == z)
+  }
+
+  Cell { x: x * block_side, y: y * block_side, z: z * block_side }.address()
+}
+
+// Whether a block is near it, and comes before the one that's at (x, y, z), counted in blocks.
+spec fn Ball.is_before(self, key: Address, x: Int, y: Int, z: Int) -> Bool {
+  corner = Cell.at(key)
+  is_key(key) and @is_near(key) and (corner.z >> 3, corner.y >> 3, corner.x >> 3) < (z, y, x)
+}
+
 // Whether it has none of a block's observed cubes.
 pub inline fn Ball.spares(self, key: Address, cube_at: fn(CubeIndex) -> Packed) -> Bool {
+  claim result == every index: CubeIndex { not @clears(key, index, cube_at(index)) }
+
   cubes_per_block.all_below(index => {
     not (has_weight(cube_at(index)) and @has(cell_in_block(key, index)))
   })
@@ -66,9 +146,20 @@ pub inline fn Ball.spares(self, key: Address, cube_at: fn(CubeIndex) -> Packed) 
 // Clears the observed cubes that it has in one block, and returns how many there were.
 pub fn Ball.erase(self, key: Address, edit block: [Packed]) -> Size {
   require block.size == cubes_per_block
+  claim every i: CubeIndex {
+    block[i] == if @clears(key, i, (old block)[i]) { 0 } else { (old block)[i] }
+  }
+
+  claim result == range_list(0, cubes_per_block).count(i => @clears(key, i, (old block)[i]))
 
   var count = 0
   for index in 0..cubes_per_block {
+    invariant every i: CubeIndex {
+      block[i] == if i < index and @clears(key, i, (old block)[i]) { 0 } else { (old block)[i] }
+    }
+
+    invariant count == range_list(0, index).count(i => @clears(key, i, (old block)[i]))
+
     if has_weight(block[index]) and @has(cell_in_block(key, index)) {
       block[index] = 0
       count += 1
@@ -76,4 +167,35 @@ pub fn Ball.erase(self, key: Address, edit block: [Packed]) -> Size {
   }
 
   count
+}
+
+spec fn is_spanned(at: Coordinate, middle: F64, radius: F64) -> Bool {
+  grid.nearest_coordinate(middle - radius) <= at <= grid.nearest_coordinate(middle + radius)
+}
+
+proof fn box_spans_axis(at: Coordinate, middle: F64, radius: F64) {
+  spec offset = grid.middle_of(at) - middle
+
+  require middle.abs() <= grid.reach, radius >= 0.0, offset * offset <= radius * radius
+
+  claim is_spanned(at, middle, radius)
+
+  if radius <= 2.1e6 {
+    size = offset.abs()
+    prove size <= 2.1e6 and size * size <= radius * radius
+    prove (size - radius) * (size + radius) <= 0.02
+    if size > radius + 0.25 {
+      prove size - radius >= 0.2 and size + radius >= 0.2
+      prove (size - radius) * (size + radius) >= 0.03
+    }
+
+    prove size <= radius + 0.25
+    prove middle - radius <= F64(at) + 0.9
+    prove middle + radius >= F64(at) + 0.1
+    prove F64(grid.nearest_coordinate(middle + radius)) >= F64(at) - 0.95
+    prove F64(grid.nearest_coordinate(middle - radius)) <= F64(at) + 0.95
+  } else {
+    prove middle - radius <= -1.1e6
+    prove middle + radius >= 1.1e6
+  }
 }

@@ -97,10 +97,18 @@ pub inline fn Cell.around(point: Vec3<F64>) -> Cell {
 // The same for a point that may be beyond every cell, or infinitely far.
 pub fn Cell.nearest(point: Vec3<F64>) -> Cell {
   Cell {
-    x: point.x.floor().to_int_clamped(-bias, bias - 1),
-    y: point.y.floor().to_int_clamped(-bias, bias - 1),
-    z: point.z.floor().to_int_clamped(-bias, bias - 1),
+    x: nearest_coordinate(point.x),
+    y: nearest_coordinate(point.y),
+    z: nearest_coordinate(point.z),
   }
+}
+
+pub fn nearest_coordinate(position: F64) -> Coordinate {
+  claim if position <= -F64(bias) { result == -bias }
+  claim if position >= F64(bias) { result == bias - 1 }
+  claim if position.abs() < F64(bias) { F64(result) == position.floor() }
+
+  position.floor().to_int_clamped(-bias, bias - 1)
 }
 
 pub spec fn Cell.has(self, point: Vec3<F64>) -> Bool {

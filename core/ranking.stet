@@ -77,7 +77,7 @@ pub spec fn Ranking.count(self, key: Int) -> Int {
 
 // Returns a ranking that won't allocate again until it has more than `room` blocks.
 pub fn Ranking.new(room: Size) -> Ranking {
-  claim every key: Int { result.count(key) == 0 }
+  claim result.size() == 0 and every key: Int { result.count(key) == 0 }
 
   var heap = Heap<Entry>()
   heap.reserve(room)
@@ -87,6 +87,7 @@ pub fn Ranking.new(room: Size) -> Ranking {
 pub inline fn Ranking.size(self) -> Size { @heap.size }
 
 pub fn Ranking.move_robot(edit self, to: Spot) {
+  claim @size() == (old self).size()
   claim @robot == to and every key: Int { @count(key) == (old self).count(key) }
 
   prove every entry in @heap.items() {
@@ -117,7 +118,7 @@ pub inline fn Ranking.is_within(self, key: Address, limit: Int) -> Bool {
 }
 
 pub fn Ranking.add(edit self, key: Address) {
-  claim @robot == old @robot
+  claim @robot == old @robot and @size() == (old self).size() + 1
   claim every other: Int { @count(other) == (old self).count(other) + Int(other == key) }
 
   @heap.push(@measure(key), is_farther)
@@ -125,13 +126,21 @@ pub fn Ranking.add(edit self, key: Address) {
 
 // Ranks these blocks, in place of those that it had.
 pub fn Ranking.restart(edit self, keys: [Address]) {
+  claim @robot == old @robot and @size() == keys.size
+  claim every key in keys { @count(key) > 0 }
+
   @heap.clear()
-  for key in keys { @add(key) }
+  for done, key in keys {
+    invariant @robot == old @robot and @size() == done
+    invariant every i in 0..done { @count(keys[i]) > 0 }
+
+    @add(key)
+  }
 }
 
 // Removes and returns the farthest block, provided that its distance is more than `limit`.
 pub fn Ranking.take_farthest_beyond(edit self, limit: Int) -> Address? {
-  claim @robot == old @robot
+  claim @robot == old @robot and @size() <= (old self).size()
   claim if result is some(key) { @distance_to(key) > limit }
   claim every other: Address {
     if @count(other) > 0 {

@@ -2,8 +2,8 @@
 // store, which can grow. The traffic between them is counted.
 import vectors { Vec3 }
 
-import ./ball { Ball }
-import ./cube { Packed, has_weight }
+import ./ball { Ball, has_only_near_cubes }
+import ./cube { Packed }
 import ./grid {
   Address, CellBox, CubeIndex, LayerNumber, block_key, cubes_per_block, cubes_per_layer,
   index_in_block, is_key,
@@ -104,6 +104,60 @@ pub spec fn Storage.keeps_dues_of(self, before: Storage) -> Bool {
   @robot() == before.robot() and @max_blocks == before.max_blocks and every key: Address {
     if before.has_its_due(key) { @has_its_due(key) }
   }
+}
+
+// No block has been made, moved in or moved out, and the robot is where it was.
+pub spec fn Storage.moves_nothing_from(self, before: Storage) -> Bool {
+  @robot() == before.robot()
+    and @max_blocks == before.max_blocks
+    and @moved_out == before.moved_out
+    and @brought_back == before.brought_back
+    and @store_updates == before.store_updates
+    and every key: Address {
+      if @has(key) {
+        before.has(key) and @memory.has(key) == before.memory.has(key)
+      }
+    }
+}
+
+// Whether a block has lost just its cubes in a ball, and is gone if that left it with none.
+pub spec fn Storage.has_forgotten(self, ball: Ball, key: Address, before: Storage) -> Bool {
+  (every index: CubeIndex {
+    cube = before.cube(key, index)
+    @cube(key, index) == if ball.clears(key, index, cube) { 0 } else { cube }
+  }) and if @has(key) and before.has_data(key) { @has_data(key) }
+}
+
+spec fn Storage.has_data(self, key: Address) -> Bool {
+  any index: CubeIndex { @cube(key, index) != 0 }
+}
+
+// Whether that's how many observed cubes are in a ball, taking each block once.
+pub spec fn Storage.has_count_in(self, ball: Ball, count: Int) -> Bool {
+  any keys: List<Address> {
+    keys.all_distinct(key => key)
+      and count == keys.sum(key => @count_in(ball, key))
+      and every key: Address {
+        every index: CubeIndex {
+          keys.has(key) or not ball.clears(key, index, @cube(key, index))
+        }
+      }
+  }
+}
+
+spec fn Storage.count_in(self, ball: Ball, key: Address) -> Int {
+  range_list(0, cubes_per_block).count(index => ball.clears(key, index, @cube(key, index)))
+}
+
+spec fn Storage.has_kept(self, key: Address, before: Storage) -> Bool {
+  @has(key) == before.has(key)
+    and every index: CubeIndex { @cube(key, index) == before.cube(key, index) }
+}
+
+spec fn Storage.forgot_only_in(self, ball: Ball, key: Address, before: Storage) -> Bool {
+  @moves_nothing_from(before)
+    and @has_forgotten(ball, key, before)
+    and every other: Address { other == key or @has_kept(other, before) }
 }
 
 pub fn Storage.new(max_blocks: Size) -> Storage {
@@ -233,9 +287,36 @@ pub inline fn Storage.cubes(self) -> edit [Packed] { @memory.first_cubes(window.
 // Clears the observed cubes in a ball, and returns how many there were. Each block stays where it
 // is, or is dropped if that was all that it had.
 pub fn Storage.forget(edit self, ball: Ball) -> Int {
+  claim @moves_nothing_from(old self)
+  claim every key: Address { @has_forgotten(ball, key, old self) }
+  claim (old self).has_count_in(ball, result)
+
   var count = 0
-  for key in @keys_near(ball) {
-    home = @find(key) else panic("a listed block is kept")
+  keys = @keys_near(ball)
+  prove every key: Address {
+    every index: CubeIndex {
+      keys.has(key) or not ball.clears(key, index, @cube(key, index))
+    }
+  } by {
+    has_only_near_cubes(ball, key, index)
+  }
+
+  for done, key in keys {
+    invariant @moves_nothing_from(old self)
+    invariant every other: Address {
+      if keys[..done].has(other) {
+        @has_forgotten(ball, other, old self)
+      } else {
+        @has_kept(other, old self)
+      }
+    }
+
+    invariant count == keys[..done].sum(other => (old self).count_in(ball, other))
+
+    prove @has_kept(key, old self)
+    prove @count_in(ball, key) == (old self).count_in(ball, key)
+    prove @has(key) or @count_in(ball, key) == 0
+    home = @find(key) else continue
     count += match home.residence {
       :memory => @forget_in_memory(ball, key, home.slot)
       :store => @forget_in_store(ball, key, home.slot)
@@ -248,34 +329,70 @@ pub fn Storage.forget(edit self, ball: Ball) -> Int {
 // It goes through the ball's blocks or the map's, whichever is less work. Going through memory's
 // table takes as long when it's empty as when it's full.
 fn Storage.keys_near(self, ball: Ball) -> List<Address> {
+  claim every key: Address {
+    if @has(key) and ball.is_near(key) { result.has(key) }
+  }
+
+  claim result.all_distinct(key => key)
+
   if ball.block_count() <= @max_blocks + @store.size() {
-    ball.keys_where(key => @may_have(key) and @find(key) is not none)
+    ball.keys_where(key => @may_have(key))
   } else {
     @memory.table.keys_where(key => ball.is_near(key)) + @store.keys_where(key => ball.is_near(key))
   }
 }
 
 fn Storage.forget_in_memory(edit self, ball: Ball, key: Address, slot: Slot) -> Size {
+  proved require @memory.slot_of(key) == slot
+  claim @forgot_only_in(ball, key, old self) and result == (old self).count_in(ball, key)
+
+  prove every i: CubeIndex { @memory.block(slot)[i] == @cube(key, i) }
+  spec before = @memory.block(slot)
   count = ball.erase(key, edit @memory.block(slot))
-  if is_unobserved(@memory.block(slot)) { @drop_from_memory(key) }
+  prove every i: CubeIndex { @memory.block(slot)[i] == @cube(key, i) }
+  prove @moves_nothing_from(old self)
+  prove every other: Address { other == key or @has_kept(other, old self) }
+  prove every i: CubeIndex {
+    cube = (old self).cube(key, i)
+    @cube(key, i) == if ball.clears(key, i, cube) { 0 } else { cube }
+  }
+
+  prove count == (old self).count_in(ball, key)
+  if is_blank(@memory.block(slot)) { @drop_from_memory(key) }
   count
 }
 
 // The block is stored afresh, so that a layer that's been cleared takes no room.
 fn Storage.forget_in_store(edit self, ball: Ball, key: Address, slot: Slot) -> Size {
+  proved require @store.slot_of(key) == slot
+  claim @forgot_only_in(ball, key, old self) and result == (old self).count_in(ball, key)
+
   if ball.spares(key, index => @store.get(slot, index)) { return 0 }
 
   var block = [Packed(0); cubes_per_block]
   _ = @store.take_out(key, edit block)
+  prove every i: CubeIndex { block[i] == (old self).cube(key, i) }
   count = ball.erase(key, edit block)
-  if not is_unobserved(block) { @store.add(key, block) }
+  prove count == (old self).count_in(ball, key)
+  prove every i: CubeIndex {
+    cube = (old self).cube(key, i)
+    block[i] == if ball.clears(key, i, cube) { 0 } else { cube }
+  }
+
+  if not is_blank(block) { @store.add(key, block) }
+  prove @moves_nothing_from(old self)
+  prove every other: Address { other == key or @has_kept(other, old self) }
+  prove @has_forgotten(ball, key, old self)
   count
 }
 
-fn is_unobserved(block: [Packed]) -> Bool { not block.any(cube => has_weight(cube)) }
+fn is_blank(block: [Packed]) -> Bool { block.all(cube => cube == 0) }
 
 // Takes a block out of memory for good.
 fn Storage.drop_from_memory(edit self, key: Address) {
+  claim @moves_nothing_from(old self) and not @is_in_memory(key)
+  claim every other: Address { other == key or @has_kept(other, old self) }
+
   _ = @memory.remove(key)
   @window.forget(key)
 }
@@ -301,14 +418,15 @@ pub fn Storage.move_out_beyond(edit self, radius: F64) {
     // A block in memory is either ranked or waiting its turn, and none of the moves changes a cube.
     invariant are_same_cubes(@memory, @store, old @memory, old @store)
     invariant every block: Address {
-      @ranking.count(block) + found[moved..].count_of(block) == Int(@memory.has(block))
+      @ranking.count(block) + found[moved..].count_of(block) >= Int(@memory.has(block))
     }
 
     invariant every block: Address {
-      if (old @memory).has(block) and @ranking.distance_to(block) <= limit {
-        @ranking.count(block) == 1
-      }
+      if (old @memory).has(block) and @ranking.distance_to(block) <= limit { @memory.has(block) }
     }
+
+    invariant every block in found { @ranking.distance_to(block) > limit }
+    invariant @ranking.size() <= (old @ranking).size()
 
     @memory.prefetch_key(key)
     @store.prefetch_key(key)
@@ -325,11 +443,15 @@ pub fn Storage.move_out_beyond(edit self, radius: F64) {
 
   for i in moved..found.size {
     invariant every block: Address {
-      @ranking.count(block) + found[i..].count_of(block) == Int(@memory.has(block))
+      @ranking.count(block) + found[i..].count_of(block) >= Int(@memory.has(block))
     }
 
     invariant every block: Address {
       if @memory.has(block) { (old @memory).has(block) }
+    }
+
+    invariant every block: Address {
+      if (old @memory).has(block) and @ranking.distance_to(block) <= limit { @memory.has(block) }
     }
 
     invariant are_apart(@memory, @store)
@@ -446,7 +568,11 @@ fn Storage.bring_in(edit self, key: Address, may_be_stored: Bool) -> Slot? {
   slot
 }
 
-fn Storage.clear_leftovers(edit self) { @ranking.restart(@memory.table.keys_where(_ => true)) }
+fn Storage.clear_leftovers(edit self) {
+  claim @robot() == (old self).robot() and @ranking.size() <= @memory.size()
+
+  @ranking.restart(@memory.table.keys_where(_ => true))
+}
 
 // Returns false if no block is beyond the limit.
 fn Storage.move_out_farthest(edit self, limit: Int) -> Bool {
@@ -468,6 +594,12 @@ fn Storage.move_out_farthest(edit self, limit: Int) -> Bool {
   }
 
   while @ranking.take_farthest_beyond(limit) is some(key) {
+    invariant @ranking.robot == old @ranking.robot and @ranking.size() <= (old @ranking).size()
+    invariant identical(@memory, old @memory)
+      and identical(@store, old @store)
+      and identical(@window, old @window)
+    invariant every block: Address { @ranking.count(block) >= Int(@memory.has(block)) }
+
     if move_out(key, edit @memory, edit @store, edit @window) {
       @moved_out += 1
       return true
@@ -483,6 +615,10 @@ fn Storage.move_out_farthest(edit self, limit: Int) -> Bool {
 fn move_out(key: Address, edit memory: Pool, edit store: Store, edit window: Window) -> Bool {
   proved require are_apart(memory, store), points_into(window, memory)
   claim points_into(window, memory)
+  claim result
+    or (identical(memory, old memory)
+      and identical(store, old store)
+      and identical(window, old window))
   claim result == (old memory).has(key)
     and memory.size() == (old memory).size() - Int(result)
     and memory.slot_count() == (old memory).slot_count()

@@ -93,11 +93,21 @@ pub inline fn Table.each(self, visit: fn(Address, Slot)) {
 
 // Returns the keys that pass a test, in no particular order.
 pub inline fn Table.keys_where(self, test: fn(Address) -> Bool) -> List<Address> {
+  claim every key: Address { result.has(key) == (@slots.has(key) and test(key)) }
+  claim result.all_distinct(key => key) and result.size <= @size
+
   var keys = List<Address>()
-  for entry in @entries {
+  for done, entry in @entries {
+    invariant every key: Address {
+      keys.has(key) == (test(key) and any i in 0..done { @entries[i].key == key })
+    }
+
+    invariant keys.all_distinct(key => key)
+
     if entry.key != vacant.key and test(entry.key) { keys.push(entry.key) }
   }
 
+  proof pigeonhole(keys, key => Int(key), @slots.keys())
   keys
 }
 
