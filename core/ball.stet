@@ -28,6 +28,15 @@ pub spec fn Ball.clears(self, key: Address, index: CubeIndex, cube: Packed) -> B
 pub fn Ball.new(middle: Vec3<F64>, given_radius: F64) -> Ball {
   proved require is_in_reach(middle), given_radius >= 0.0
 
+  // That adds at most a hundred-millionth of a cube, to any radius that fits in a map.
+  claim identical(result.middle, middle)
+  claim if given_radius <= 4e6 {
+    given_radius - 1e-8 <= result.radius <= given_radius + 1e-8
+  } else {
+    result.radius >= 3.9e6
+  }
+
+  prove 0.0 <= middle.max_abs_component() <= grid.reach
   radius = given_radius + rounding * (given_radius + middle.max_abs_component())
   prove radius >= 0.0
   prove every cell: Cell {
