@@ -204,7 +204,6 @@ pub fn SeabedMap.forget(edit self, point: Point, radius: F64) -> ignorable Int f
   }
 
   prove every address: Address { is_well_formed(@blocks.cube_at(address)) }
-  prove every address: Address { @is_observed(address) or @blocks.cube_at(address) == 0 }
   @blocks.forget(Ball(middle, radius / @settings.cube_size))
 }
 

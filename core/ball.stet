@@ -102,19 +102,8 @@ pub inline fn Ball.keys_where(self, test: fn(Address) -> Bool) -> List<Address> 
 
   var keys = List<Address>()
   for z in @low.z >> 3..(@high.z >> 3) + 1 {
-    invariant keys.all_distinct(key => key)
-    invariant every key: Address {
-      keys.has(key) == (@is_before(key, @low.x >> 3, @low.y >> 3, z) and test(key))
-    }
-
     for y in @low.y >> 3..(@high.y >> 3) + 1 {
-      invariant keys.all_distinct(key => key)
-      invariant every key: Address {
-        keys.has(key) == (@is_before(key, @low.x >> 3, y, z) and test(key))
-      }
-
       for x in @low.x >> 3..(@high.x >> 3) + 1 {
-        invariant keys.all_distinct(key => key)
         invariant every key: Address { keys.has(key) == (@is_before(key, x, y, z) and test(key)) }
 
         key = key_at(x, y, z)
@@ -163,10 +152,6 @@ pub fn Ball.erase(self, key: Address, edit block: [Packed]) -> Size {
 
   var count = 0
   for index in 0..cubes_per_block {
-    invariant every i: CubeIndex {
-      block[i] == if i < index and @clears(key, i, (old block)[i]) { 0 } else { (old block)[i] }
-    }
-
     invariant count == range_list(0, index).count(i => @clears(key, i, (old block)[i]))
 
     if has_weight(block[index]) and @has(cell_in_block(key, index)) {

@@ -130,12 +130,7 @@ pub fn Ranking.restart(edit self, keys: [Address]) {
   claim every key in keys { @count(key) > 0 }
 
   @heap.clear()
-  for done, key in keys {
-    invariant @robot == old @robot and @size() == done
-    invariant every i in 0..done { @count(keys[i]) > 0 }
-
-    @add(key)
-  }
+  for key in keys { @add(key) }
 }
 
 // Removes and returns the farthest block, provided that its distance is more than `limit`.

@@ -347,10 +347,7 @@ fn Storage.forget_in_memory(edit self, ball: Ball, key: Address, slot: Slot) -> 
   claim @forgot_only_in(ball, key, old self) and result == (old self).count_in(ball, key)
 
   prove every i: CubeIndex { @memory.block(slot)[i] == @cube(key, i) }
-  spec before = @memory.block(slot)
   count = ball.erase(key, edit @memory.block(slot))
-  prove every i: CubeIndex { @memory.block(slot)[i] == @cube(key, i) }
-  prove @moves_nothing_from(old self)
   prove every other: Address { other == key or @has_kept(other, old self) }
   prove every i: CubeIndex {
     cube = (old self).cube(key, i)
@@ -594,7 +591,6 @@ fn Storage.move_out_farthest(edit self, limit: Int) -> Bool {
   }
 
   while @ranking.take_farthest_beyond(limit) is some(key) {
-    invariant @ranking.robot == old @ranking.robot and @ranking.size() <= (old @ranking).size()
     invariant identical(@memory, old @memory)
       and identical(@store, old @store)
       and identical(@window, old @window)

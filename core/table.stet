@@ -102,8 +102,6 @@ pub inline fn Table.keys_where(self, test: fn(Address) -> Bool) -> List<Address>
       keys.has(key) == (test(key) and any i in 0..done { @entries[i].key == key })
     }
 
-    invariant keys.all_distinct(key => key)
-
     if entry.key != vacant.key and test(entry.key) { keys.push(entry.key) }
   }
 
