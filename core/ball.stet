@@ -39,22 +39,7 @@ pub fn Ball.new(middle: Vec3<F64>, given_radius: F64) -> Ball {
   prove 0.0 <= middle.max_abs_component() <= grid.reach
   radius = given_radius + rounding * (given_radius + middle.max_abs_component())
   prove radius >= 0.0
-  prove every cell: Cell {
-    if (cell.center() - middle).length_squared() <= radius * radius {
-      is_spanned(cell.x, middle.x, radius)
-        and is_spanned(cell.y, middle.y, radius)
-        and is_spanned(cell.z, middle.z, radius)
-    }
-  } by {
-    offset = cell.center() - middle
-    prove offset.x * offset.x <= radius * radius
-    prove offset.y * offset.y <= radius * radius
-    prove offset.z * offset.z <= radius * radius
-    box_spans_axis(cell.x, middle.x, radius)
-    box_spans_axis(cell.y, middle.y, radius)
-    box_spans_axis(cell.z, middle.z, radius)
-  }
-
+  proof box_spans_ball(middle, radius)
   Ball {
     middle,
     radius,
@@ -75,7 +60,7 @@ pub inline fn Ball.is_near(self, key: Address) -> Bool {
     and @low.z >> 3 <= corner.z >> 3 <= @high.z >> 3
 }
 
-// So only a block that's near it can lose a cube.
+// Only a block that's near a ball can lose a cube.
 pub proof fn has_only_near_cubes(ball: Ball, key: Address, index: CubeIndex) {
   claim if is_key(key) and ball.has(cell_in_block(key, index)) { ball.is_near(key) }
 
@@ -167,6 +152,27 @@ spec fn is_spanned(at: Coordinate, middle: F64, radius: F64) -> Bool {
   grid.nearest_coordinate(middle - radius) <= at <= grid.nearest_coordinate(middle + radius)
 }
 
+proof fn box_spans_ball(middle: Vec3<F64>, radius: F64) {
+  require is_in_reach(middle), radius >= 0.0
+  claim every cell: Cell {
+    if (cell.center() - middle).length_squared() <= radius * radius {
+      is_spanned(cell.x, middle.x, radius)
+        and is_spanned(cell.y, middle.y, radius)
+        and is_spanned(cell.z, middle.z, radius)
+    }
+  } by {
+    offset = cell.center() - middle
+    prove offset.x * offset.x <= radius * radius
+    prove offset.y * offset.y <= radius * radius
+    prove offset.z * offset.z <= radius * radius
+    box_spans_axis(cell.x, middle.x, radius)
+    box_spans_axis(cell.y, middle.y, radius)
+    box_spans_axis(cell.z, middle.z, radius)
+  }
+}
+
+// A cube that's outside the box has its center half a cube beyond the radius, which is far more
+// than rounding can make up. A radius that's larger than the map spans every coordinate.
 proof fn box_spans_axis(at: Coordinate, middle: F64, radius: F64) {
   spec offset = grid.middle_of(at) - middle
 
