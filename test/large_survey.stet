@@ -1,9 +1,10 @@
 // Surveys the demo's wreck at full size, out and back, with memory for a twentieth of the map. It
-// checks the result against a map with room for everything, and against the true scene.
+// checks the result against a map with room for everything, and against the true scene. Then it
+// forgets ever larger balls, until nothing is left.
 import random
 import vectors { vec3 }
 
-import seabed_map { SeabedMap, Settings }
+import seabed_map { Point, SeabedMap, Settings }
 
 import ../demo/wreck
 
@@ -62,12 +63,35 @@ fn check_rays(cramped: SeabedMap, roomy: SeabedMap) {
   check(median < 0.01, "half of them are within 1 cm")
 }
 
+fn check_forgetting(edit map: SeabedMap, point: Point, radius: F64) {
+  before = copy map
+  count = map.forget(point, radius)
+  var inside = 0
+  before.each_sample((center, sample) => {
+    is_inside = (center - point).length() <= radius
+    expected = if is_inside { none } else { some(sample) }
+    check(map.sample(center) == expected, "just the ball's cubes are forgotten")
+    inside += Int(is_inside)
+  })
+
+  check(count == inside and count > 0, "they're all counted")
+}
+
 fn main() {
-  (cramped, roomy) = (survey(800), survey(30_000))
+  var cramped = survey(800), roomy = survey(30_000)
   Console.print("{cramped.usage()}")
   check(cramped.usage().blocks_in_memory == 800, "memory is full, and no more")
   check(cramped.usage().brought_back > 5000, "many blocks came back")
   check(roomy.usage().blocks_in_store == 0, "the roomy map stored nothing")
   check_same_values(cramped, roomy)
   check_rays(cramped, roomy)
+
+  for radius in [1.0, 4.0, 12.0, F64.infinity()] {
+    check_forgetting(edit cramped, vec3(17.01, -3.02, 0.03), radius)
+    check_forgetting(edit roomy, vec3(17.01, -3.02, 0.03), radius)
+  }
+
+  for usage in [cramped.usage(), roomy.usage()] {
+    check(usage.blocks_in_memory + usage.blocks_in_store == 0, "no block is left")
+  }
 }

@@ -1,5 +1,5 @@
 // Surveys the demo's wreck along three overlapping lanes, with the default cubes. It compares every
-// cube, and the rays after each ping, with the plain version.
+// cube, and the rays after each ping, with the plain version. Now and then it forgets a ball.
 import random { Rng }
 import vectors { vec3 }
 
@@ -35,6 +35,8 @@ fn main() {
       if step % 200 == 0 {
         map.move_out_beyond(position, 12.0)
         map.bring_back_within(position, 9.0)
+        behind = vec3(position.x - 2.003, position.y + 0.011, 0.017)
+        if map.forget(behind, 3.0) != plain.forget(behind, 3.0) { panic("a count differs") }
       }
     }
   }
