@@ -45,7 +45,7 @@ None.
 - To samples, exports and rays, a forgotten cube is like one that was never observed. If it's observed again, its average and its weight start afresh.
 - The point isn't the robot's position. No block moves between memory and the store, even into room that the call has freed, and the counts of the store's traffic stay as they are.
 - A block that loses its last observed cube is gone, from memory or the store, so `residence` gives none for it and `usage` doesn't count it.
-- A ball of 1 m radius takes well under 20 ms, however large the map is.
+- A ball of 1 m radius takes well under 20 ms, however large the map is. The time grows with the cubes in the ball, so that may not hold with cubes of 1 cm or less.
 
 ### Known limits
 The owner has settled that these stay as they are.
