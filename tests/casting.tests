@@ -3,7 +3,7 @@ import vectors { vec3 }
 
 import seabed_map { Point, Reading, Refused, SeabedMap, Settings, Sighting }
 
-import ./helpers { contents, east, origin, point_within, reading_of, scan_wall }
+import ./helpers { any_direction, contents, east, origin, point_within, reading_of, scan_wall }
 import ./model { Average, Model }
 
 fn is_at(sighting: Sighting, expected: F64, tolerance: F64) -> Bool {
@@ -171,11 +171,6 @@ test "a ray across a lone beam stops at its echo, and at no other cube of it" {
       expect sighting == if x == 20 { :surface(9.0) } else { :unknown }
     }
   }
-}
-
-fn any_direction(edit rng: Rng) -> Point {
-  raw = vec3(rng.normal(), rng.normal(), rng.normal())
-  raw / raw.length()
 }
 
 // A plane through `point`, whose normal leads into the water. `u` and `v` lie along it.

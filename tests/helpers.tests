@@ -39,6 +39,11 @@ pub fn point_within(edit rng: Rng, radius: F64) -> Point {
   vec3(rng.float() - 0.5, rng.float() - 0.5, rng.float() - 0.5) * (2.0 * radius)
 }
 
+pub fn any_direction(edit rng: Rng) -> Point {
+  raw = vec3(rng.normal(), rng.normal(), rng.normal())
+  raw / raw.length()
+}
+
 pub fn reading_of(position: Point, echo: Point) -> Reading {
   Reading { direction: echo - position, range: (echo - position).length() }
 }

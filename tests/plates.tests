@@ -1,9 +1,10 @@
 // Thin plates that are scanned from both sides, whose two bands largely cancel out.
+import random { Rng }
 import vectors { vec3 }
 
-import seabed_map { BeamWidths, Point, Reading, SeabedMap }
+import seabed_map { BeamWidths, Point, Reading, SeabedMap, Settings }
 
-import ./helpers { ray_gives, reading_of }
+import ./helpers { any_direction, point_within, ray_gives, reading_of }
 
 const up = vec3(0.0, 0.0, 1.0)
 const down = vec3(0.0, 0.0, -1.0)
@@ -82,4 +83,74 @@ test "a plate that's surveyed from one side is found where it is, from above and
 
   expect map.cast_ray(vec3(0.825, -20.0, 0.13), vec3(0.0, 1.0, 0.0)) == :unknown
   expect map.cast_ray(vec3(-3.0, 0.025, 0.13), vec3(1.0, 0.0, 0.0)) == :unknown
+}
+
+// From here on cubes are 1 m wide, so every length is in cubes too. `normal` leads out of the
+// plate's front, and `across` lies along it.
+data Plate { middle: Point, normal: Point, across: Point, thickness: F64 }
+
+// Half of these are level, and half of those are centered between two layers of cubes. That's where
+// the most is lost, since no cube is near.
+fn any_plate(edit rng: Rng) -> Plate {
+  (is_level, middle) = (rng.below(2) == 0, point_within(edit rng, 4.0))
+  normal = if is_level { up } else { any_direction(edit rng) }
+  Plate {
+    middle: if is_level and rng.below(2) == 0 { vec3(middle.x, middle.y, 0.0) } else { middle },
+    normal,
+    across: normal.cross(any_direction(edit rng)).normalize_or_zero(),
+    thickness: 1.2 * rng.float(),
+  }
+}
+
+// The beams meet the surface at `angle` degrees. Their ranges are off by about `noise`.
+data Scan { angle: F64, weight: Int, noise: F64 }
+
+fn any_scan(edit rng: Rng) -> Scan {
+  Scan {
+    angle: 16.0 + [4.0, 14.0, 74.0][rng.below(3)] * rng.float(),
+    weight: rng.between(1, [1, 3, 8][rng.below(3)]),
+    noise: [0.0, 0.0, 0.1][rng.below(3)],
+  }
+}
+
+// Covers one face with overlapping swaths, for 20 cubes around its middle. `side` is 1 or -1.
+fn Plate.scan(self, edit map: SeabedMap, side: F64, scan: Scan, edit rng: Rng) {
+  (rise, run) = (scan.angle.to_radians().sin(), scan.angle.to_radians().cos())
+  (gap, shift) = (4.0 / rise, rng.float())
+  for step in -5..=5 {
+    spot = @middle + @normal * (side * @thickness / 2.0) + @normal.cross(@across) * F64(4 * step)
+    sonar = spot + (@normal * (side * rise) + @across * run) * 400.0
+    readings = List.filled_by(12, i => {
+      exact = reading_of(sonar, spot + @across * ((F64(i - 6) + shift) * gap))
+      Reading { ..exact, range: exact.range + scan.noise * rng.normal(), weight: scan.weight }
+    })
+
+    map.fuse_swath(sonar, readings, one_degree)
+  }
+}
+
+// Casts rays at its middle from both sides, square on and slanting. Each has to stop within these
+// distances of the face that it meets, measured square to that.
+fn Plate.expect_stops(self, map: SeabedMap, edit rng: Rng, early: F64, late: F64) {
+  for i in 0..400 {
+    direction = if i % 2 == 0 { any_direction(edit rng) } else { @normal * F64(i % 4 - 2) }
+    steepness = direction.dot(@normal).abs()
+    if steepness < 0.4 { continue }
+
+    spot = point_within(edit rng, 6.0)
+    target = @middle + @across * spot.x + @normal.cross(@across) * spot.y
+    expect map.cast_ray(target - direction * 30.0, direction) is :surface(distance)
+      and -early <= (distance - 30.0) * steepness + @thickness / 2.0 <= late
+  }
+}
+
+fn new_map() -> SeabedMap { SeabedMap(Settings { cube_size: 1.0, max_blocks: 256 }) }
+
+test "a ray stops near any thin plate, however its two sides were scanned" {
+  var rng = random.new(each(0..300)), map = new_map()
+  (plate, front) = (any_plate(edit rng), any_scan(edit rng))
+  back = if rng.below(2) == 0 { front } else { any_scan(edit rng) }
+  plate.scan(edit map, 1.0, front, edit rng)
+  plate.scan(edit map, -1.0, back, edit rng)
+  plate.expect_stops(map, edit rng, early: 5.0, late: 3.0)
 }
