@@ -21,6 +21,7 @@ None.
 - A reading observes the cubes that its beam's center line passes through, within the band. That includes those just behind the surface, and none behind the sensor. In a ping, beams have no width, so those more than a cube apart leave unknown gaps.
 - A reading's signed distance is measured along the beam, from the cube's center to the echo, and is cut off at the band's depth.
 - A ray stops where the sign changes between two observed cubes, from either side. It also stops at the center of a cube that's within half a cube of a surface, if the next cube is unknown or further from it. So a ray that skims a surface, or starts in its cube, can stop there.
+- A ray also stops at the center of a *flat* cube. That's one from half a cube in front of a surface to a cube behind it, whose distance is within half a cube of each observed neighbor's, and which has two of those on opposite sides.
 - A ray looks back by one cube's length, and gives 0 if it went from the water to behind a surface there. So one that starts up to a cube and a half behind a surface can still report it.
 - A ray that starts deeper behind a surface, and leads away from it, doesn't report that surface. `sample` gives a negative distance there, within the band.
 - `sample` and `residence` never fail. A point that's far out of reach, or has a NaN, is unknown.

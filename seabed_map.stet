@@ -309,11 +309,14 @@ pub fn SeabedMap.usage(self) -> Usage {
 }
 
 inline fn SeabedMap.probe(self, origin: Point, direction: Point) -> Probe {
-  Probe { origin, direction: unit(direction), touching: @touching() }
+  Probe { origin, direction: unit(direction), touching: @touching(), close: @close() }
 }
 
 // The level of a cube that's half a cube from a surface.
 inline fn SeabedMap.touching(self) -> Level { full_level.ceil_div(2 * @settings.band) }
+
+// The level of one that's a whole cube from it.
+inline fn SeabedMap.close(self) -> Level { full_level.ceil_div(@settings.band) }
 
 // This is false for a NaN.
 fn is_width(degrees: F64) -> Bool { 0.0 < degrees <= 10.0 }

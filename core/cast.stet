@@ -8,6 +8,7 @@ import ./cube {
 import ./fan { cells_between, greater, lesser }
 import ./grid {
   Address, Cell, CubeIndex, are_neighbors, block_key, index_in_block, layer_in_block, rough_address,
+  x_stride, y_stride, z_stride,
 }
 import ./ray { Walk, lead_in, time_at }
 import ./relief { Relief, finest_width }
@@ -17,8 +18,9 @@ import ./stretch { Stretch, pace_of }
 // A stretch that's this short is quicker to walk than to narrow down.
 const short = 16.0
 
-// The direction's length is 1. `touching` is the level of a cube that's half a cube from a surface.
-pub data Probe { origin: Vec3<F64>, direction: Vec3<F64>, touching: Level }
+// The direction's length is 1. `touching` is the level of a cube that's half a cube from a surface,
+// and `close` that of one that's a whole cube from it.
+pub data Probe { origin: Vec3<F64>, direction: Vec3<F64>, touching: Level, close: Level }
 
 // Whether the distance is that of a surface between an observed cube and a neighbor, going by what
 // the storage holds for them.
@@ -27,7 +29,10 @@ pub spec fn Probe.meets_surface(self, storage: Storage, distance: F64) -> Bool {
     any to: Address {
       has_weight(storage.cube_at(from))
         and are_neighbors(from, to)
-        and identical(@surface_from(visit_to(storage, from), visit_to(storage, to)), some(distance))
+        and identical(
+          @surface_from(storage, visit_to(storage, from), visit_to(storage, to)),
+          some(distance),
+        )
     }
   }
 }
@@ -117,7 +122,7 @@ fn Probe.walk(self, storage: Storage, stretch: Stretch, pace_z: F64) -> F64? {
       if distance is not none or walk.entered >= end { return distance }
     } else {
       next = Visit { address: walk.address, cube: 0 }
-      if @surface_from(last, next) is some(distance) { return distance }
+      if @surface_from(storage, last, next) is some(distance) { return distance }
       last = copy next
 
       var blocks = walk.by_blocks()
@@ -135,33 +140,33 @@ fn Probe.walk(self, storage: Storage, stretch: Stretch, pace_z: F64) -> F64? {
 // Walks on until it finds a surface, leaves its block or comes to the end.
 inline fn Probe.cross_block(
   self,
-  _storage: Storage,
+  storage: Storage,
   edit walk: Walk,
   edit last: Visit,
   end: Int,
   cube_at: fn(CubeIndex) -> Packed,
 ) -> F64? {
   spec is_sound = (old walk).is_by_cubes()
-    and (old last).leads_to((old walk).address, _storage)
+    and (old last).leads_to((old walk).address, storage)
     and every index: CubeIndex {
-      cube_at(index) == _storage.cube(block_key((old walk).address), index)
+      cube_at(index) == storage.cube(block_key((old walk).address), index)
     }
 
   claim if is_sound {
     if result is some(distance) {
-      @meets_surface(_storage, distance)
+      @meets_surface(storage, distance)
     } else {
-      walk.is_by_cubes() and last.leads_to(walk.address, _storage)
+      walk.is_by_cubes() and last.leads_to(walk.address, storage)
     }
   }
 
   key = block_key(walk.address)
   loop {
     invariant block_key(walk.address) == key
-    invariant if is_sound { walk.is_by_cubes() and last.leads_to(walk.address, _storage) }
+    invariant if is_sound { walk.is_by_cubes() and last.leads_to(walk.address, storage) }
 
     next = Visit { address: walk.address, cube: cube_at(index_in_block(walk.address)) }
-    if @surface_if_solid(last, next) is some(distance) { return distance }
+    if @surface_if_solid(storage, last, next) is some(distance) { return distance }
     last = next
     walk.step()
     if walk.entered >= end or block_key(walk.address) != key { return none }
@@ -199,14 +204,14 @@ spec fn Visit.leads_to(self, next: Address, storage: Storage) -> Bool {
 }
 
 // Most cubes can be ruled out without taking them apart.
-inline fn Probe.surface_if_solid(self, last: Visit, next: Visit) -> F64? {
-  claim result is none or identical(result, @surface_from(last, next))
+inline fn Probe.surface_if_solid(self, storage: Storage, last: Visit, next: Visit) -> F64? {
+  claim result is none or identical(result, @surface_from(storage, last, next))
   claim if @touching >= 0 and is_well_formed(last.cube) and is_well_formed(next.cube) {
-    identical(result, @surface_from(last, next))
+    identical(result, @surface_from(storage, last, next))
   }
 
   if is_solid(last.cube, @touching) | is_solid(next.cube, @touching) {
-    @surface_from(last, next)
+    @surface_from(storage, last, next)
   } else {
     none
   }
@@ -217,7 +222,7 @@ inline fn Probe.surface_if_solid(self, last: Visit, next: Visit) -> F64? {
 // The surface is placed on the line between the cubes' centers, which is off to the side of the
 // ray. So one that's just ahead can seem to be behind the origin. That gives 0 if the ray has yet
 // to leave the first cube, or is heading into the surface.
-inline fn Probe.surface_from(self, last: Visit, next: Visit) -> F64? {
+inline fn Probe.surface_from(self, storage: Storage, last: Visit, next: Visit) -> F64? {
   claim if result is some(distance) { has_weight(last.cube) and distance >= 0.0 }
 
   // No ray goes from the water to behind a surface without stopping, wherever it starts.
@@ -226,7 +231,8 @@ inline fn Probe.surface_from(self, last: Visit, next: Visit) -> F64? {
   }
 
   (here, ahead) = (Cube.unpack(last.cube), Cube.unpack(next.cube))
-  fraction = try surface_between(here, ahead, @touching)
+  fraction = surface_between(here, ahead, @touching)
+    else if @may_be_flat(here) and @is_flat(storage, last) { 0.0 } else { return none }
   (from, to) = (Cell.at(last.address).center(), Cell.at(next.address).center())
   distance = (from.mix(to, fraction) - @origin).dot(@direction)
   if distance >= 0.0 { return distance }
@@ -234,4 +240,30 @@ inline fn Probe.surface_from(self, last: Visit, next: Visit) -> F64? {
   has_left = (@origin - from).dot(to - from) > 0.5
   heads_in = here.level >= 0 and ahead.is_observed() and ahead.level < 0
   if has_left and not heads_in { none } else { 0.0 }
+}
+
+inline fn Probe.may_be_flat(self, cube: Cube) -> Bool {
+  cube.is_observed() and -@close <= Int(cube.level) <= @touching
+}
+
+// Whether a cube is within half a cube of each observed neighbor, and lies between two of them.
+//
+// A thin plate's two bands slope opposite ways, so their average is flat and needn't change sign.
+// One band alone slopes by at least 0.57 of a cube along some axis, and so does a lone beam along
+// any axis that it follows for three cubes.
+fn Probe.is_flat(self, storage: Storage, visit: Visit) -> Bool {
+  var is_between = false
+  for stride in [z_stride, y_stride, x_stride] {
+    var observed = 0
+    for address in [visit.address - stride, visit.address + stride] {
+      neighbor = storage.look_up(address)
+      if not has_weight(neighbor) { continue }
+      if (level_of(neighbor) - level_of(visit.cube)).abs() > @touching { return false }
+      observed += 1
+    }
+
+    if observed == 2 { is_between = true }
+  }
+
+  is_between
 }

@@ -226,6 +226,14 @@ pub inline fn Storage.get(self, home: Home, index: CubeIndex) -> Packed {
   }
 }
 
+// Reads one cube, wherever its block is, or if it has none.
+pub fn Storage.look_up(self, address: Address) -> Packed {
+  claim result == @cube_at(address)
+
+  home = @find(block_key(address)) else return 0
+  @get(home, index_in_block(address))
+}
+
 pub inline fn Storage.block_in_memory(self, slot: Slot) -> [Packed] { @memory.block(slot) }
 
 // Starts to load what `find` will read.

@@ -92,9 +92,10 @@ fn Model.add(edit self, key: Key, measured: F64, weight: Int) {
 }
 
 // Returns the distance to the first place on a ray where the sign changes from one observed cube to
-// its neighbor, or where the ray has come within half a cube of a surface and gets no closer. A
-// place that's behind the start counts as 0 if the ray has yet to leave its cube, or went in from
-// the water within a cube's length before the start. The model's cubes have to be within 1000 m.
+// its neighbor, where the ray has come within half a cube of a surface and gets no closer, or where
+// the distances are flat. A place that's behind the start counts as 0 if the ray has yet to leave
+// its cube, or went in from the water within a cube's length before the start. The model's cubes
+// have to be within 1000 m.
 pub fn Model.cast_ray(self, position: Point, direction: Point) -> F64? {
   size = @settings.cube_size
   unit = direction / direction.length()
@@ -118,6 +119,7 @@ pub fn Model.cast_ray(self, position: Point, direction: Point) -> F64? {
       }
     }
 
+    if surface is none and @is_flat(key) { surface = center }
     distance = ((surface else continue) - position).dot(unit)
     if distance >= 0.0 or passes_through(counts_from, to, center, size) {
       return max(distance, 0.0)
@@ -125,6 +127,17 @@ pub fn Model.cast_ray(self, position: Point, direction: Point) -> F64? {
   }
 
   none
+}
+
+fn Model.is_flat(self, key: Key) -> Bool {
+  (size, here) = (@settings.cube_size, @cubes[key].distance)
+  pairs = [(1, 0, 0), (0, 1, 0), (0, 0, 1)].map(((x, y, z)) => {
+    [1, -1].filter_map(k => @cubes.get((key.0 + k * x, key.1 + k * y, key.2 + k * z))?.distance)
+  })
+
+  -1.0001 * size <= here <= 0.5001 * size
+    and pairs.any(pair => pair.size == 2)
+    and pairs.all(pair => pair.all(other => (other - here).abs() <= 0.50003 * size))
 }
 
 // Whether the line between two points passes through a cube.

@@ -6,7 +6,7 @@ import vectors { Vec3, vec3 }
 import seabed_map { BeamWidths, Point, Reading, Sample, SeabedMap, Settings, Sighting }
 
 import ../core/cube { Cube, full_level, surface_between, unobserved }
-import ../core/grid { Address, Cell }
+import ../core/grid { Address, Cell, x_stride, y_stride, z_stride }
 import ../core/ramp { Ramp }
 import ../core/ray { Walk, time_at }
 import ../core/strip { Strip }
@@ -70,7 +70,8 @@ pub fn PlainMap.cast_ray(self, position: Point, toward: Point, max_range: F64) -
     from = walk.address
     walk.step()
     (here, next) = (@cube_at(from), @cube_at(walk.address))
-    fraction = surface_between(here, next, touching) else continue
+    fraction = surface_between(here, next, touching)
+      else if @is_flat(from) { 0.0 } else { continue }
     (center, next_center) = (Cell.at(from).center(), Cell.at(walk.address).center())
     distance = (center.mix(next_center, fraction) - origin).dot(direction)
     if distance >= 0.0 {
@@ -84,6 +85,18 @@ pub fn PlainMap.cast_ray(self, position: Point, toward: Point, max_range: F64) -
   }
 
   :unknown
+}
+
+fn PlainMap.is_flat(self, address: Address) -> Bool {
+  (half, one) = (full_level.ceil_div(2 * @settings.band), full_level.ceil_div(@settings.band))
+  level = Int((@cubes.get(address) else return false).level)
+  pairs = [x_stride, y_stride, z_stride].map(stride => {
+    [@cube_at(address - stride), @cube_at(address + stride)].filter(cube => cube.is_observed())
+  })
+
+  -one <= level <= half
+    and pairs.any(pair => pair.size == 2)
+    and pairs.all(pair => pair.all(cube => (Int(cube.level) - level).abs() <= half))
 }
 
 // Whether a map has exactly these cubes, both in an export and when each is sampled.
