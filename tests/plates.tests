@@ -1,4 +1,5 @@
-// Thin plates that are scanned from both sides, whose two bands largely cancel out.
+// Surfaces where the sign may not change along a ray: thin plates that are scanned from both sides,
+// whose two bands largely cancel out, and decks that the beams graze, whose band is thin.
 import random { Rng }
 import vectors { vec3 }
 
@@ -41,6 +42,14 @@ test "scanning the other side of a 1 cm plate doesn't push it away" {
   expect stops_between(map, above, down, 2.75, 3.075)
   expect map.cast_ray(above, down, max_range: 3.1) == map.cast_ray(above, down)
   expect stops_between(map, vec3(0.075, 0.125, -3.0), up, 2.74, 3.065)
+}
+
+test "a ray finds a grazing strip beside a beam's echo, from above and below" {
+  (z, y) = each((0.02, 20.075), (0.03, 19.925))
+  var map = SeabedMap()
+  fuse_level(edit map, 5.3, [19.0, 20.0, 21.0], z)
+  expect stops_between(map, vec3(0.025, y, 3.0), down, 2.94 - z, 3.06 - z)
+  expect stops_between(map, vec3(0.025, y, -3.0), up, 2.94 + z, 3.06 + z)
 }
 
 // Surveys the face of a level plate that's toward `side`. The plate is centered on z = 0.
