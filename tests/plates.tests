@@ -163,3 +163,24 @@ test "a ray stops near any thin plate, however its two sides were scanned" {
   plate.scan(edit map, -1.0, back, edit rng)
   plate.expect_stops(map, edit rng, early: 5.0, late: 3.0)
 }
+
+test "a ray finds a joined strip through any of its cubes, however the beams graze it" (seed: u32) {
+  var rng = random.new(seed), map = new_map()
+  deck = Plate { ..any_plate(edit rng), thickness: 0.0 }
+  (angle, range) = ((14.8 + 3.0 * rng.float()).to_radians(), 200.0 + 300.0 * rng.float())
+  sonar = deck.middle + (deck.normal * angle.sin() + deck.across * angle.cos()) * range
+  echoes = [-1.0, 0.0, 1.0].map(k => deck.middle + deck.across * (k * range / 25.0))
+  map.fuse_swath(sonar, echoes.map(echo => reading_of(sonar, echo)), BeamWidths {
+    across: 1.0,
+    along: 3.0,
+  })
+
+  // The middle beam's own measurements are within 4 cubes of its echo.
+  for _ in 0..300 {
+    spot = point_within(edit rng, 1.0)
+    target = deck.middle + deck.across * (4.0 * spot.x) + deck.normal.cross(deck.across) * spot.y
+    for direction in [deck.normal, deck.normal * -1.0] {
+      expect stops_between(map, target - direction * 30.0, direction, 28.5, 31.5)
+    }
+  }
+}
