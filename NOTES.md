@@ -1,7 +1,10 @@
 # Notes
 
 ## Open questions
-None.
+**Are these rare misses at a plate acceptable?** Rule 6 allows none, but a ray can still go through a thin plate that's scanned from both sides in the cases below. The cubes there can look just like the rim of a hole that was forgotten, or like the inside of a thick wall, so stopping every such ray would close those holes and stop rays that lead away from a wall.
+- The ray starts inside the plate's band. Up to 1 in 7,000 missed where the beams met the plate at under 20 degrees, and 1 in 300,000 above 30.
+- The `band` isn't 4, and the beams met the plate at under 30 degrees. Up to 1 in 2,500 missed with a `band` of 2, and 1 in 25,000 with 8.
+- Pings left gaps between their beams. With beams 8 cm apart, 1 in 3,000 missed that one side alone would have stopped.
 
 ## Rules that must always hold
 1. Space that no reading or joined strip has reached, or none since it was forgotten, is reported as unknown, and no surface is made up there.
@@ -9,7 +12,7 @@ None.
 3. Memory never holds more blocks than it was given room for. When it fills, the blocks farthest from the robot leave first.
 4. Blocks are made only near a measured surface, and none is made or kept without an observed cube. Open water costs nothing.
 5. A cube holds the weighted average of the signed distances that were measured for it, since it was last forgotten.
-6. A ray gives the distance to the nearest known surface along it, and never skips one. It finds a strip's surface as surely as any other, from any side.
+6. A ray gives the distance to the nearest known surface along it, and never skips one. It finds a strip's surface as surely as any other, from any side. Scanning a flat plate's other side doesn't let a ray through it, away from the edges of the scans.
 7. A call that's refused changes nothing.
 8. A swath observes only the cubes of its readings and of its joined strips, and all of those. Nothing is filled in across a jump, across a wider gap or past the outer beams.
 9. Forgetting a ball forgets and counts exactly the observed cubes whose centers are in it. Every other cube keeps its distance and its weight, to the last bit.
@@ -21,11 +24,22 @@ None.
 - A reading observes the cubes that its beam's center line passes through, within the band. That includes those just behind the surface, and none behind the sensor. In a ping, beams have no width, so those more than a cube apart leave unknown gaps.
 - A reading's signed distance is measured along the beam, from the cube's center to the echo, and is cut off at the band's depth.
 - A ray stops where the sign changes between two observed cubes, from either side. It also stops at the center of a cube that's within half a cube of a surface, if the next cube is unknown or further from it. So a ray that skims a surface, or starts in its cube, can stop there.
-- A ray also stops at the center of a *flat* cube. That's one from half a cube in front of a surface to a cube behind it, whose distance is within half a cube of each observed neighbor's, and which has two of those on opposite sides.
 - A ray looks back by one cube's length, and gives 0 if it went from the water to behind a surface there. So one that starts up to a cube and a half behind a surface can still report it.
 - A ray that starts deeper behind a surface, and leads away from it, doesn't report that surface. `sample` gives a negative distance there, within the band.
 - `sample` and `residence` never fail. A point that's far out of reach, or has a NaN, is unknown.
 - A block's distance is from its center to the position in the latest ping, swath or move that was accepted, in 256ths of a cube. Of equally distant blocks in memory, any may leave first, and of those in the store, any may come back first.
+
+### Rays where the sign doesn't change
+A thin plate's two bands can cancel out, and a grazing strip's may be only two cubes thick. So a ray also stops at the center of an observed cube in these two ways, which never make it go further. A cube is *close* if its distance is within 1.4 cubes of zero.
+- **The distances are flat.** The cube is close, and at most half a cube in front. Its distance is within half a cube of each observed neighbor's, and two of those are on opposite sides.
+- **The ray would leave a band without the surface that it came close to.** It has left once it has met the unknown, and isn't close to a surface or behind one in the next four cubes. It then stops at the first of these that's ahead of its start:
+  - Where it came out of the unknown, at a cube that's close or behind a surface. It has to have met a close cube, or made a steep step toward zero. Or else that first cube has five observed neighbors, and the ray was never over 3 cubes behind.
+  - Where it went from a close cube into the unknown, or made a steep step away from zero, from a cube that's close or behind. A step is *steep* if one distance is over twice the other, and they differ by over 1.4 cubes.
+
+Those also stop some rays at things that were scanned from one side:
+- At the edge of a scan or a hole, if the ray passes within 1.4 cubes in front of the surface, or 3 behind it. One that came in from behind stops where it came in, which can be the band's depth and a cube early.
+- Within 1.4 cubes of a lone echo, along its beam.
+- Within about a cube of a surface that the beams met at a slant, if the ray is passing by it or leading away.
 
 ### Swaths
 - A swath is refused for its width, naming no reading, unless both widths are above 0 and at most 10 degrees. That's checked first, even if it's empty. Then it's refused for whatever a ping is.
@@ -50,12 +64,11 @@ None.
 
 ### Known limits
 The owner has settled that these stay as they are.
-- A ray doesn't stop at a cube that's behind a surface, unless it came there from observed water. So a level ray 10 cm under a deck that was scanned from above reports the wall beyond it. That also lets a ray through these measured surfaces:
-  - The far edge of one that was only scanned at a grazing angle: up to 1 cube of it at 20 degrees, and 3 at 4 degrees, or more with a deeper band.
+- A ray doesn't always stop at a cube that's behind a surface, unless it came there from observed water. So a level ray 18 cm under a deck that was scanned from above reports the wall beyond it. That can also let a ray through these measured surfaces:
+  - The far edge of one that was only scanned at a grazing angle: at most 1 cube of it at 20 degrees, and 3 at 4 degrees, or more with a deeper band.
   - One that a slanting ray starts within about 0.4 of a cube of, if both its start and the point a cube's length back are in cubes whose centers are behind the surface.
-- A lone echo's cube only stops a ray if its center is within half a cube of the echo, along the beam. So about 1 in 75 rays that are aimed across a lone echo miss it.
 - Where the back of one band meets the front of another, the sign changes, and that counts as a surface. So a ray between two plates that are 45 cm apart can stop in the water between them.
 - An average is rounded to 1/32,767 of the band's depth after each measurement, so small changes are lost, however often they're measured. A cube at its full weight never follows a shift of 3 mm by default, 4 cm with a `band` of 64, or 10 cm with a `max_weight` of 65,535.
 - A beam doesn't erase what it passes through on its way to the band. So one echo of a fish stops rays until it's forgotten or other readings end near it, even after thousands of beams have gone through it.
 - A low step between two joined beams becomes a ramp, and a strip knows nothing of the slope along the track.
-- A strip's band is measured along the line of sight, so with a `band` below 4 it can pass between the cubes' centers and leave holes. Rays start to miss a flat surface that the beams meet at about 45 degrees with a `band` of 1, 30 with 2, and 15 with 3. With 1, a quarter of them miss at 35 degrees.
+- A strip's band is measured along the line of sight, so with a `band` below 4 it can pass between the cubes' centers and leave holes. Where the beams meet a flat surface at 16 degrees, a quarter of the rays miss it with a `band` of 1, 3% with 2, and 1 in 10,000 with 3.

@@ -158,7 +158,7 @@ pub fn SeabedMap.fuse_swath(edit self, position: Point, readings: [Reading], wid
     if (old @blocks).is_in_memory(key) { pinged.has_its_due(key) }
   }
 
-  (size, band, touching) = (@settings.cube_size, F64(@settings.band), @touching())
+  (size, band, close) = (@settings.cube_size, F64(@settings.band), @close())
   for i in 1..readings.size {
     invariant @blocks.keeps_dues_of(pinged)
     invariant every address: Address {
@@ -167,7 +167,7 @@ pub fn SeabedMap.fuse_swath(edit self, position: Point, readings: [Reading], wid
 
     strip =
       Strip.between(readings[i - 1], readings[i], widths, position / size, size, band) else continue
-    @fusion.fuse_strip(edit @blocks, edit @relief, strip, touching)
+    @fusion.fuse_strip(edit @blocks, edit @relief, strip, close)
   }
 }
 
@@ -315,8 +315,9 @@ inline fn SeabedMap.probe(self, origin: Point, direction: Point) -> Probe {
 // The level of a cube that's half a cube from a surface.
 inline fn SeabedMap.touching(self) -> Level { full_level.ceil_div(2 * @settings.band) }
 
-// The level of one that's a whole cube from it.
-inline fn SeabedMap.close(self) -> Level { full_level.ceil_div(@settings.band) }
+// The level of one that's 1.4 cubes from it. A beam can put a thin plate's own cubes that far off.
+// At 1.5, a ray would stop at the sides of the smallest hole that `forget` can make.
+inline fn SeabedMap.close(self) -> Level { min(7 * full_level / (5 * @settings.band), full_level) }
 
 // This is false for a NaN.
 fn is_width(degrees: F64) -> Bool { 0.0 < degrees <= 10.0 }

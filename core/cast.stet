@@ -18,14 +18,18 @@ import ./stretch { Stretch, pace_of }
 // A stretch that's this short is quicker to walk than to narrow down.
 const short = 16.0
 
+// How many cubes a ray has to get back to a band that it has left. A slanting one goes in and out
+// of the steps on a band's side.
+const grace = 4
+
 // The direction's length is 1. `touching` is the level of a cube that's half a cube from a surface,
-// and `close` that of one that's a whole cube from it.
+// and `close` that of one that's 1.4 cubes from it.
 pub data Probe { origin: Vec3<F64>, direction: Vec3<F64>, touching: Level, close: Level }
 
-// Whether the distance is that of a surface between an observed cube and a neighbor, going by what
-// the storage holds for them.
+// Whether the distance is that of a surface between an observed cube and a neighbor, or of the
+// center of a cube that's behind a surface or close to one, going by what the storage holds.
 pub spec fn Probe.meets_surface(self, storage: Storage, distance: F64) -> Bool {
-  any from: Address {
+  (any from: Address {
     any to: Address {
       has_weight(storage.cube_at(from))
         and are_neighbors(from, to)
@@ -34,7 +38,10 @@ pub spec fn Probe.meets_surface(self, storage: Storage, distance: F64) -> Bool {
           some(distance),
         )
     }
-  }
+  })
+    or any edge: Address {
+      is_solid(storage.cube_at(edge), @close) and identical(@distance_to(edge), distance)
+    }
 }
 
 // The surface that it finds may be a little beyond `range`.
@@ -123,6 +130,7 @@ fn Probe.walk(self, storage: Storage, stretch: Stretch, pace_z: F64) -> F64? {
     } else {
       next = Visit { address: walk.address, cube: 0 }
       if @surface_from(storage, last, next) is some(distance) { return distance }
+      if @surface_at_edge(storage, walk, last, next) is some(distance) { return distance }
       last = copy next
 
       var blocks = walk.by_blocks()
@@ -167,16 +175,17 @@ inline fn Probe.cross_block(
 
     next = Visit { address: walk.address, cube: cube_at(index_in_block(walk.address)) }
     if @surface_if_solid(storage, last, next) is some(distance) { return distance }
+    if @surface_at_edge(storage, walk, last, next) is some(distance) { return distance }
     last = next
     walk.step()
     if walk.entered >= end or block_key(walk.address) != key { return none }
   }
 }
 
-// Asks for a walk's first three layers all at once, since it would wait for each in turn. They're
-// `spacing` apart along the ray.
+// Asks for three layers all at once, since the walk would wait for each in turn. They're `spacing`
+// apart along the ray, and start a little way in, where the surface is likeliest.
 inline fn Probe.prefetch(self, storage: Storage, near: F64, spacing: F64) {
-  point = @origin + @direction * (near + 0.5 * spacing)
+  point = @origin + @direction * (near + 1.4 * spacing)
   first = rough_address(point)
   third = rough_address(point + @direction * (2.0 * spacing))
   storage.prefetch_key(block_key(first))
@@ -232,7 +241,12 @@ inline fn Probe.surface_from(self, storage: Storage, last: Visit, next: Visit) -
 
   (here, ahead) = (Cube.unpack(last.cube), Cube.unpack(next.cube))
   fraction = surface_between(here, ahead, @touching)
-    else if @may_be_flat(here) and @is_flat(storage, last) { 0.0 } else { return none }
+    else if @is_close(last.cube) and here.level <= @touching and @is_flat(storage, last) {
+      0.0
+    } else {
+      return none
+    }
+
   (from, to) = (Cell.at(last.address).center(), Cell.at(next.address).center())
   distance = (from.mix(to, fraction) - @origin).dot(@direction)
   if distance >= 0.0 { return distance }
@@ -240,10 +254,6 @@ inline fn Probe.surface_from(self, storage: Storage, last: Visit, next: Visit) -
   has_left = (@origin - from).dot(to - from) > 0.5
   heads_in = here.level >= 0 and ahead.is_observed() and ahead.level < 0
   if has_left and not heads_in { none } else { 0.0 }
-}
-
-inline fn Probe.may_be_flat(self, cube: Cube) -> Bool {
-  cube.is_observed() and -@close <= Int(cube.level) <= @touching
 }
 
 // Whether a cube is within half a cube of each observed neighbor, and lies between two of them.
@@ -266,4 +276,101 @@ fn Probe.is_flat(self, storage: Storage, visit: Visit) -> Bool {
   }
 
   is_between
+}
+
+// A band that's thin, or that a plate's other side has all but cancelled, may have no sign change
+// along a ray. So this follows a ray that comes out of the unknown behind a surface or close to
+// one, and one that leaves a surface abruptly. The walk is at `next`.
+inline fn Probe.surface_at_edge(
+  self,
+  storage: Storage,
+  walk: Walk,
+  last: Visit,
+  next: Visit,
+) -> F64? {
+  claim if walk.is_by_cubes()
+      and next == visit_to(storage, walk.address)
+      and last.leads_to(walk.address, storage) {
+    if result is some(distance) { @meets_surface(storage, distance) }
+  }
+
+  if has_weight(last.cube) {
+    is_abrupt = if has_weight(next.cube) {
+      @is_steep(last.cube, next.cube) and is_solid(last.cube, @close)
+    } else {
+      @is_close(last.cube)
+    }
+
+    if is_abrupt { @follow(storage, walk, next, edge: last, was_close: true) } else { none }
+  } else {
+    // A walk's first cube has itself as its `last`, and the ray doesn't come in there.
+    comes_in = is_solid(next.cube, @close) and last.address != next.address
+    if comes_in { @follow(storage, walk, next, edge: next, was_close: false) } else { none }
+  }
+}
+
+// Walks on from `first`, and returns the surface that the band leads to. If the ray leaves the band
+// without one, though it came close, it stops at `edge`. This goes past a stretch's end, so that
+// the answer doesn't depend on where that is.
+fn Probe.follow(
+  self,
+  storage: Storage,
+  start: Walk,
+  first: Visit,
+  edge: Visit,
+  was_close: Bool,
+) -> F64? {
+  spec is_sound = start.is_by_cubes()
+    and first == visit_to(storage, start.address)
+    and is_solid(storage.cube_at(edge.address), @close)
+
+  claim if is_sound and result is some(distance) { @meets_surface(storage, distance) }
+
+  to_edge = @distance_to(edge.address)
+  if to_edge < 0.0 { return none }
+
+  var walk = copy start, here = copy first, came_close = was_close, went_deep = false, away = 0
+  loop {
+    invariant if is_sound {
+      walk.is_by_cubes() and here == visit_to(storage, walk.address)
+    }
+
+    if is_solid(here.cube, @close) {
+      came_close = came_close or @is_close(here.cube)
+      went_deep = went_deep or level_of(here.cube) < -6 * @touching
+      away = 0
+    } else if away > 0 or not has_weight(here.cube) {
+      // A broad band that's nowhere three cubes deep has been cancelled too.
+      if not came_close and (went_deep or not is_hemmed_in(storage, edge.address)) { return none }
+      if away == grace { return to_edge }
+      away += 1
+    }
+
+    walk.step()
+    next = Visit { address: walk.address, cube: storage.look_up(walk.address) }
+    if @surface_from(storage, here, next) is some(distance) { return distance }
+    came_close = came_close or @is_steep(next.cube, here.cube)
+    here = next
+  }
+}
+
+// Whether five of a cube's six neighbors are observed.
+fn is_hemmed_in(storage: Storage, address: Address) -> Bool {
+  strides = [x_stride, y_stride, z_stride, -x_stride, -y_stride, -z_stride]
+  strides.count(stride => has_weight(storage.look_up(address + stride))) >= 5
+}
+
+inline fn Probe.is_close(self, cube: Packed) -> Bool {
+  has_weight(cube) and level_of(cube).abs() <= @close
+}
+
+// Whether the distance falls so fast from one cube to its neighbor that it would reach zero in the
+// next. That's how a cube is known to be close where the beams graze a surface.
+inline fn Probe.is_steep(self, near: Packed, far: Packed) -> Bool {
+  (least, most) = (Int(level_of(near)).abs(), Int(level_of(far)).abs())
+  has_weight(near) and has_weight(far) and most - least > max(least, @close)
+}
+
+inline fn Probe.distance_to(self, address: Address) -> F64 {
+  (Cell.at(address).center() - @origin).dot(@direction)
 }

@@ -94,12 +94,12 @@ inline fn Fan.set(edit self, lane: Lane, direction: Vec3<F64>, range: F64) {
   (@x[lane], @y[lane], @z[lane], @range[lane]) = (direction.x, direction.y, direction.z, range)
 }
 
-// A ray only stops beside a cube that's behind a surface or within half a cube of one, and an
+// A ray only stops beside a cube that's behind a surface or within 1.4 cubes of one, and an
 // average can only be that low if one of its measurements was. This is how far before its echo a
-// beam can leave such a cube: half a cube, the way from a corner to the center, and the rounding of
-// levels.
+// beam can leave such a cube: those 1.4 cubes, the way from a corner to the center, and the
+// rounding of levels.
 inline fn solid_lead(direction: Vec3<F64>) -> F64 {
-  0.5 * (direction.x.abs() + direction.y.abs() + direction.z.abs()) + (0.5 + 1.0 / 32.0)
+  0.5 * (direction.x.abs() + direction.y.abs() + direction.z.abs()) + (1.4 + 1.0 / 32.0)
 }
 
 // Returns the lowest and highest cell that a beam is in on one axis, between two distances along

@@ -40,9 +40,7 @@ fn expect_boxes_have_beams(fan: Fan, origin: Vec3<F64>, band: Int) {
     while walk.entered < time_at(range + F64(band)) {
       cell = Cell.at(walk.address)
       expect has(fan.band_box, cell)
-      if ramp.level() <= full_level.ceil_div(2 * band) {
-        expect solid_boxes.any(box => has(box, cell))
-      }
+      if 5 * band * ramp.level() <= 7 * full_level { expect solid_boxes.any(box => has(box, cell)) }
 
       ramp.step(walk.step())
     }

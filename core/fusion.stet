@@ -191,30 +191,30 @@ fn Fusion.walk_beam(self, edit storage: Storage, origin: Vec3<F64>, fan: Fan, la
   }
 }
 
-// Blends in a strip, and gives the relief each cube that it measures at `touching` or lower. No
+// Blends in a strip, and gives the relief each cube that it measures at `close` or lower. No
 // other measurement can make a cube stop a ray.
 pub fn Fusion.fuse_strip(
   edit self,
   edit storage: Storage,
   edit relief: Relief,
   strip: Strip,
-  touching: Level,
+  close: Level,
 ) {
   claim is_fused_from(storage, old storage)
-  claim keeps_to(strip, storage, old storage, relief, touching)
+  claim keeps_to(strip, storage, old storage, relief, close)
   claim makes_no_empty_block(storage, old storage)
   claim relief.has_all_of(old relief)
 
   strip.each_block(key => {
     invariant is_fused_from(storage, old storage)
-    invariant keeps_to(strip, storage, old storage, relief, touching)
+    invariant keeps_to(strip, storage, old storage, relief, close)
     invariant makes_no_empty_block(storage, old storage)
     invariant relief.has_all_of(old relief)
 
     strip.measure(key, edit @found)
     if not @found.is_empty() {
       @blend_block(edit storage, key, @found, strip.weight)
-      add_solid_cubes(edit relief, key, @found, touching)
+      add_solid_cubes(edit relief, key, @found, close)
     }
   })
 }
@@ -254,20 +254,20 @@ fn Fusion.blend_block(
   prove (old storage).has(key) or is_observed(storage.cube(key, found[0].index))
 }
 
-fn add_solid_cubes(edit relief: Relief, key: Address, found: [Measurement], touching: Level) {
+fn add_solid_cubes(edit relief: Relief, key: Address, found: [Measurement], close: Level) {
   claim relief.has_all_of(old relief)
   claim every measured in found {
-    if measured.level <= touching { relief.takes_in_cell(cell_in_block(key, measured.index)) }
+    if measured.level <= close { relief.takes_in_cell(cell_in_block(key, measured.index)) }
   }
 
   var box = no_cells
   for done, measured in found {
     invariant every earlier in found[..done] {
       cell = cell_in_block(key, earlier.index)
-      earlier.level > touching or box.has(i32(cell.x), i32(cell.y), i32(cell.z))
+      earlier.level > close or box.has(i32(cell.x), i32(cell.y), i32(cell.z))
     }
 
-    if measured.level <= touching { box = box.join(cell_in_block(key, measured.index).box()) }
+    if measured.level <= close { box = box.join(cell_in_block(key, measured.index).box()) }
   }
 
   relief.add(box)
@@ -313,14 +313,13 @@ spec fn keeps_to(
   storage: Storage,
   before: Storage,
   relief: Relief,
-  touching: Level,
+  close: Level,
 ) -> Bool {
   every key: Address {
     every index: CubeIndex {
       cell = cell_in_block(key, index)
       storage.cube(key, index) == before.cube(key, index)
-        or (strip.level_at(cell) is some(level)
-          and (level > touching or relief.takes_in_cell(cell)))
+        or (strip.level_at(cell) is some(level) and (level > close or relief.takes_in_cell(cell)))
     }
   }
 }

@@ -161,14 +161,14 @@ test "a ray doesn't fall through a seabed that was scanned at a grazing angle" {
   }
 }
 
-test "a ray across a lone beam stops at its echo, and at no other cube of it" {
+test "a ray across a lone beam stops within 1.4 cubes of its echo, and at no other cube of it" {
   // The beam is along the edge of its blocks, so one ray leaves it for open water.
   var map = SeabedMap(Settings { cube_size: 1.0 })
   map.fuse(origin, [Reading { direction: east, range: 20.3 }])
   for north in [1.0, -1.0] {
     for x in 14..27 {
       sighting = map.cast_ray(vec3(F64(x) + 0.5, 0.5 - 9.0 * north, 0.5), vec3(0.0, north, 0.0))
-      expect sighting == if x == 20 { :surface(9.0) } else { :unknown }
+      expect sighting == if 19 <= x <= 21 { :surface(9.0) } else { :unknown }
     }
   }
 }
@@ -230,7 +230,10 @@ test "a ray that leads away from a flat surface, from two cubes off either side,
     direction = any_direction(edit rng)
     side = if direction.dot(plane.normal) < 0.0 { -1.0 } else { 1.0 }
     from = plane.point + plane.normal * (side * (2.0 + rng.float()))
-    expect map.cast_ray(from, direction) == :unknown
+
+    // A skimming ray is still in the band at the edge of the scan, where it may stop.
+    range = if direction.dot(plane.normal).abs() < 0.25 { 5.0 } else { F64.infinity() }
+    expect map.cast_ray(from, direction, range) == :unknown
   }
 }
 

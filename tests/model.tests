@@ -6,6 +6,9 @@ import seabed_map { BeamWidths, Point, Reading, Settings }
 
 import ./helpers { Key, center_of, key_of }
 
+// In cubes.
+const close = 1.4
+
 pub data Average { distance: F64 = 0.0, weight: Int = 0, readings: Int = 0 }
 
 pub data Model { settings: Settings, cubes: Map<Key, Average> = Map() }
@@ -91,11 +94,8 @@ fn Model.add(edit self, key: Key, measured: F64, weight: Int) {
   cube.readings += 1
 }
 
-// Returns the distance to the first place on a ray where the sign changes from one observed cube to
-// its neighbor, where the ray has come within half a cube of a surface and gets no closer, or where
-// the distances are flat. A place that's behind the start counts as 0 if the ray has yet to leave
-// its cube, or went in from the water within a cube's length before the start. The model's cubes
-// have to be within 1000 m.
+// Returns the distance to the first surface on a ray, or to the edge of a band that it would cross
+// without meeting one. The model's cubes have to be within 1000 m.
 pub fn Model.cast_ray(self, position: Point, direction: Point) -> F64? {
   size = @settings.cube_size
   unit = direction / direction.length()
@@ -105,39 +105,108 @@ pub fn Model.cast_ray(self, position: Point, direction: Point) -> F64? {
     .sorted_by(key => center_of(key, size).dot(unit))
 
   for i, key in along {
-    (center, here) = (center_of(key, size), @cubes[key].distance)
-    var surface = if here.abs() <= 0.5001 * size { some(center) } else { none }
-    var counts_from = position
-    if along.get(i + 1) is some(after)
-        and (center_of(after, size) - center).length() < 1.01 * size {
-      next = @cubes[after].distance
-      if (here < 0.0) != (next < 0.0) {
-        surface = center + (center_of(after, size) - center) * (here / (here - next))
-        if next < 0.0 { counts_from = position - unit * size }
-      } else if next.abs() <= here.abs() {
-        surface = none
-      }
+    (rest, to_center) = (along[i..], (center_of(key, size) - position).dot(unit))
+    comes_in = @depth(key) >= -close and (i == 0 or steps_between(along[i - 1], key) > 1)
+    goes_out = if unknowns_after(rest, 0) > 0 {
+      @is_close(key)
+    } else {
+      @depth(key) >= -close and @is_steep(key, rest[1])
     }
 
-    if surface is none and @is_flat(key) { surface = center }
-    distance = ((surface else continue) - position).dot(unit)
-    if distance >= 0.0 or passes_through(counts_from, to, center, size) {
-      return max(distance, 0.0)
+    if to_center >= 0.0
+        and (comes_in or goes_out)
+        and @loses_surface(rest, goes_out, position, unit) {
+      return to_center
     }
+
+    if @surface_after(rest, position, unit) is some(distance) { return distance }
   }
 
   none
 }
 
-fn Model.is_flat(self, key: Key) -> Bool {
-  (size, here) = (@settings.cube_size, @cubes[key].distance)
-  pairs = [(1, 0, 0), (0, 1, 0), (0, 0, 1)].map(((x, y, z)) => {
-    [1, -1].filter_map(k => @cubes.get((key.0 + k * x, key.1 + k * y, key.2 + k * z))?.distance)
-  })
+// Looks at the first of the cubes that a ray has yet to leave. There's a surface if the sign
+// changes from it to the next, if it's within half a cube of one and the ray gets no closer, or if
+// it's flat. A place that's behind the start counts as 0 if the ray has yet to leave its cube, or
+// went in from the water within a cube's length before the start.
+fn Model.surface_after(self, rest: [Key], position: Point, unit: Point) -> F64? {
+  size = @settings.cube_size
+  (center, here) = (center_of(rest[0], size), @cubes[rest[0]].distance)
+  var surface = if here.abs() <= 0.5001 * size { some(center) } else { none }
+  var counts_from = position
+  if unknowns_after(rest, 0) == 0 {
+    next = @cubes[rest[1]].distance
+    if (here < 0.0) != (next < 0.0) {
+      surface = center + (center_of(rest[1], size) - center) * (here / (here - next))
+      if next < 0.0 { counts_from = position - unit * size }
+    } else if next.abs() <= here.abs() {
+      surface = none
+    }
+  }
 
-  -1.0001 * size <= here <= 0.5001 * size
+  if surface is none and @is_flat(rest[0]) { surface = center }
+  distance = ((try surface) - position).dot(unit)
+  counts = distance >= 0.0 or passes_through(counts_from, position + unit * 1000.0, center, size)
+  if counts { max(distance, 0.0) } else { none }
+}
+
+// Whether a ray that should meet a surface in these cubes leaves them without one, and doesn't come
+// back in the next four.
+fn Model.loses_surface(self, rest: [Key], was_close: Bool, position: Point, unit: Point) -> Bool {
+  var away = 0
+  for i, key in rest {
+    away = if @depth(key) >= -close { 0 } else { away + Int(away > 0) }
+    if away > 4 { return true }
+    if @surface_after(rest[i..], position, unit) is not none { return false }
+    if unknowns_after(rest, i) == 0 { continue }
+
+    passed = rest[..i + 1]
+    is_broad = @neighbors(rest[0]).sum(pair => pair.size) >= 5
+    has_no_back = is_broad and passed.all(other => @depth(other) <= 3.0002)
+    came_close = was_close
+      or passed.any(other => @is_close(other))
+      or i.any_below(k => unknowns_after(rest, k) == 0 and @is_steep(rest[k + 1], rest[k]))
+    if not (came_close or has_no_back) { return false }
+    away += unknowns_after(rest, i)
+    if away > 4 { return true }
+  }
+
+  panic("the unknown comes after the last cube")
+}
+
+fn Model.is_flat(self, key: Key) -> Bool {
+  pairs = @neighbors(key)
+  @is_close(key)
+    and @depth(key) >= -0.5001
     and pairs.any(pair => pair.size == 2)
-    and pairs.all(pair => pair.all(other => (other - here).abs() <= 0.50003 * size))
+    and pairs.all(pair => pair.all(other => (@depth(other) - @depth(key)).abs() <= 0.50003))
+}
+
+fn Model.is_close(self, key: Key) -> Bool { @depth(key).abs() <= close }
+
+fn Model.is_steep(self, near: Key, far: Key) -> Bool {
+  @depth(far).abs() > max(2.0 * @depth(near).abs(), @depth(near).abs() + close)
+}
+
+// How many cubes a cube is behind a surface.
+fn Model.depth(self, key: Key) -> F64 { -@cubes[key].distance / @settings.cube_size }
+
+// The observed ones, for each axis.
+fn Model.neighbors(self, key: Key) -> List<List<Key>> {
+  [(1, 0, 0), (0, 1, 0), (0, 0, 1)].map(((x, y, z)) => {
+    [1, -1]
+      .map(k => (key.0 + k * x, key.1 + k * y, key.2 + k * z))
+      .filter(other => @cubes.has(other))
+  })
+}
+
+// How many unknown cubes a ray crosses after one of these. There's no end to those after the last.
+fn unknowns_after(along: [Key], i: Int) -> Int {
+  if along.get(i + 1) is some(next) { steps_between(along[i], next) - 1 } else { 1000 }
+}
+
+fn steps_between(a: Key, b: Key) -> Int {
+  (a.0 - b.0).abs() + (a.1 - b.1).abs() + (a.2 - b.2).abs()
 }
 
 // Whether the line between two points passes through a cube.

@@ -64,40 +64,114 @@ pub fn PlainMap.forget(edit self, point: Point, radius: F64) -> Int {
 pub fn PlainMap.cast_ray(self, position: Point, toward: Point, max_range: F64) -> Sighting {
   size = @settings.cube_size
   (origin, direction) = (position / size, unit(toward))
-  touching = full_level.ceil_div(2 * @settings.band)
   var walk = Walk(origin, direction)
   while walk.entered < time_at(max_range / size + 1.0) {
     from = walk.address
     walk.step()
-    (here, next) = (@cube_at(from), @cube_at(walk.address))
-    fraction = surface_between(here, next, touching)
-      else if @is_flat(from) { 0.0 } else { continue }
-    (center, next_center) = (Cell.at(from).center(), Cell.at(walk.address).center())
-    distance = (center.mix(next_center, fraction) - origin).dot(direction)
-    if distance >= 0.0 {
-      return if distance * size <= max_range { :surface(distance * size) } else { :unknown }
-    }
-
-    is_before_face = (origin - center).dot(next_center - center) <= 0.5
-    if is_before_face or (next.is_observed() and next.level < 0 <= here.level) {
-      return :surface(0.0)
-    }
+    distance = @stop_between(from, walk.address, origin, direction)
+      else @stop_at_edge(from, walk, origin, direction)
+      else continue
+    return if distance * size <= max_range { :surface(distance * size) } else { :unknown }
   }
 
   :unknown
 }
 
+fn PlainMap.stop_between(
+  self,
+  from: Address,
+  to: Address,
+  origin: Point,
+  direction: Point,
+) -> F64? {
+  (here, next) = (@cube_at(from), @cube_at(to))
+  fraction = surface_between(here, next, @half())
+    else if @is_flat(from) { 0.0 } else { return none }
+  (center, next_center) = (Cell.at(from).center(), Cell.at(to).center())
+  distance = (center.mix(next_center, fraction) - origin).dot(direction)
+  if distance >= 0.0 { return distance }
+
+  is_before_face = (origin - center).dot(next_center - center) <= 0.5
+  if is_before_face or (next.is_observed() and next.level < 0 <= here.level) { 0.0 } else { none }
+}
+
+// Returns the distance to a cube at a band's edge, if the ray has to stop there. It has
+// just stepped out of `from`.
+fn PlainMap.stop_at_edge(
+  self,
+  from: Address,
+  start: Walk,
+  origin: Point,
+  direction: Point,
+) -> F64? {
+  to = start.address
+  comes_in = not @cubes.has(from) and @is_at_most(to, @close())
+  goes_out = @is_close(from) and not @cubes.has(to)
+  turns_back = @is_at_most(from, @close()) and @is_steep(from, to)
+  edge = if comes_in { to } else if goes_out or turns_back { from } else { return none }
+  distance = (Cell.at(edge).center() - origin).dot(direction)
+  if distance < 0.0 { return none }
+
+  var walk = copy start, passed = List<Address>(), away = 0
+  while away <= 4 {
+    here = walk.address
+    passed.push(here)
+    away = if @is_at_most(here, @close()) {
+      0
+    } else {
+      away + Int(away > 0 or not @cubes.has(here))
+    }
+
+    if away == 1 and comes_in and not @has_lost_surface(passed) { return none }
+    walk.step()
+    if away <= 4 and @stop_between(here, walk.address, origin, direction) is not none {
+      return none
+    }
+  }
+
+  distance
+}
+
+// Whether a ray that came in at the first of these cubes should have met a surface by the last.
+fn PlainMap.has_lost_surface(self, passed: [Address]) -> Bool {
+  is_broad = @neighbors(passed[0]).sum(pair => pair.size) >= 5
+  passed.any(address => @is_close(address))
+    or (passed.size - 1).any_below(i => @is_steep(passed[i + 1], passed[i]))
+    or (is_broad and not passed.any(address => @is_at_most(address, -6 * @half() - 1)))
+}
+
+fn PlainMap.is_steep(self, near: Address, far: Address) -> Bool {
+  least = Int((@cubes.get(near) else return false).level).abs()
+  most = Int((@cubes.get(far) else return false).level).abs()
+  most > 2 * least and most > least + @close()
+}
+
 fn PlainMap.is_flat(self, address: Address) -> Bool {
-  (half, one) = (full_level.ceil_div(2 * @settings.band), full_level.ceil_div(@settings.band))
-  level = Int((@cubes.get(address) else return false).level)
-  pairs = [x_stride, y_stride, z_stride].map(stride => {
+  if not (@is_close(address) and @is_at_most(address, @half())) { return false }
+  (level, pairs) = (Int(@cubes[address].level), @neighbors(address))
+  pairs.any(pair => pair.size == 2)
+    and pairs.all(pair => pair.all(cube => (Int(cube.level) - level).abs() <= @half()))
+}
+
+// The observed ones, for each axis.
+fn PlainMap.neighbors(self, address: Address) -> List<List<Cube>> {
+  [x_stride, y_stride, z_stride].map(stride => {
     [@cube_at(address - stride), @cube_at(address + stride)].filter(cube => cube.is_observed())
   })
-
-  -one <= level <= half
-    and pairs.any(pair => pair.size == 2)
-    and pairs.all(pair => pair.all(cube => (Int(cube.level) - level).abs() <= half))
 }
+
+fn PlainMap.is_close(self, address: Address) -> Bool {
+  @cubes.get(address) is some(cube) and Int(cube.level).abs() <= @close()
+}
+
+fn PlainMap.is_at_most(self, address: Address, level: Int) -> Bool {
+  @cubes.get(address) is some(cube) and Int(cube.level) <= level
+}
+
+// The levels of half a cube and of 1.4 cubes.
+fn PlainMap.half(self) -> Int { full_level.ceil_div(2 * @settings.band) }
+
+fn PlainMap.close(self) -> Int { 7 * full_level / (5 * @settings.band) }
 
 // Whether a map has exactly these cubes, both in an export and when each is sampled.
 pub fn PlainMap.has_same_cubes_as(self, map: SeabedMap) -> Bool {

@@ -52,6 +52,20 @@ test "a ray finds a grazing strip beside a beam's echo, from above and below" {
   expect stops_between(map, vec3(0.025, y, -3.0), up, 2.94 + z, 3.06 + z)
 }
 
+test "a ray stops at a thin plate that the beams graze from both sides, in every column" {
+  half = each(0.001, 0.005, 0.01, 0.015, 0.02, 0.0225, 0.025)
+  var map = SeabedMap()
+  fuse_level(edit map, 5.3, [19.0, 20.0, 21.0], half)
+  fuse_level(edit map, -5.3, [19.0, 20.0, 21.0], -half)
+  for x in -2..2 {
+    for y in 390..410 {
+      column = vec3(F64(x) + 0.5, F64(y) + 0.5, 0.0) * 0.05
+      expect stops_between(map, column + up * (3.0 + half), down, 2.9, 3.075)
+      expect stops_between(map, column + down * (3.0 + half), up, 2.9, 3.075)
+    }
+  }
+}
+
 // Surveys the face of a level plate that's toward `side`. The plate is centered on z = 0.
 fn survey_face(edit map: SeabedMap, thickness: F64, side: F64) {
   readings = List.filled_by(256, i => {
