@@ -77,6 +77,24 @@ pub fn PlainMap.cast_ray(self, position: Point, toward: Point, max_range: F64) -
   :unknown
 }
 
+// The first place within a range where the sign changes or the ray touches a surface, going by each
+// two cubes alone.
+pub fn PlainMap.first_crossing(self, position: Point, toward: Point, max_range: F64) -> F64? {
+  size = @settings.cube_size
+  (origin, direction) = (position / size, unit(toward))
+  var walk = Walk(origin, direction)
+  while walk.entered < time_at(max_range / size) {
+    from = walk.address
+    walk.step()
+    if surface_between(@cube_at(from), @cube_at(walk.address), @half()) is not none
+        and @stop_between(from, walk.address, origin, direction) is some(distance) {
+      return if distance * size <= max_range { distance * size } else { none }
+    }
+  }
+
+  none
+}
+
 fn PlainMap.stop_between(
   self,
   from: Address,

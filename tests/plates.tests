@@ -198,3 +198,10 @@ test "a ray finds a joined strip through any of its cubes, however the beams gra
     }
   }
 }
+
+test "a ray finds a surface that's scanned from one side to within 1.4 cubes, from either side" {
+  var rng = random.new(each(0..300)), map = new_map()
+  deck = Plate { ..any_plate(edit rng), thickness: 0.0 }
+  for _ in 0..rng.between(1, 2) { deck.scan(edit map, 1.0, any_scan(edit rng), edit rng) }
+  deck.expect_stops(map, edit rng, early: 1.4, late: 0.9)
+}

@@ -25,6 +25,12 @@ fn Maps.fuse(edit self, position: Point, readings: [Reading]) {
 fn Maps.cast_ray(self, from: Point, direction: Point, range: F64) -> Sighting {
   sighting = @tuned.cast_ray(from, direction, range)
   expect sighting == @plain.cast_ray(from, direction, range)
+
+  // The rules for thin plates and bands never take a ray past a plainer surface.
+  if @plain.first_crossing(from, direction, range) is some(crossing) {
+    expect sighting is :surface(distance) and distance <= crossing
+  }
+
   sighting
 }
 
