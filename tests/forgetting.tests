@@ -103,3 +103,19 @@ test "a refused call changes nothing, and a bad point comes before a bad radius"
   expect contents(map) == cubes and map.usage() == usage
   expect cubes.keys().map(key => map.residence(center_of(key, 0.05))) == places
 }
+
+// What README.md advises under "Removing a fish". The two have to be changed together.
+fn advised_radius(settings: Settings, length: F64, _range: F64, _widths: BeamWidths) -> F64 {
+  length / 2.0 + F64(settings.band + 1) * settings.cube_size
+}
+
+test "the advised radius clears a fish that a swath saw" {
+  (sonar, fish) = (vec3(0.0, 0.0, 20.0), vec3(0.0, 0.0, 2.0))
+  widths = BeamWidths { across: 1.0, along: 3.0 }
+  var map = new_map()
+  map.fuse_swath(sonar, [-0.1, 0.1].map(y => reading_of(sonar, vec3(0.0, y, 2.0))), widths)
+
+  expect map.forget(fish, advised_radius(map.settings, 0.2, 18.0, widths)) == 592
+  expect map.usage().blocks_in_memory + map.usage().blocks_in_store == 0
+  expect map.cast_ray(vec3(0.425, 0.025, 5.0), down) == :unknown
+}
