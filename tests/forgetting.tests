@@ -1,9 +1,12 @@
 // Small balls whose answers were worked out by hand.
+import random
 import vectors { vec3 }
 
 import seabed_map { BeamWidths, Reading, Refused, SeabedMap, Settings }
 
-import ./helpers { center_of, contents, east, holds, origin, ray_gives, reading_of }
+import ./helpers {
+  any_direction, center_of, contents, east, holds, origin, point_within, ray_gives, reading_of,
+}
 
 const down = vec3(0.0, 0.0, -1.0)
 const spot = vec3(0.125, 0.025, 0.0)
@@ -118,4 +121,48 @@ test "the advised radius clears a fish that a swath saw" {
   expect map.forget(fish, advised_radius(map.settings, 0.2, 18.0, widths)) == 592
   expect map.usage().blocks_in_memory + map.usage().blocks_in_store == 0
   expect map.cast_ray(vec3(0.425, 0.025, 5.0), down) == :unknown
+}
+
+test "the advised radius clears any fish, wherever it was in the beams" (seed: u32) {
+  var rng = random.new(seed)
+  settings = Settings { max_blocks: 64, band: [1, 4, 9][rng.below(3)] }
+  widths = BeamWidths { across: 10.0 * (1.0 - rng.float()), along: 10.0 * (1.0 - rng.float()) }
+  (across, along) = (widths.across.to_radians(), widths.along.to_radians())
+  (length, range) = ([0.02, 0.2, 1.0][rng.below(3)], 2.0 + 2.0 * rng.float() / (across + along))
+  ahead = any_direction(edit rng)
+  aside = ahead.cross(any_direction(edit rng)).normalize_or_zero()
+
+  // A beam has an echo if any of the fish is within its widths, and that's recorded on its center
+  // line. Half of the time, the fish is at the very edge of the fan.
+  (fish, half_angle) = (ahead * range, (length / 2.0 / range).asin())
+  tilt = (along / 2.0 + half_angle) * [1.0, rng.float()][rng.below(2)]
+  middle = ahead * tilt.cos() + ahead.cross(aside) * tilt.sin()
+  spare = across / 2.0 + (half_angle.powi(2) - max(tilt - along / 2.0, 0.0).powi(2)).abs().sqrt()
+  count = helpers.whole(2.0 * spare / across) + 2
+  readings = List.filled_by(count, i => {
+    bearing = spare * (2.0 * F64(i) / F64(count - 1) - 1.0)
+    Reading { direction: middle * bearing.cos() + aside * bearing.sin(), range }
+  })
+
+  var map = SeabedMap(settings)
+  map.fuse_swath(origin, readings, widths)
+  expect map.forget(fish, advised_radius(settings, length, range, widths)) > 0
+  expect contents(map).is_empty()
+}
+
+test "a ball that's two cubes clear of a surface leaves it where it was" (seed: u32) {
+  var rng = random.new(seed), map = SeabedMap(Settings { max_blocks: 64 })
+  (site, normal) =
+    (point_within(edit rng, 1.0), [down * -1.0, any_direction(edit rng)][rng.below(2)])
+  aside = normal.cross(any_direction(edit rng)).normalize_or_zero()
+  sonar = site + (normal + aside * (2.0 * rng.float())) * 20.0
+  readings = [-0.3, 0.0, 0.3].map(offset => reading_of(sonar, site + aside * offset))
+  map.fuse_swath(sonar, readings, BeamWidths { across: 1.0, along: 2.0 })
+
+  spots = List.filled_by(50, _ => site + normal.cross(point_within(edit rng, 0.1)))
+  before = spots.map(at => map.cast_ray(at + normal, normal * -1.0))
+  radius = 0.1 + rng.float()
+  map.forget(site + normal * (radius + 0.1), radius)
+  expect spots.map(at => map.cast_ray(at + normal, normal * -1.0)) == before
+  expect not before.has(:unknown)
 }
