@@ -108,9 +108,13 @@ test "a refused call changes nothing, and a bad point comes before a bad radius"
 }
 
 // What README.md advises under "Removing a fish". The two have to be changed together.
-fn advised_radius(settings: Settings, length: F64, _range: F64, _widths: BeamWidths) -> F64 {
-  length / 2.0 + F64(settings.band + 1) * settings.cube_size
+fn advised_radius(settings: Settings, length: F64, range: F64, widths: BeamWidths) -> F64 {
+  spread = range * (widths.along + widths.across / 2.0).to_radians()
+  length / 2.0 + spread + F64(settings.band + 1) * settings.cube_size
 }
+
+expect advised_radius(Settings {}, 0.2, 18.0, BeamWidths { across: 1.0, along: 3.0 })
+  .is_near(1.45, 0.001)
 
 test "the advised radius clears a fish that a swath saw" {
   (sonar, fish) = (vec3(0.0, 0.0, 20.0), vec3(0.0, 0.0, 2.0))
