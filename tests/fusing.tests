@@ -3,7 +3,9 @@ import vectors { vec3 }
 
 import seabed_map { Flaw, Reading, Refused, SeabedMap, Settings }
 
-import ./helpers { Swath, any_swath, center_of, contents, east, origin, point_within, reading_of }
+import ./helpers {
+  Swath, any_swath, center_of, contents, east, holds, origin, point_within, reading_of,
+}
 import ./model { Model }
 
 test "a reading is recorded on both sides of its echo, and nowhere else" {
@@ -31,6 +33,22 @@ test "readings are averaged by their weights" {
   expect map.sample(east * 19.5) is some(sample)
     and sample.distance.is_near(2.0, 1e-3)
     and sample.weight == 4
+}
+
+test "a reading from a cube's face observes nothing behind the sensor" {
+  side = each(1.0, -1.0)
+  var map = SeabedMap()
+  map.fuse(vec3(0.0, 0.025, 0.025), [Reading { direction: east * side, range: 0.11 }])
+  expect contents(map).size == 7 and map.usage().blocks_in_memory == 1
+  expect holds(map, vec3(0.025 * side, 0.025, 0.025), 0.085, 1)
+  expect map.sample(vec3(-0.025 * side, 0.025, 0.025)) is none
+}
+
+test "a reading from a block's corner makes no block that it only touches" {
+  var map = SeabedMap()
+  map.fuse(origin, [Reading { direction: vec3(1.0, 2.0, 3.0), range: 0.11 }])
+  expect map.usage().blocks_in_memory == 1
+  expect map.sample(vec3(-0.025, -0.025, -0.025)) is none
 }
 
 type SmallBand = Int where 1 <= it <= 5
