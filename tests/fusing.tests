@@ -1,7 +1,7 @@
 import random
 import vectors { vec3 }
 
-import seabed_map { Flaw, Reading, Refused, SeabedMap, Settings }
+import seabed_map { BeamWidths, Flaw, Reading, Refused, SeabedMap, Settings }
 
 import ./helpers {
   Swath, any_swath, center_of, contents, east, holds, origin, point_within, reading_of,
@@ -49,6 +49,46 @@ test "a reading from a block's corner makes no block that it only touches" {
   map.fuse(origin, [Reading { direction: vec3(1.0, 2.0, 3.0), range: 0.11 }])
   expect map.usage().blocks_in_memory == 1
   expect map.sample(vec3(-0.025, -0.025, -0.025)) is none
+}
+
+test "a beam starts in the cube that it leads into, and observes none that's behind on any axis" (
+  seed: u32,
+) {
+  var rng = random.new(seed)
+  size = [1.0, 0.05, 0.3][rng.below(3)]
+  for _ in 0..20 {
+    // The sensor is a whole number of half cubes from the origin. A part of 6e-17 is what the
+    // cosine of a right angle gives.
+    halves = List.filled_by(3, _ => rng.between(-1, 1) * [1, 2, 6, 14, 1_999_000][rng.below(5)])
+    parts = List.filled_by(3, axis => {
+      slight = if size == 1.0 or halves[axis] == 0 { [6e-17, 1e-12][rng.below(2)] } else { 0.01 }
+      [1.0, 0.01 + rng.float(), slight][rng.below(3)] * [1.0, -1.0][rng.below(2)]
+    })
+
+    position = vec3(F64(halves[0]), F64(halves[1]), F64(halves[2])) * (size / 2.0)
+    reading = Reading {
+      direction: vec3(parts[0], parts[1], parts[2]),
+      range: 4.0 * size * (1.0 - rng.float()),
+    }
+
+    // A lone reading is walked, and several are traced side by side.
+    var map = SeabedMap(Settings { cube_size: size, max_blocks: 16 })
+    readings = List.filled(rng.between(1, 2), reading)
+    if rng.below(2) == 0 {
+      map.fuse(position, readings)
+    } else {
+      map.fuse_swath(position, readings, BeamWidths { across: 1.0, along: 1.0 })
+    }
+
+    first = List.filled_by(3, axis => (halves[axis] - Int(parts[axis] < 0.0)).floor_div(2))
+    cubes = contents(map)
+    expect cubes.has((first[0], first[1], first[2]))
+    for key in cubes.keys() {
+      expect 3.all_below(
+        axis => F64([key.0, key.1, key.2][axis] - first[axis]) * parts[axis] >= 0.0
+      )
+    }
+  }
 }
 
 type SmallBand = Int where 1 <= it <= 5
