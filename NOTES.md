@@ -21,7 +21,7 @@
 - Open water isn't recorded, so water that a beam crossed is unknown, like water that nobody looked at. A ray never answers "clear".
 - A surface in the store is still known. Queries read the store too.
 - If memory is full, and the block that a reading or a strip needs is the farthest of all, it's updated in the store and no nearer block makes way.
-- A reading observes the cubes that its beam's center line passes through, within the band. That includes those just behind the surface, and none behind the sensor. In a ping, beams have no width, so those more than a cube apart leave unknown gaps.
+- A reading observes the cubes that its beam's center line passes through, within the band. That includes those just behind the surface, and none behind the sensor. A beam only touches a cube that it leaves within a millionth of a cube of its start, and doesn't observe it. In a ping, beams have no width, so those more than a cube apart leave unknown gaps.
 - A reading's signed distance is measured along the beam, from the cube's center to the echo, and is cut off at the band's depth.
 - A ray stops where the sign changes between two observed cubes, from either side. It also stops at the center of a cube that's within half a cube of a surface, if the next cube is unknown or further from it. So a ray that skims a surface, or starts in its cube, can stop there.
 - A ray looks back by one cube's length, and gives 0 if it went from the water to behind a surface there. So one that starts up to a cube and a half behind a surface can still report it.

@@ -34,7 +34,7 @@ fn expect_boxes_have_beams(fan: Fan, origin: Vec3<F64>, band: Int) {
   fan.each_solid_box(origin, F64(band), box => solid_boxes.push(box))
   for lane in 0..fan.count {
     (direction, range) = (fan.direction(lane), fan.range[lane])
-    var walk = Walk(origin, direction).skipped_to(time_at(max(range - F64(band), 0.0)))
+    var walk = Walk.of_beam(origin, direction, range - F64(band))
     var ramp =
       Ramp(Cell.at(walk.address).center(), origin + direction * range, direction, F64(band))
     while walk.entered < time_at(range + F64(band)) {

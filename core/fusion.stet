@@ -171,7 +171,7 @@ fn Fusion.walk_beam(self, edit storage: Storage, origin: Vec3<F64>, fan: Fan, la
   claim is_fused_from(storage, old storage)
 
   (direction, range) = (fan.direction(lane), fan.range[lane])
-  var walk = Walk(origin, direction).skipped_to(time_at(max(range - @band, 0.0)))
+  var walk = Walk.of_beam(origin, direction, range - @band)
   var ramp = Ramp(Cell.at(walk.address).center(), origin + direction * range, direction, @band)
   end = time_at(range + @band)
   while walk.entered < end {

@@ -23,6 +23,10 @@ pub const lead_in = 1.0
 // this distance of its true line.
 pub const slack = 1.0 / 64.0
 
+// A beam that leaves a cube this soon after it starts has only touched it. Rounding alone can put a
+// sensor that's on a face a little to either side.
+const hair = 1e-6
+
 pub type Time = Int where 0 <= it <= max_period
 
 pub inline fn time_at(distance: F64) -> Time {
@@ -57,6 +61,17 @@ inline fn Axis.skip_to(edit self, time: Int) -> Int {
   crossings = max(time - @next + @period - 1, 0) / @period
   @next += crossings * @period
   crossings * @stride
+}
+
+// Makes the next crossing if the walk is in a cell that's behind the sensor.
+inline fn Axis.leave_behind(edit self, cell: Int, sensor: F64, direction: F64) -> Int {
+  if is_behind(F64(cell), sensor, direction) { @cross_at(@next) } else { 0 }
+}
+
+// Whether a beam has no part in a cell because that's behind its sensor, on one axis.
+pub inline fn is_behind(cell: F64, sensor: F64, direction: F64) -> Bool {
+  start = sensor + direction * hair
+  if direction < 0.0 { cell >= start } else { cell + 1.0 <= start }
 }
 
 // Makes the next crossing if it's at `time`. A branch here would be mispredicted on most steps.
@@ -107,6 +122,19 @@ pub inline fn Walk.new(origin: Vec3<F64>, direction: Vec3<F64>) -> Walk {
     address: Cell.around(start).address(),
     entered: 0,
   }
+}
+
+// Returns a walk along a beam, from `near` or else from its sensor. The times can't tell whether a
+// face that the sensor is on has been crossed yet, so that goes by where the sensor is.
+pub inline fn Walk.of_beam(sensor: Vec3<F64>, direction: Vec3<F64>, near: F64) -> Walk {
+  walk = Walk(sensor, direction).skipped_to(time_at(max(near, 0.0)))
+  cell = Cell.at(walk.address)
+  var x = walk.x, y = walk.y, z = walk.z
+  address = walk.address
+    + x.leave_behind(cell.x, sensor.x, direction.x)
+    + y.leave_behind(cell.y, sensor.y, direction.y)
+    + z.leave_behind(cell.z, sensor.z, direction.z)
+  Walk { x, y, z, address, entered: walk.entered }
 }
 
 // Returns the walk as it will be once it has made every crossing before `time`.

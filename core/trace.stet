@@ -8,7 +8,7 @@ import vectors { Vec3, vec3 }
 import ./cube { Lifted, full_level, lift }
 import ./fan { Fan, Floats, all_lanes, greater, lanes, lesser, small }
 import ./ramp { fraction_bits }
-import ./ray { lead_in, max_period, ticks_per_cube }
+import ./ray { is_behind, lead_in, max_period, ticks_per_cube }
 import ./window { Place, nowhere, x_step, y_step, z_step }
 
 // One cube of each beam, with a lifted level. A beam that has ended is `nowhere`. `at` is left for
@@ -111,8 +111,11 @@ inline fn Axis.new(
     first = whole(greater(gap * fours, 0.0)) + tag * 0.25
     period[k] = whole(fours)
     crossings = ((from[k] - first) / period[k]).ceil()
-    next[k] = first + crossings * period[k]
-    cell[k] = if direction[k] < 0.0 { start.floor() - crossings } else { start.floor() + crossings }
+    way = if direction[k] < 0.0 { -1.0 } else { 1.0 }
+    reached = start.floor() + way * crossings
+    more = if is_behind(reached, origin, direction[k]) { 1.0 } else { 0.0 }
+    next[k] = first + (crossings + more) * period[k]
+    cell[k] = reached + way * more
     drop[k] = (direction[k] * slope).abs().floor() * per_fraction
     strides[k] = if direction[k] < 0.0 { -stride } else { stride }
   }

@@ -19,7 +19,7 @@ pub fn PlainMap.fuse(edit self, position: Point, readings: [Reading]) {
   for reading in readings {
     direction = unit(reading.direction)
     range = reading.range / @settings.cube_size
-    var walk = Walk(origin, direction).skipped_to(time_at(max(range - band, 0.0)))
+    var walk = Walk.of_beam(origin, direction, range - band)
     var ramp = Ramp(Cell.at(walk.address).center(), origin + direction * range, direction, band)
     while walk.entered < time_at(range + band) {
       edit cube = @cubes.get_or_insert(walk.address, unobserved)
