@@ -1,7 +1,7 @@
 import random
 import vectors { vec3 }
 
-import seabed_map { BeamWidths, Flaw, Reading, Refused, SeabedMap, Settings }
+import seabed_map { BeamWidths, CubeSize, Flaw, Reading, Refused, SeabedMap, Settings }
 
 import ./helpers {
   Swath, any_swath, center_of, contents, east, holds, origin, point_within, reading_of,
@@ -217,6 +217,15 @@ test "the deepest band fits beyond the edge of the map's reach" {
   var map = SeabedMap(Settings { cube_size: 1.0, band: 256 })
   map.fuse(outward * -1e6, [Reading { direction: outward, range: 2e6 }])
   expect map.sample(outward * 1_000_255.5) is some(sample) and sample.distance.is_near(-255.5, 0.01)
+}
+
+test "the largest cube size is 1e300, and its distances are right" {
+  for size in [0.0, 1.1e300, 1e308] { expect CubeSize.of(size) is none }
+
+  var map = SeabedMap(Settings { cube_size: 1e300 })
+  map.fuse(origin, [Reading { direction: east, range: 1e300 }])
+  expect map.sample(vec3(5e299, 5e299, 5e299)) is some(sample)
+    and sample.distance.is_near(5e299, 1e297)
 }
 
 expect "{Refused { flaw: :bad_range, reading: 3 }}"
