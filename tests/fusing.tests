@@ -228,5 +228,17 @@ test "the largest cube size is 1e300, and its distances are right" {
     and sample.distance.is_near(5e299, 1e297)
 }
 
+test "every length that a map gives is finite, for any cube size that it accepts" {
+  size = CubeSize.of(10.0.pow(F64(each(-300..309)))) else return
+  var map = SeabedMap(Settings { cube_size: size, band: 256, max_blocks: 8 })
+
+  // The beam crosses as much of the map as a range can.
+  range = min(1_999_999.0 * size, F64.max_value())
+  sonar = east * (-0.5 * range)
+  map.fuse(sonar, [Reading { direction: east, range }])
+  map.each_sample((center, sample) => { expect center.is_finite() and sample.distance.is_finite() })
+  expect map.cast_ray(sonar, east) is :surface(distance) and distance.is_finite()
+}
+
 expect "{Refused { flaw: :bad_range, reading: 3 }}"
   == "reading 3: a range or a radius isn't a positive number"
