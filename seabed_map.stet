@@ -29,7 +29,8 @@ import ./core/strip { Strip }
 
 pub type Point = Vec3<F64>
 
-pub type CubeSize = F64 where it > 0.0 and it.is_finite()
+// A length can be a few million cubes, which has to be finite in meters too.
+pub type CubeSize = F64 where 0.0 < it <= 1e300
 
 // A distance is kept in 16 bits, so a deeper band would leave it coarser than 1% of a cube.
 pub type Band = Int where 1 <= it <= 256
