@@ -6,6 +6,8 @@
 - The `band` isn't 4, and the beams met the plate at under 30 degrees. Up to 1 in 2,500 missed with a `band` of 2, and 1 in 25,000 with 8.
 - Pings left gaps between their beams. With beams 8 cm apart, 1 in 3,000 missed that one side alone would have stopped.
 
+Apart from those, about 1 in 10 million rays missed a plate that swaths had covered.
+
 ## Rules that must always hold
 1. Space that no reading or joined strip has reached, or none since it was forgotten, is reported as unknown, and no surface is made up there.
 2. A block that's moved out and brought back keeps exactly the same values. No answer depends on how much memory the map has.
@@ -34,7 +36,7 @@ A thin plate's two bands can cancel out, and a grazing strip's may be only two c
 - **The distances are flat.** The cube is close, and at most half a cube in front. Its distance is within half a cube of each observed neighbor's, and two of those are on opposite sides.
 - **The ray would leave a band without the surface that it came close to.** It has left once it has met the unknown, and isn't close to a surface or behind one in the next four cubes. It then stops at the first of these that's ahead of its start:
   - Where it came out of the unknown, at a cube that's close or behind a surface. It has to have met a close cube, or made a steep step toward zero. Or else that first cube has five observed neighbors, and the ray was never over 3 cubes behind.
-  - Where it went from a close cube into the unknown, or made a steep step away from zero, from a cube that's close or behind. A step is *steep* if one distance is over twice the other, and they differ by over 1.4 cubes.
+  - Where it went from a close cube into the unknown, or made a steep step away from zero, from a cube that's close or behind. A step is *steep* if one distance is over twice the other, and they differ by over 1.75 cubes.
 
 Those also stop some rays at things that were scanned from one side:
 - At the edge of a scan or a hole, if the ray passes within 1.4 cubes in front of the surface, or 3 behind it. One that came in from behind stops where it came in, which can be the band's depth and a cube early.

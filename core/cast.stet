@@ -365,10 +365,11 @@ inline fn Probe.is_close(self, cube: Packed) -> Bool {
 }
 
 // Whether the distance falls so fast from one cube to its neighbor that it would reach zero in the
-// next. That's how a cube is known to be close where the beams graze a surface.
+// next. That's how a cube is known to be close where the beams graze a surface. It also has to fall
+// by over 1.75 cubes, since pings leave smaller steps all along a curved hull.
 inline fn Probe.is_steep(self, near: Packed, far: Packed) -> Bool {
   (least, most) = (Int(level_of(near)).abs(), Int(level_of(far)).abs())
-  has_weight(near) and has_weight(far) and most - least > max(least, @close)
+  has_weight(near) and has_weight(far) and most - least > max(least, 7 * @touching / 2)
 }
 
 inline fn Probe.distance_to(self, address: Address) -> F64 {

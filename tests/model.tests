@@ -185,7 +185,7 @@ fn Model.is_flat(self, key: Key) -> Bool {
 fn Model.is_close(self, key: Key) -> Bool { @depth(key).abs() <= close }
 
 fn Model.is_steep(self, near: Key, far: Key) -> Bool {
-  @depth(far).abs() > max(2.0 * @depth(near).abs(), @depth(near).abs() + close)
+  @depth(far).abs() > max(2.0 * @depth(near).abs(), @depth(near).abs() + 1.75)
 }
 
 // How many cubes a cube is behind a surface.

@@ -161,7 +161,7 @@ fn PlainMap.has_lost_surface(self, passed: [Address]) -> Bool {
 fn PlainMap.is_steep(self, near: Address, far: Address) -> Bool {
   least = Int((@cubes.get(near) else return false).level).abs()
   most = Int((@cubes.get(far) else return false).level).abs()
-  most > 2 * least and most > least + @close()
+  most > 2 * least and most > least + 7 * @half() / 2
 }
 
 fn PlainMap.is_flat(self, address: Address) -> Bool {
