@@ -41,7 +41,7 @@ A thin plate's two bands can cancel out, and a grazing strip's may be only two c
 Those also stop some rays at things that were scanned from one side:
 - At the edge of a scan or a hole, if the ray passes within 1.4 cubes in front of the surface, or 3 behind it. One that came in from behind stops where it came in, which can be the band's depth and a cube early.
 - Within 1.4 cubes of a lone echo, along its beam.
-- Within about a cube of a surface that the beams met at a slant, if the ray is passing by it or leading away.
+- Within about a cube and a half of a surface that the beams met at a slant, if the ray is passing by it or leading away.
 
 ### Swaths
 - A swath is refused for its width, naming no reading, unless both widths are above 0 and at most 10 degrees. That's checked first, even if it's empty. Then it's refused for whatever a ping is.

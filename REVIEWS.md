@@ -1,4 +1,5 @@
 # Reviews
+Bugs 1 to 4 below have since been mended, and their inputs are in tests/plates.tests and tests/forgetting.tests. NOTES.md says which limits remain.
 
 ## 2027-01-09, after `forget` was added
 Settings are the defaults and weights are 1, unless a case says otherwise.
