@@ -1,20 +1,12 @@
 # Notes
 
-## Open questions
-**Are these rare misses at a plate acceptable?** Rule 6 allows none, but a ray can still go through a thin plate that's scanned from both sides in the cases below. The cubes there can look just like the rim of a hole that was forgotten, or like the inside of a thick wall, so stopping every such ray would close those holes and stop rays that lead away from a wall.
-- The ray starts inside the plate's band. Up to 1 in 7,000 missed where the beams met the plate at under 20 degrees, and 1 in 300,000 above 30.
-- The `band` isn't 4, and the beams met the plate at under 30 degrees. Up to 1 in 2,500 missed with a `band` of 2, and 1 in 25,000 with 8.
-- Pings left gaps between their beams. With beams 8 cm apart, 1 in 3,000 missed that one side alone would have stopped.
-
-Apart from those, about 1 in 10 million rays missed a plate that swaths had covered.
-
 ## Rules that must always hold
 1. Space that no reading or joined strip has reached, or none since it was forgotten, is reported as unknown, and no surface is made up there.
 2. A block that's moved out and brought back keeps exactly the same values. No answer depends on how much memory the map has.
 3. Memory never holds more blocks than it was given room for. When it fills, the blocks farthest from the robot leave first.
 4. Blocks are made only near a measured surface, and none is made or kept without an observed cube. Open water costs nothing.
 5. A cube holds the weighted average of the signed distances that were measured for it, since it was last forgotten.
-6. A ray gives the distance to the nearest known surface along it, and never skips one. It finds a strip's surface as surely as any other, from any side. Scanning a flat plate's other side doesn't let a ray through it, away from the edges of the scans.
+6. A ray gives the distance to the nearest known surface along it, and skips one only as the known limits below allow. Within those limits, it finds a strip's surface as surely as any other, from any side, and scanning a flat plate's other side doesn't let it through, away from the edges of the scans.
 7. A call that's refused changes nothing.
 8. A swath observes only the cubes of its readings and of its joined strips, and all of those. Nothing is filled in across a jump, across a wider gap or past the outer beams.
 9. Forgetting a ball forgets and counts exactly the observed cubes whose centers are in it. Every other cube keeps its distance and its weight, to the last bit.
@@ -69,6 +61,10 @@ The owner has settled that these stay as they are.
 - A ray doesn't always stop at a cube that's behind a surface, unless it came there from observed water. So a level ray 18 cm under a deck that was scanned from above reports the wall beyond it. That can also let a ray through these measured surfaces:
   - The far edge of one that was only scanned at a grazing angle: at most 1 cube of it at 20 degrees, and 3 at 4 degrees, or more with a deeper band.
   - One that a slanting ray starts within about 0.4 of a cube of, if both its start and the point a cube's length back are in cubes whose centers are behind the surface.
+- About 1 ray in 10 million goes through a thin plate that swaths have covered from both sides. The cubes there look like the rim of a forgotten hole, or the inside of a thick wall, where a ray mustn't stop. It's more common in three cases:
+  - The ray starts inside the plate's band: up to 1 in 7,000 where the beams met the plate at under 20 degrees, and 1 in 300,000 above 30.
+  - The `band` isn't 4, and the beams met the plate at under 30 degrees: up to 1 in 2,500 with a `band` of 2, and 1 in 25,000 with 8.
+  - Pings left gaps: with beams 8 cm apart, 1 in 3,000 that one side alone would have stopped.
 - Where the back of one band meets the front of another, the sign changes, and that counts as a surface. So a ray between two plates that are 45 cm apart can stop in the water between them.
 - An average is rounded to 1/32,767 of the band's depth after each measurement, so small changes are lost, however often they're measured. A cube at its full weight never follows a shift of 3 mm by default, 4 cm with a `band` of 64, or 10 cm with a `max_weight` of 65,535.
 - A beam doesn't erase what it passes through on its way to the band. So one echo of a fish stops rays until it's forgotten or other readings end near it, even after thousands of beams have gone through it.
