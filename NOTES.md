@@ -54,7 +54,7 @@ Those also stop some rays at things that were scanned from one side:
 - To samples, exports and rays, a forgotten cube is like one that was never observed. If it's observed again, its average and its weight start afresh.
 - The point isn't the robot's position. No block moves between memory and the store, even into room that the call has freed, and the counts of the store's traffic stay as they are.
 - A block that loses its last observed cube is gone, from memory or the store, so `residence` gives none for it and `usage` doesn't count it.
-- A ball of 1 m radius takes well under 20 ms, however large the map is. The time grows with the cubes in the ball, so that may not hold with cubes of 1 cm or less.
+- A ball of 1 m radius takes well under 20 ms, however large the map is, unless the cubes are as small as in the known limits.
 
 ### Known limits
 The owner has settled that these stay as they are.
@@ -66,6 +66,9 @@ The owner has settled that these stay as they are.
   - The `band` isn't 4, and the beams met the plate at under 30 degrees: up to 1 in 2,500 with a `band` of 2, and 1 in 25,000 with 8.
   - Pings left gaps: with beams 8 cm apart, 1 in 3,000 that one side alone would have stopped.
 - Where the back of one band meets the front of another, the sign changes, and that counts as a surface. So a ray between two plates that are 45 cm apart can stop in the water between them.
+- A shallow ray can be far off along its length. Over a level seabed, it was up to 58 cm off at 5 degrees, and 1.4 m at 2 degrees, which is a cube in height.
+- A stray echo from tens of kilometers off slows rays that have no `max_range`, even once it's forgotten. With two of them and room for 1,000 blocks, a ray took over 1 ms.
+- Forgetting is slower with cubes of about 1 cm or less. A ball of 1 m radius takes about 60 ms with 2 mm cubes, and 20 to 30 ms with 1.1 cm cubes and a `band` of 100.
 - An average is rounded to 1/32,767 of the band's depth after each measurement, so small changes are lost, however often they're measured. A cube at its full weight never follows a shift of 3 mm by default, 4 cm with a `band` of 64, or 10 cm with a `max_weight` of 65,535.
 - A beam doesn't erase what it passes through on its way to the band. So one echo of a fish stops rays until it's forgotten or other readings end near it, even after thousands of beams have gone through it.
 - A low step between two joined beams becomes a ramp, and a strip knows nothing of the slope along the track.
