@@ -70,6 +70,15 @@ test "no surface is made up across unobserved space" {
   expect is_at(map.cast_ray(east * 7.25, east), second + 2.5 - 7.25, 1e-3)
 }
 
+test "where the back of one band meets the front of another, a ray stops in the water" {
+  sonar = vec3(0.0, 0.025, 0.025)
+  var map = SeabedMap()
+  map.fuse(sonar, [3.01, 3.46].map(range => Reading { direction: east, range }))
+  for (x, distance) in [(0.0, 3.01), (3.3, 0.16), (3.13, 0.121)] {
+    expect is_at(map.cast_ray(sonar + east * x, east), distance, 0.001)
+  }
+}
+
 // Small whole numbers send beams exactly along faces, and through edges and corners.
 type Small = Int where -9 <= it <= 9
 type Eighths = Int where 8 <= it <= 800
@@ -132,6 +141,16 @@ test "a ray that makes no sense is refused, and isn't called unknown" {
     flaw: :bad_range,
     reading: none,
   }
+}
+
+test "of a ray's flaws, its position is named first, and then its direction" {
+  map = SeabedMap()
+  expect map.cast_ray(east * 60_000.0, origin, 0.0) fails Refused {
+    flaw: :out_of_reach,
+    reading: none,
+  }
+
+  expect map.cast_ray(origin, origin, 0.0) fails Refused { flaw: :bad_direction, reading: none }
 }
 
 // Generated floats include NaNs, infinities and the extremes.

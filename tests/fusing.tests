@@ -4,7 +4,7 @@ import vectors { vec3 }
 import seabed_map { BeamWidths, CubeSize, Flaw, Reading, Refused, SeabedMap, Settings }
 
 import ./helpers {
-  Swath, any_swath, center_of, contents, east, holds, origin, point_within, reading_of,
+  Swath, any_swath, center_of, contents, east, holds, origin, point_within, ray_gives, reading_of,
 }
 import ./model { Model }
 
@@ -33,6 +33,24 @@ test "readings are averaged by their weights" {
   expect map.sample(east * 19.5) is some(sample)
     and sample.distance.is_near(2.0, 1e-3)
     and sample.weight == 4
+}
+
+test "a cube at its largest weight still moves toward a new reading" {
+  sonar = vec3(0.0, 0.5, 0.5)
+  var map = SeabedMap(Settings { cube_size: 1.0, max_weight: 3 })
+  map.fuse(sonar, List.filled(5, Reading { direction: east, range: 20.25 }))
+  map.fuse(sonar, [Reading { direction: east, range: 22.25 }])
+  expect holds(map, vec3(19.5, 0.5, 0.5), 1.25, 3) and ray_gives(map, sonar, east, 20.75)
+}
+
+test "a beam erases nothing that it passes through" {
+  (sonar, down) = (vec3(0.025, 0.025, 7.0), vec3(0.0, 0.0, -1.0))
+  var map = SeabedMap()
+  map.fuse(sonar, [Reading { direction: down, range: 3.01 }])
+  map.fuse(sonar, List.filled(1000, Reading { direction: down, range: 7.01 }))
+  expect ray_gives(map, sonar, down, 3.01)
+  expect holds(map, vec3(0.025, 0.025, 3.975), -0.015, 1)
+  expect holds(map, vec3(0.025, 0.025, 0.025), 0.035, 1000)
 }
 
 test "a reading from a cube's face observes nothing behind the sensor" {
@@ -184,6 +202,12 @@ test "a ping with one bad reading is refused whole" {
   ping = [Reading { direction: east, range: 2.0 }, Reading { direction, range }]
   expect map.fuse(origin, ping) fails Refused { flaw, reading: 1 }
   expect contents(map).is_empty()
+}
+
+test "of a reading's flaws, its direction is named before its range" {
+  var map = SeabedMap()
+  ping = [Reading { direction: origin, range: 0.0 }]
+  expect map.fuse(origin, ping) fails Refused { flaw: :bad_direction, reading: 0 }
 }
 
 test "a bad reading is found in any lane of any fan, and the first is the one that's named" {

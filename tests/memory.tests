@@ -30,6 +30,16 @@ test "open water takes no blocks, however far a beam goes" {
   expect map.residence(block(1)) is none and map.residence(block(100_000)) == :memory
 }
 
+test "a block is kept, though most of it is unknown" {
+  var map = SeabedMap()
+  map.fuse(vec3(0.0, 0.025, 0.025), [Reading { direction: east, range: 2.21 }])
+  corner = vec3(2.21, 0.375, 0.375)
+  expect map.residence(corner) == :memory and map.sample(corner) is none
+  for point in [vec3(2.21, 0.425, 0.375), vec3(F64.nan(), 0.0, 0.0), vec3(1e300, 0.0, 0.0)] {
+    expect map.residence(point) is none and map.sample(point) is none
+  }
+}
+
 test "the block that leaves is the farthest from where the robot is now" {
   var map = small_map(3)
   ping(edit map, from: 0, at: [1, 9, -4])
@@ -116,6 +126,13 @@ test "a radius that isn't positive is refused" {
   var map = small_map(1)
   expect map.move_out_beyond(origin, radius) fails Refused { flaw: :bad_range, reading: none }
   expect map.bring_back_within(origin, radius) fails Refused { flaw: :bad_range, reading: none }
+}
+
+test "of a move's flaws, its position is named before its radius" {
+  var map = SeabedMap()
+  far = east * 60_000.0
+  expect map.move_out_beyond(far, 0.0) fails Refused { flaw: :out_of_reach, reading: none }
+  expect map.bring_back_within(far, 0.0) fails Refused { flaw: :out_of_reach, reading: none }
 }
 
 // Where each block that has an observed cube is kept.

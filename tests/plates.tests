@@ -5,7 +5,7 @@ import vectors { vec3 }
 
 import seabed_map { BeamWidths, Point, Reading, SeabedMap, Settings }
 
-import ./helpers { any_direction, point_within, ray_gives, reading_of }
+import ./helpers { any_direction, east, holds, point_within, ray_gives, reading_of }
 
 const up = vec3(0.0, 0.0, 1.0)
 const down = vec3(0.0, 0.0, -1.0)
@@ -64,6 +64,28 @@ test "a ray stops at a thin plate that the beams graze from both sides, in every
       expect stops_between(map, column + down * (3.0 + half), up, 2.9, 3.075)
     }
   }
+}
+
+test "a level ray stops at the edge of a scan if it's just in front, or a little further behind" {
+  sonar = vec3(0.01, 0.01, 20.0)
+  var map = SeabedMap()
+  map.fuse_swath(sonar, [-0.14, 0.16].map(y => reading_of(sonar, vec3(0.01, y, 0.01))), one_degree)
+  for z in [0.075, -0.075, -0.125] { expect ray_gives(map, vec3(-3.0, 0.025, z), east, 2.875) }
+  for z in [0.125, -0.175] { expect map.cast_ray(vec3(-3.0, 0.025, z), east) == :unknown }
+}
+
+test "a ray stops early at a 4 cm pole that's scanned from four sides" {
+  (pole, north) = (vec3(0.025, 0.025, 0.025), vec3(0.0, 1.0, 0.0))
+  var map = SeabedMap()
+  for side in [east, east * -1.0, north, north * -1.0] {
+    map.fuse(pole + side * 5.0, [Reading { direction: side * -1.0, range: 4.98 }])
+  }
+
+  for side in [east, east * -1.0, north * -1.0] {
+    expect ray_gives(map, pole + side * 3.0, side * -1.0, 2.8)
+  }
+
+  expect holds(map, pole, -0.02, 4) and holds(map, vec3(0.125, 0.025, 0.025), -0.02, 2)
 }
 
 // Surveys the face of a level plate that's toward `side`. The plate is centered on z = 0.
