@@ -5,12 +5,12 @@ import vectors { Vec3, vec3 }
 import ./cube {
   Cube, Level, Packed, has_weight, is_solid, is_well_formed, level_of, surface_between,
 }
-import ./fan { cells_between, greater, lesser }
+import ./floats { greater, lesser }
 import ./grid {
   Address, Cell, CubeIndex, are_neighbors, block_key, index_in_block, layer_in_block, rough_address,
   x_stride, y_stride, z_stride,
 }
-import ./ray { Walk, lead_in, time_at }
+import ./ray { Walk, cells_between, lead_in, time_at }
 import ./relief { Relief, finest_width }
 import ./storage { Storage }
 import ./stretch { Stretch, pace_of }

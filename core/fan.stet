@@ -4,7 +4,7 @@ import cpu/simd512
 
 import ../seabed_map { Reading }
 import ./grid { CellBox, is_in_reach, no_cells }
-import ./ray { has_direction, slack, unit }
+import ./ray { cells_between, has_direction, unit }
 
 pub const lanes = 16
 
@@ -102,13 +102,6 @@ inline fn solid_lead(direction: Vec3<F64>) -> F64 {
   0.5 * (direction.x.abs() + direction.y.abs() + direction.z.abs()) + (1.4 + 1.0 / 32.0)
 }
 
-// Returns the lowest and highest cell that a beam is in on one axis, between two distances along
-// it.
-pub inline fn cells_between(origin: F64, direction: F64, near: F64, far: F64) -> (i32, i32) {
-  (a, b) = (origin + direction * near, origin + direction * far)
-  (small((lesser(a, b) - slack).floor()), small((greater(a, b) + slack).floor()))
-}
-
 // The same for all the beams, from `before` their echoes to `beyond` them.
 inline fn Fan.span(
   self,
@@ -135,16 +128,4 @@ pub inline fn all_lanes(test: fn(Lane) -> Bool) -> Bool {
   }
 
   failed == 0
-}
-
-// Vectors can only convert a float to an integer with limits like these, which no cell comes near.
-pub inline fn small(x: F64) -> i32 { i32(x.to_int_clamped(-(1 << 30), 1 << 30)) }
-
-// Each of these is one instruction. If `a` is a NaN, they return `b`.
-pub inline fn lesser(a: F64, b: F64) -> F64 {
-  if a < b { a } else { b }
-}
-
-pub inline fn greater(a: F64, b: F64) -> F64 {
-  if a > b { a } else { b }
 }

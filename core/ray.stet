@@ -6,6 +6,7 @@
 // through a corner. With floats, a query could step around the cubes that a reading had filled.
 import vectors { Vec3 }
 
+import ./floats { greater, lesser, small }
 import ./grid {
   Address, Cell, are_neighbors, block_key, block_side, coordinate_of, x_stride, y_stride, z_stride,
 }
@@ -181,3 +182,10 @@ pub inline fn has_direction(vector: Vec3<F64>) -> Bool {
 }
 
 pub inline fn unit(vector: Vec3<F64>) -> Vec3<F64> { vector * (1.0 / vector.length()) }
+
+// Returns the lowest and highest cell that a line is in on one axis, between two distances along
+// it.
+pub inline fn cells_between(origin: F64, direction: F64, near: F64, far: F64) -> (i32, i32) {
+  (a, b) = (origin + direction * near, origin + direction * far)
+  (small((lesser(a, b) - slack).floor()), small((greater(a, b) + slack).floor()))
+}

@@ -1,7 +1,7 @@
 // Narrows a ray down to the part that's within some cells. Lengths are in cubes.
 import vectors { Vec3 }
 
-import ./fan { greater, lesser }
+import ./floats { greater, lesser }
 import ./grid { CellBox }
 import ./ray { slack }
 

@@ -6,7 +6,8 @@
 import vectors { Vec3, vec3 }
 
 import ./cube { Lifted, full_level, lift }
-import ./fan { Fan, Floats, all_lanes, greater, lanes, lesser, small }
+import ./fan { Fan, Floats, all_lanes, lanes }
+import ./floats { greater, lesser, small }
 import ./ramp { fraction_bits }
 import ./ray { is_behind, lead_in, max_period, ticks_per_cube }
 import ./window { Place, nowhere, x_step, y_step, z_step }
