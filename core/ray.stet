@@ -26,7 +26,7 @@ pub const slack = 1.0 / 64.0
 
 // A beam that leaves a cube this soon after it starts has only touched it. Rounding alone can put a
 // sensor that's on a face a little to either side.
-const hair = 1e-6
+const shortest_visit = 1e-6
 
 pub type Time = Int where 0 <= it <= max_period
 
@@ -71,7 +71,7 @@ inline fn Axis.leave_behind(edit self, cell: Int, sensor: F64, direction: F64) -
 
 // Whether a beam has no part in a cell because that's behind its sensor, on one axis.
 pub inline fn is_behind(cell: F64, sensor: F64, direction: F64) -> Bool {
-  start = sensor + direction * hair
+  start = sensor + direction * shortest_visit
   if direction < 0.0 { cell >= start } else { cell + 1.0 <= start }
 }
 

@@ -26,7 +26,8 @@ pub data Usage {
   // The rest are counts since the map was made.
   moved_out: Int,
   brought_back: Int,
-  // How often a reading changed a block in the store, because memory was full of nearer ones.
+  // How often a reading or a strip changed a block in the store, because memory was full of nearer
+  // ones. Each counts once for each block that it changes there.
   store_updates: Int,
 }
 
@@ -399,7 +400,7 @@ fn Storage.drop_from_memory(edit self, key: Address) {
   claim every other: Address { other == key or @has_kept(other, old self) }
 
   _ = @memory.remove(key)
-  @window.forget(key)
+  @window.remove(key)
 }
 
 // Moves out every block whose center is more than `radius` cubes from the robot.
@@ -634,7 +635,7 @@ fn move_out(key: Address, edit memory: Pool, edit store: Store, edit window: Win
 
   slot = memory.remove(key) else return false
   store.add(key, memory.block(slot))
-  window.forget(key)
+  window.remove(key)
   true
 }
 

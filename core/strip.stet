@@ -20,7 +20,7 @@ const max_footprint = 256.0
 
 // A center that's this close to a side is on it. Rounding moves one by about a hundredth of this
 // at the edge of the map, and mustn't leave it out of the strips on both sides of a beam.
-const hair = 1e-7
+const side_tolerance = 1e-7
 
 // No cube's center is further than this from the middle of its block.
 const block_radius = 6.1
@@ -94,11 +94,13 @@ pub fn Strip.between(
 // Returns what the strip measures for a cube, or none if it doesn't observe it.
 pub inline fn Strip.level_at(self, cell: Cell) -> Level? {
   sight = cell.center() - @origin
-  if sight.dot(@from_first) < -hair or sight.dot(@from_second) < -hair { return none }
+  if sight.dot(@from_first) < -side_tolerance or sight.dot(@from_second) < -side_tolerance {
+    return none
+  }
 
   // This leaves out a center that's at the sonar too, which has no line of sight.
   (range, depth) = (sight.length(), sight.dot(@down))
-  if depth <= hair or sight.dot(@along).abs() > range * @spread { return none }
+  if depth <= side_tolerance or sight.dot(@along).abs() > range * @spread { return none }
 
   in_bands = range * (@depth - depth) / (depth * @band)
   if in_bands.abs() > 1.0 { return none }

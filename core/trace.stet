@@ -42,8 +42,8 @@ pub inline fn trace(
   slope = F64(full_level << fraction_bits) / band
   var from = [0.0; lanes], end = [0.0; lanes]
   for k in 0..lanes {
-    from[k] = time_at(greater(fan.range[k] - band, 0.0))
-    end[k] = time_at(fan.range[k] + band)
+    from[k] = fours_at(greater(fan.range[k] - band, 0.0))
+    end[k] = fours_at(fan.range[k] + band)
   }
 
   x = Axis.new(origin.x, fan.x, from, slope, x_step, 0.0)
@@ -87,7 +87,7 @@ pub inline fn trace(
 const per_fraction = 1.0 / F64(1 << fraction_bits)
 
 // Times are in fours of ticks, so a crossing's tag is in the quarters.
-inline fn time_at(distance: F64) -> F64 { ((distance + lead_in) * ticks_per_cube).floor() * 0.25 }
+inline fn fours_at(distance: F64) -> F64 { ((distance + lead_in) * ticks_per_cube).floor() * 0.25 }
 
 inline fn whole(fours: F64) -> F64 { lesser(fours, F64(max_period / 4)).floor() }
 

@@ -91,12 +91,12 @@ fn Window.slide_over(edit self, box: CellBox) -> Bool {
     corner[axis] = i32(Int(corner[axis]).clamp(lowest + spare, highest - spare))
   }
 
-  @forget_all()
+  @clear()
   @corner = corner
   true
 }
 
-fn Window.forget_all(edit self) {
+fn Window.clear(edit self) {
   claim @corner == old @corner and every pane: Pane { @ends[pane] == 0 }
 
   for pane in @noted { @ends[pane] = 0 }
@@ -171,13 +171,13 @@ pub fn Window.note(edit self, pane: Pane, start: Size) {
   if start + cubes_per_block > max_cubes or @ends[pane] != 0 { return }
 
   // A pane is listed again each time that its block comes back.
-  if @noted.size == panes { @forget_all() }
+  if @noted.size == panes { @clear() }
   @ends[pane] = u32(start + cubes_per_block)
   @noted.push(pane)
 }
 
 // Call this when a block leaves memory.
-pub fn Window.forget(edit self, key: Address) {
+pub fn Window.remove(edit self, key: Address) {
   claim @knows_no_more_than(old self)
   claim every pane: Pane {
     if @is_over(pane, key) { @ends[pane] == 0 }

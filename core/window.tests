@@ -11,7 +11,7 @@ fn Window.highest_of(self, box: CellBox) -> u32 {
   steps[0].at[0]
 }
 
-test "it finds a block from when it's noted until it's forgotten" (low: [Near; 3], side: u8) {
+test "it finds a block from when it's noted until it's removed" (low: [Near; 3], side: u8) {
   var window = Window.new()
   box = box_at(low, i32(side % 100))
   expect window.cover(box)
@@ -23,11 +23,11 @@ test "it finds a block from when it's noted until it's forgotten" (low: [Near; 3
   window.note(pane, 5000)
   expect window.highest_of(box) == 5000 + grid.index_in_block(address)
 
-  window.forget(grid.block_key(address))
+  window.remove(grid.block_key(address))
   expect window.highest_of(box) >= max_cubes
 }
 
-test "sliding forgets every block, and a box that's too large leaves it where it is" {
+test "sliding clears every block, and a box that's too large leaves it where it is" {
   var window = Window.new()
   window.note(0, 5000)
   expect not window.cover(box_at([0, 0, 0], 128))
@@ -39,7 +39,7 @@ test "sliding forgets every block, and a box that's too large leaves it where it
 test "a block that keeps leaving and coming back takes no more room" {
   var window = Window.new()
   for _ in 0..panes + 10 {
-    window.forget(window.key_of(0))
+    window.remove(window.key_of(0))
     window.note(0, 5000)
   }
 
