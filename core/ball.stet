@@ -3,19 +3,17 @@ import vectors { Vec3 }
 
 import ./cube { Packed, has_weight }
 import ./grid {
-  Address, Cell, Coordinate, CubeIndex, block_side, cell_in_block, cubes_per_block, is_in_reach,
-  is_key,
+  Address, Cell, CellBox, Coordinate, CubeIndex, block_of, cell_in_block, cubes_per_block,
+  is_in_reach, is_key,
 }
 
 // Converting from meters moves a center by less than this share of the lengths that are involved.
 const rounding = 4.0 * F64.epsilon()
 
-// `low` and `high` are the corners of a box around every cube that it has.
-pub type Ball { middle: Vec3<F64>, radius: F64, low: Cell, high: Cell }
+// `box` is around every cube that it has.
+pub type Ball { middle: Vec3<F64>, radius: F64, pub readonly box: CellBox }
   claim every cell: Cell {
-    if @has(cell) {
-      @low.x <= cell.x <= @high.x and @low.y <= cell.y <= @high.y and @low.z <= cell.z <= @high.z
-    }
+    if @has(cell) { @box.has_cell(cell) }
   }
 
 // Whether it takes away what a cube of a block holds.
@@ -40,81 +38,25 @@ pub fn Ball.new(middle: Vec3<F64>, given_radius: F64) -> Ball {
   radius = given_radius + rounding * (given_radius + middle.max_abs_component())
   prove radius >= 0.0
   proof box_spans_ball(middle, radius)
-  Ball {
-    middle,
-    radius,
-    low: Cell.nearest(middle.map(at => at - radius)),
-    high: Cell.nearest(middle.map(at => at + radius)),
-  }
+  low = Cell.nearest(middle.map(at => at - radius))
+  high = Cell.nearest(middle.map(at => at + radius))
+  Ball { middle, radius, box: CellBox.between(low, high) }
 }
 
 pub inline fn Ball.has(self, cell: Cell) -> Bool {
   (cell.center() - @middle).length_squared() <= @radius * @radius
 }
 
-// Whether a block reaches into its box.
-pub inline fn Ball.is_near(self, key: Address) -> Bool {
-  corner = Cell.at(key)
-  @low.x >> 3 <= corner.x >> 3 <= @high.x >> 3
-    and @low.y >> 3 <= corner.y >> 3 <= @high.y >> 3
-    and @low.z >> 3 <= corner.z >> 3 <= @high.z >> 3
-}
-
-// Only a block that's near a ball can lose a cube.
+// Only a block that its box reaches into can lose a cube.
 pub proof fn has_only_near_cubes(ball: Ball, key: Address, index: CubeIndex) {
-  claim if is_key(key) and ball.has(cell_in_block(key, index)) { ball.is_near(key) }
+  claim if is_key(key) and ball.has(cell_in_block(key, index)) { ball.box.reaches(key) }
 
   (cell, corner) = (cell_in_block(key, index), Cell.at(key))
   prove if is_key(key) {
-    cell.x >> 3 == corner.x >> 3 and cell.y >> 3 == corner.y >> 3 and cell.z >> 3 == corner.z >> 3
+    block_of(cell.x) == block_of(corner.x)
+      and block_of(cell.y) == block_of(corner.y)
+      and block_of(cell.z) == block_of(corner.z)
   }
-}
-
-// How many blocks are near it, whether or not a map has them.
-pub fn Ball.block_count(self) -> Int {
-  blocks_along(@low.x, @high.x) * blocks_along(@low.y, @high.y) * blocks_along(@low.z, @high.z)
-}
-
-fn blocks_along(low: Coordinate, high: Coordinate) -> Int { (high >> 3) - (low >> 3) + 1 }
-
-// Returns the keys that pass a test, of all the blocks that are near it.
-pub inline fn Ball.keys_where(self, test: fn(Address) -> Bool) -> List<Address> {
-  claim every key: Address {
-    result.has(key) == (is_key(key) and @is_near(key) and test(key))
-  }
-
-  claim result.all_distinct(key => key)
-
-  var keys = List<Address>()
-  for z in @low.z >> 3..(@high.z >> 3) + 1 {
-    for y in @low.y >> 3..(@high.y >> 3) + 1 {
-      for x in @low.x >> 3..(@high.x >> 3) + 1 {
-        invariant every key: Address { keys.has(key) == (@is_before(key, x, y, z) and test(key)) }
-
-        key = key_at(x, y, z)
-        if test(key) { keys.push(key) }
-      }
-    }
-  }
-
-  keys
-}
-
-// The coordinates are in blocks.
-inline fn key_at(x: Int, y: Int, z: Int) -> Address {
-  claim every key: Address {
-    corner = Cell.at(key)
-    (key == result)
-      == (is_key(key) and corner.x >> 3 == x and corner.y >> 3 == y and corner.z >> 3 == z)
-  }
-
-  Cell { x: x * block_side, y: y * block_side, z: z * block_side }.address()
-}
-
-// Whether a block is near it, and comes before the one that's at (x, y, z), counted in blocks.
-spec fn Ball.is_before(self, key: Address, x: Int, y: Int, z: Int) -> Bool {
-  corner = Cell.at(key)
-  is_key(key) and @is_near(key) and (corner.z >> 3, corner.y >> 3, corner.x >> 3) < (z, y, x)
 }
 
 // Whether it has none of a block's observed cubes.

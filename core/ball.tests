@@ -6,8 +6,8 @@ import ./grid { block_key }
 // Erases a ball from a space where every cube is observed, and returns the cubes that it cleared.
 fn cleared_by(ball: Ball) -> Set<Cell> {
   var cleared = Set<Cell>(), count = 0
-  keys = ball.keys_where(_ => true)
-  expect keys.size == ball.block_count() and keys.all(key => ball.is_near(key))
+  keys = ball.box.keys_where(_ => true)
+  expect keys.size == ball.box.block_count() and keys.all(key => ball.box.reaches(key))
   for key in keys {
     var block = [Packed(0x1_8000); cubes_per_block]
     count += ball.erase(key, edit block)
@@ -50,6 +50,6 @@ test "a center that's only just beyond the radius is left out" {
 
 test "a ball that's larger than any map has every cube" (cell: Cell) {
   ball = Ball(vec3(1e6, -1e6, 0.0), each(4e6, 1e200, F64.max_value(), F64.infinity()))
-  expect ball.has(cell) and ball.is_near(block_key(cell.address()))
-  expect ball.block_count() == 1 << 54
+  expect ball.has(cell) and ball.box.reaches(block_key(cell.address()))
+  expect ball.box.block_count() == 1 << 54
 }

@@ -4,7 +4,9 @@ import vectors { Vec3, vec3 }
 
 import ./cube { Packed }
 
-pub const block_side = 8
+const block_bits = 3
+
+pub const block_side = 1 << block_bits
 pub const cubes_per_layer = block_side * block_side
 pub const cubes_per_block = block_side * cubes_per_layer
 
@@ -46,14 +48,89 @@ pub inline fn CellBox.join(self, other: CellBox) -> CellBox {
   }
 }
 
-pub inline fn Cell.box(self) -> CellBox {
-  at = [i32(@x), i32(@y), i32(@z)]
-  CellBox { low: at, high: at }
+pub spec fn CellBox.has_cell(self, cell: Cell) -> Bool {
+  @has(i32(cell.x), i32(cell.y), i32(cell.z))
 }
+
+pub inline fn CellBox.between(low: Cell, high: Cell) -> CellBox {
+  CellBox {
+    low: [i32(low.x), i32(low.y), i32(low.z)],
+    high: [i32(high.x), i32(high.y), i32(high.z)],
+  }
+}
+
+pub inline fn Cell.box(self) -> CellBox { CellBox.between(self, self) }
+
+// Converts a cell's coordinate to its block's, which counts whole blocks from the origin.
+pub inline fn block_of(coordinate: Int) -> Int { coordinate >> block_bits }
 
 // Returns how many blocks the box reaches into along an axis.
 pub inline fn CellBox.blocks_along(self, axis: Int) -> Int {
-  Int(@high[axis] >> 3) - Int(@low[axis] >> 3) + 1
+  block_of(@high[axis]) - block_of(@low[axis]) + 1
+}
+
+pub fn CellBox.block_count(self) -> Int { @blocks_along(0) * @blocks_along(1) * @blocks_along(2) }
+
+// Whether the box reaches into a block.
+pub inline fn CellBox.reaches(self, key: Address) -> Bool {
+  corner = Cell.at(key)
+  block_of(@low[0]) <= block_of(corner.x) <= block_of(@high[0])
+    and block_of(@low[1]) <= block_of(corner.y) <= block_of(@high[1])
+    and block_of(@low[2]) <= block_of(corner.z) <= block_of(@high[2])
+}
+
+// Visits the coordinates of each block that the box reaches into, in the order of their keys.
+pub inline fn CellBox.each_block(self, visit: fn(Int, Int, Int)) {
+  for z in block_of(@low[2])..block_of(@high[2]) + 1 {
+    for y in block_of(@low[1])..block_of(@high[1]) + 1 {
+      for x in block_of(@low[0])..block_of(@high[0]) + 1 { visit(x, y, z) }
+    }
+  }
+}
+
+// Returns the keys that pass a test, of all the blocks that the box reaches into.
+pub inline fn CellBox.keys_where(self, test: fn(Address) -> Bool) -> List<Address> {
+  claim every key: Address {
+    result.has(key) == (is_key(key) and @reaches(key) and test(key))
+  }
+
+  claim result.all_distinct(key => key)
+
+  var keys = List<Address>()
+  @each_block((x, y, z) => {
+    invariant every key: Address { keys.has(key) == (@is_before(key, x, y, z) and test(key)) }
+
+    key = key_at(x, y, z)
+    if test(key) { keys.push(key) }
+  })
+
+  keys
+}
+
+// Returns the lowest cell of the block that has these coordinates.
+pub inline fn Cell.corner_of(x: Int, y: Int, z: Int) -> Cell {
+  Cell { x: x * block_side, y: y * block_side, z: z * block_side }
+}
+
+inline fn key_at(x: Int, y: Int, z: Int) -> Address {
+  claim every key: Address {
+    corner = Cell.at(key)
+    (key == result)
+      == (is_key(key)
+        and block_of(corner.x) == x
+        and block_of(corner.y) == y
+        and block_of(corner.z) == z)
+  }
+
+  Cell.corner_of(x, y, z).address()
+}
+
+// Whether the box reaches into a block that comes before the one at (x, y, z), counted in blocks.
+spec fn CellBox.is_before(self, key: Address, x: Int, y: Int, z: Int) -> Bool {
+  corner = Cell.at(key)
+  is_key(key)
+    and @reaches(key)
+    and (block_of(corner.z), block_of(corner.y), block_of(corner.x)) < (z, y, x)
 }
 
 // A cell's three coordinates, in 21 bits each. A block's key is the address of its lowest cube.

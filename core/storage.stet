@@ -339,15 +339,16 @@ pub fn Storage.forget(edit self, ball: Ball) -> Int {
 // table takes as long when it's empty as when it's full.
 fn Storage.keys_near(self, ball: Ball) -> List<Address> {
   claim every key: Address {
-    if @has(key) and ball.is_near(key) { result.has(key) }
+    if @has(key) and ball.box.reaches(key) { result.has(key) }
   }
 
   claim result.all_distinct(key => key)
 
-  if ball.block_count() <= @max_blocks + @store.size() {
-    ball.keys_where(key => @may_have(key))
+  if ball.box.block_count() <= @max_blocks + @store.size() {
+    ball.box.keys_where(key => @may_have(key))
   } else {
-    @memory.table.keys_where(key => ball.is_near(key)) + @store.keys_where(key => ball.is_near(key))
+    @memory.table.keys_where(key => ball.box.reaches(key))
+      + @store.keys_where(key => ball.box.reaches(key))
   }
 }
 

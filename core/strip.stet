@@ -4,7 +4,9 @@ import vectors { Vec3, vec3 }
 
 import ../seabed_map { BeamWidths, Reading }
 import ./cube { Level, Weight, full_level }
-import ./grid { Address, Cell, CubeIndex, block_side, cell_in_block, cubes_per_layer, is_key }
+import ./grid {
+  Address, Cell, CellBox, CubeIndex, block_side, cell_in_block, cubes_per_layer, is_key,
+}
 import ./ray { slack, unit }
 
 // Two beams that are closer than this many degrees have no plane to speak of.
@@ -42,9 +44,8 @@ pub type Strip {
   // The sine of the most that a line of sight may leave the plane of the beams.
   spread: F64,
   band: F64,
-  // The corners of a box around every cube that it observes.
-  low: Cell,
-  high: Cell,
+  // This is around every cube that it observes.
+  box: CellBox,
   pub readonly weight: Weight,
 }
 
@@ -85,8 +86,10 @@ pub fn Strip.between(
     depth: down.dot(from),
     spread: half_width.sin(),
     band,
-    low: Cell.around(origin + from.min(to) - margin + vec3(0.5, 0.5, 0.5)),
-    high: Cell.around(origin + from.max(to) + margin - vec3(0.5, 0.5, 0.5)),
+    box: CellBox.between(
+      Cell.around(origin + from.min(to) - margin + vec3(0.5, 0.5, 0.5)),
+      Cell.around(origin + from.max(to) + margin - vec3(0.5, 0.5, 0.5)),
+    ),
     weight: min(first.weight, second.weight),
   }
 }
@@ -110,14 +113,10 @@ pub inline fn Strip.level_at(self, cell: Cell) -> Level? {
 
 // Visits the key of every block that the strip observes a cube of, and of some others nearby.
 pub inline fn Strip.each_block(self, visit: fn(Address)) {
-  for z in @low.z >> 3..(@high.z >> 3) + 1 {
-    for y in @low.y >> 3..(@high.y >> 3) + 1 {
-      for x in @low.x >> 3..(@high.x >> 3) + 1 {
-        corner = Cell { x: x * block_side, y: y * block_side, z: z * block_side }
-        if @may_reach(corner.center() + vec3(3.5, 3.5, 3.5)) { visit(corner.address()) }
-      }
-    }
-  }
+  @box.each_block((x, y, z) => {
+    corner = Cell.corner_of(x, y, z)
+    if @may_reach(corner.center() + vec3(3.5, 3.5, 3.5)) { visit(corner.address()) }
+  })
 }
 
 // Lists the cubes that the strip observes in one block, in place of what `found` had.
@@ -127,10 +126,10 @@ pub fn Strip.measure(self, key: Address, edit found: List<Measurement>) {
 
   found.clear()
   corner = Cell.at(key)
-  for z in max(@low.z - corner.z, 0)..min(@high.z - corner.z + 1, block_side) {
-    for y in max(@low.y - corner.y, 0)..min(@high.y - corner.y + 1, block_side) {
+  for z in max(@box.low[2] - corner.z, 0)..min(@box.high[2] - corner.z + 1, block_side) {
+    for y in max(@box.low[1] - corner.y, 0)..min(@box.high[1] - corner.y + 1, block_side) {
       row = z * cubes_per_layer + y * block_side
-      for x in max(@low.x - corner.x, 0)..min(@high.x - corner.x + 1, block_side) {
+      for x in max(@box.low[0] - corner.x, 0)..min(@box.high[0] - corner.x + 1, block_side) {
         invariant every listed in found { listed.index < row + min(x, block_side) }
 
         cell = Cell { x: corner.x + x, y: corner.y + y, z: corner.z + z }
