@@ -12,15 +12,14 @@ import cpu/simd512
 
 import ./core/ball { Ball }
 import ./core/cast { Probe }
-import ./core/cube {
-  Cube, Level, Packed, full_level, has_weight, is_well_formed, level_of, weight_of,
-}
+import ./core/cube { Cube, Packed, full_level, has_weight, is_well_formed, level_of, weight_of }
 import ./core/fan { fans_of }
 import ./core/fusion { Fusion }
 import ./core/grid {
   Address, Cell, CubeIndex, LayerNumber, address_in_block, block_key, block_side, cubes_per_layer,
   index_in_block, is_in_reach, middle_of,
 }
+import ./core/limits { Limits }
 import ./core/ranking { Spot, limit_for }
 import ./core/ray { has_direction, unit }
 import ./core/relief { Relief }
@@ -92,10 +91,12 @@ Refused is Shown {
 // `relief` takes in every cube that could stop a ray.
 pub type SeabedMap {
   pub readonly settings: Settings,
+  limits: Limits,
   blocks: Storage,
   relief: Relief,
   fusion: Fusion,
 }
+  claim @limits == Limits(@settings.band)
   claim @blocks.max_blocks == @settings.max_blocks
   claim every key: Address {
     every index: CubeIndex { is_well_formed(@blocks.cube(key, index)) }
@@ -108,6 +109,7 @@ pub fn SeabedMap.new(settings: Settings = Settings {}) -> SeabedMap {
 
   SeabedMap {
     settings,
+    limits: Limits(settings.band),
     blocks: Storage.new(settings.max_blocks),
     relief: Relief(settings.max_blocks),
     fusion: Fusion(settings.band, settings.max_weight),
@@ -159,7 +161,7 @@ pub fn SeabedMap.fuse_swath(edit self, position: Point, readings: [Reading], wid
     if (old @blocks).is_in_memory(key) { pinged.has_its_due(key) }
   }
 
-  (size, band, close) = (@settings.cube_size, F64(@settings.band), @close())
+  (size, band, close) = (@settings.cube_size, F64(@settings.band), @limits.close)
   for i in 1..readings.size {
     invariant @blocks.keeps_dues_of(pinged)
     invariant every address: Address {
@@ -310,15 +312,8 @@ pub fn SeabedMap.usage(self) -> Usage {
 }
 
 inline fn SeabedMap.probe(self, origin: Point, direction: Point) -> Probe {
-  Probe { origin, direction: unit(direction), touching: @touching(), close: @close() }
+  Probe { origin, direction: unit(direction), limits: @limits }
 }
-
-// The level of a cube that's half a cube from a surface.
-inline fn SeabedMap.touching(self) -> Level { full_level.ceil_div(2 * @settings.band) }
-
-// The level of one that's 1.4 cubes from it. A beam can put a thin plate's own cubes that far off.
-// At 1.5, a ray would stop at the sides of the smallest hole that `forget` can make.
-inline fn SeabedMap.close(self) -> Level { min(7 * full_level / (5 * @settings.band), full_level) }
 
 // This is false for a NaN.
 fn is_width(degrees: F64) -> Bool { 0.0 < degrees <= 10.0 }

@@ -2,14 +2,13 @@
 // through the open water that's left, and cube by cube where there's a block. Lengths are in cubes.
 import vectors { Vec3, vec3 }
 
-import ./cube {
-  Cube, Level, Packed, has_weight, is_solid, is_well_formed, level_of, surface_between,
-}
+import ./cube { Cube, Packed, has_weight, is_at_most, is_well_formed, level_of, surface_between }
 import ./floats { greater, lesser }
 import ./grid {
   Address, Cell, CubeIndex, are_neighbors, block_key, index_in_block, layer_in_block, rough_address,
   x_stride, y_stride, z_stride,
 }
+import ./limits { Limits }
 import ./ray { Walk, cells_between, lead_in, time_at }
 import ./relief { Relief, finest_width }
 import ./storage { Storage }
@@ -22,9 +21,8 @@ const short = 16.0
 // of the steps on a band's side.
 const grace = 4
 
-// The direction's length is 1. `touching` is the level of a cube that's half a cube from a surface,
-// and `close` that of one that's 1.4 cubes from it.
-pub data Probe { origin: Vec3<F64>, direction: Vec3<F64>, touching: Level, close: Level }
+// The direction's length is 1.
+pub data Probe { origin: Vec3<F64>, direction: Vec3<F64>, limits: Limits }
 
 // Whether the distance is that of a surface between an observed cube and a neighbor, or of the
 // center of a cube that's behind a surface or close to one, going by what the storage holds.
@@ -40,7 +38,7 @@ pub spec fn Probe.meets_surface(self, storage: Storage, distance: F64) -> Bool {
     }
   })
     or any edge: Address {
-      is_solid(storage.cube_at(edge), @close) and identical(@distance_to(edge), distance)
+      @limits.is_solid(storage.cube_at(edge)) and identical(@distance_to(edge), distance)
     }
 }
 
@@ -174,7 +172,7 @@ inline fn Probe.cross_block(
     invariant if is_sound { walk.is_by_cubes() and last.leads_to(walk.address, storage) }
 
     next = Visit { address: walk.address, cube: cube_at(index_in_block(walk.address)) }
-    if @surface_if_solid(storage, last, next) is some(distance) { return distance }
+    if @surface_if_any(storage, last, next) is some(distance) { return distance }
     if @surface_at_edge(storage, walk, last, next) is some(distance) { return distance }
     last = next
     walk.step()
@@ -213,13 +211,13 @@ spec fn Visit.leads_to(self, next: Address, storage: Storage) -> Bool {
 }
 
 // Most cubes can be ruled out without taking them apart.
-inline fn Probe.surface_if_solid(self, storage: Storage, last: Visit, next: Visit) -> F64? {
+inline fn Probe.surface_if_any(self, storage: Storage, last: Visit, next: Visit) -> F64? {
   claim result is none or identical(result, @surface_from(storage, last, next))
-  claim if @touching >= 0 and is_well_formed(last.cube) and is_well_formed(next.cube) {
+  claim if is_well_formed(last.cube) and is_well_formed(next.cube) {
     identical(result, @surface_from(storage, last, next))
   }
 
-  if is_solid(last.cube, @touching) | is_solid(next.cube, @touching) {
+  if is_at_most(last.cube, @limits.touching) | is_at_most(next.cube, @limits.touching) {
     @surface_from(storage, last, next)
   } else {
     none
@@ -234,18 +232,25 @@ inline fn Probe.surface_if_solid(self, storage: Storage, last: Visit, next: Visi
 inline fn Probe.surface_from(self, storage: Storage, last: Visit, next: Visit) -> F64? {
   claim if result is some(distance) { has_weight(last.cube) and distance >= 0.0 }
 
+  // One of the cubes is solid, so the relief has it.
+  claim if result is not none and is_well_formed(last.cube) and is_well_formed(next.cube) {
+    @limits.is_solid(last.cube) or @limits.is_solid(next.cube)
+  }
+
   // No ray goes from the water to behind a surface without stopping, wherever it starts.
   claim if has_weight(last.cube) and has_weight(next.cube) {
     if level_of(last.cube) >= 0 and level_of(next.cube) < 0 { result is not none }
   }
 
   (here, ahead) = (Cube.unpack(last.cube), Cube.unpack(next.cube))
-  fraction = surface_between(here, ahead, @touching)
-    else if @is_close(last.cube) and here.level <= @touching and @is_flat(storage, last) {
-      0.0
-    } else {
-      return none
-    }
+  fraction = surface_between(here, ahead, @limits.touching)
+    else if @limits.is_close(last.cube)
+        and here.level <= @limits.touching
+        and @is_flat(storage, last) {
+          0.0
+        } else {
+          return none
+        }
 
   (from, to) = (Cell.at(last.address).center(), Cell.at(next.address).center())
   distance = (from.mix(to, fraction) - @origin).dot(@direction)
@@ -268,7 +273,7 @@ fn Probe.is_flat(self, storage: Storage, visit: Visit) -> Bool {
     for address in [visit.address - stride, visit.address + stride] {
       neighbor = storage.look_up(address)
       if not has_weight(neighbor) { continue }
-      if (level_of(neighbor) - level_of(visit.cube)).abs() > @touching { return false }
+      if (level_of(neighbor) - level_of(visit.cube)).abs() > @limits.touching { return false }
       observed += 1
     }
 
@@ -294,17 +299,21 @@ inline fn Probe.surface_at_edge(
     if result is some(distance) { @meets_surface(storage, distance) }
   }
 
+  claim if result is not none and is_well_formed(last.cube) {
+    @limits.is_solid(last.cube) or @limits.is_solid(next.cube)
+  }
+
   if has_weight(last.cube) {
     is_abrupt = if has_weight(next.cube) {
-      @is_steep(last.cube, next.cube) and is_solid(last.cube, @close)
+      @limits.is_steep(last.cube, next.cube) and @limits.is_solid(last.cube)
     } else {
-      @is_close(last.cube)
+      @limits.is_close(last.cube)
     }
 
     if is_abrupt { @follow(storage, walk, next, edge: last, was_close: true) } else { none }
   } else {
     // A walk's first cube has itself as its `last`, and the ray doesn't come in there.
-    comes_in = is_solid(next.cube, @close) and last.address != next.address
+    comes_in = @limits.is_solid(next.cube) and last.address != next.address
     if comes_in { @follow(storage, walk, next, edge: next, was_close: false) } else { none }
   }
 }
@@ -322,7 +331,7 @@ fn Probe.follow(
 ) -> F64? {
   spec is_sound = start.is_by_cubes()
     and first == visit_to(storage, start.address)
-    and is_solid(storage.cube_at(edge.address), @close)
+    and @limits.is_solid(storage.cube_at(edge.address))
 
   claim if is_sound and result is some(distance) { @meets_surface(storage, distance) }
 
@@ -335,9 +344,9 @@ fn Probe.follow(
       walk.is_by_cubes() and here == visit_to(storage, walk.address)
     }
 
-    if is_solid(here.cube, @close) {
-      came_close = came_close or @is_close(here.cube)
-      went_deep = went_deep or level_of(here.cube) < -6 * @touching
+    if @limits.is_solid(here.cube) {
+      came_close = came_close or @limits.is_close(here.cube)
+      went_deep = went_deep or @limits.is_deep(here.cube)
       away = 0
     } else if away > 0 or not has_weight(here.cube) {
       // A broad band that's nowhere three cubes deep has been cancelled too.
@@ -349,7 +358,7 @@ fn Probe.follow(
     walk.step()
     next = Visit { address: walk.address, cube: storage.look_up(walk.address) }
     if @surface_from(storage, here, next) is some(distance) { return distance }
-    came_close = came_close or @is_steep(next.cube, here.cube)
+    came_close = came_close or @limits.is_steep(next.cube, here.cube)
     here = next
   }
 }
@@ -358,18 +367,6 @@ fn Probe.follow(
 fn is_hemmed_in(storage: Storage, address: Address) -> Bool {
   strides = [x_stride, y_stride, z_stride, -x_stride, -y_stride, -z_stride]
   strides.count(stride => has_weight(storage.look_up(address + stride))) >= 5
-}
-
-inline fn Probe.is_close(self, cube: Packed) -> Bool {
-  has_weight(cube) and level_of(cube).abs() <= @close
-}
-
-// Whether the distance falls so fast from one cube to its neighbor that it would reach zero in the
-// next. That's how a cube is known to be close where the beams graze a surface. It also has to fall
-// by over 1.75 cubes, since pings leave smaller steps all along a curved hull.
-inline fn Probe.is_steep(self, near: Packed, far: Packed) -> Bool {
-  (least, most) = (Int(level_of(near)).abs(), Int(level_of(far)).abs())
-  has_weight(near) and has_weight(far) and most - least > max(least, 7 * @touching / 2)
 }
 
 inline fn Probe.distance_to(self, address: Address) -> F64 {

@@ -167,19 +167,10 @@ pub inline fn surface_between(from: Cube, to: Cube, touching: Level) -> F64? {
   }
 }
 
-// A ray can only stop beside a cube that's behind a surface or touching one. The subtraction wraps
-// for an unobserved cube, which leaves it out.
-pub inline fn is_solid(packed: Packed, touching: Level) -> Bool {
-  claim if is_well_formed(packed) {
-    result == (has_weight(packed) and level_of(packed) <= touching)
-  }
+// Whether a cube is observed, and its level is no higher than a limit. The subtraction wraps for an
+// unobserved cube, which leaves it out.
+pub inline fn is_at_most(packed: Packed, limit: Level) -> Bool {
+  claim if is_well_formed(packed) { result == (has_weight(packed) and level_of(packed) <= limit) }
 
-  Int((packed -% 1) & 0xffff) < lift + touching
-}
-
-pub proof fn a_surface_is_beside_a_solid_cube(from: Packed, to: Packed, touching: Level) {
-  require touching >= 0, is_well_formed(from), is_well_formed(to)
-  claim if surface_between(Cube.unpack(from), Cube.unpack(to), touching) is not none {
-    is_solid(from, touching) or is_solid(to, touching)
-  }
+  Int((packed -% 1) & 0xffff) < lift + limit
 }

@@ -4,6 +4,7 @@ import cpu/simd512
 
 import ../seabed_map { Reading }
 import ./grid { CellBox, is_in_reach, no_cells }
+import ./limits { close_cubes }
 import ./ray { cells_between, has_direction, unit }
 
 pub const lanes = 16
@@ -94,12 +95,11 @@ inline fn Fan.set(edit self, lane: Lane, direction: Vec3<F64>, range: F64) {
   (@x[lane], @y[lane], @z[lane], @range[lane]) = (direction.x, direction.y, direction.z, range)
 }
 
-// A ray only stops beside a cube that's behind a surface or within 1.4 cubes of one, and an
-// average can only be that low if one of its measurements was. This is how far before its echo a
-// beam can leave such a cube: those 1.4 cubes, the way from a corner to the center, and the
+// An average is only solid if one of its measurements was. This is how far before its echo a beam
+// can leave a solid cube: the limit for a close one, the way from a corner to the center, and the
 // rounding of levels.
 inline fn solid_lead(direction: Vec3<F64>) -> F64 {
-  0.5 * (direction.x.abs() + direction.y.abs() + direction.z.abs()) + (1.4 + 1.0 / 32.0)
+  0.5 * (direction.x.abs() + direction.y.abs() + direction.z.abs()) + (close_cubes + 1.0 / 32.0)
 }
 
 // The same for all the beams, from `before` their echoes to `beyond` them.
