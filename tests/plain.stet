@@ -5,7 +5,7 @@ import vectors { Vec3, vec3 }
 
 import seabed_map { BeamWidths, Point, Reading, Sample, SeabedMap, Settings, Sighting }
 
-import ../core/cube { Cube, full_level, surface_between, unobserved }
+import ../core/cube { Cube, full_level, unobserved }
 import ../core/grid { Address, Cell, x_stride, y_stride, z_stride }
 import ../core/ramp { Ramp }
 import ../core/ray { Walk, time_at }
@@ -86,13 +86,22 @@ pub fn PlainMap.first_crossing(self, position: Point, toward: Point, max_range: 
   while walk.entered < time_at(max_range / size) {
     from = walk.address
     walk.step()
-    if surface_between(@cube_at(from), @cube_at(walk.address), @half()) is not none
+    if @crossing(@cube_at(from), @cube_at(walk.address)) is not none
         and @stop_between(from, walk.address, origin, direction) is some(distance) {
       return if distance * size <= max_range { distance * size } else { none }
     }
   }
 
   none
+}
+
+// How far from one center to the next the sign changes, or 0 if the first cube touches a surface.
+fn PlainMap.crossing(self, from: Cube, to: Cube) -> F64? {
+  if not from.is_observed() { return none }
+  (here, next) = (Int(from.level), Int(to.level))
+  if to.is_observed() and (here < 0) != (next < 0) { return F64(here) / F64(here - next) }
+  gets_no_further = to.is_observed() and next.abs() <= here.abs()
+  if here.abs() > @half() or gets_no_further { none } else { 0.0 }
 }
 
 fn PlainMap.stop_between(
@@ -103,8 +112,7 @@ fn PlainMap.stop_between(
   direction: Point,
 ) -> F64? {
   (here, next) = (@cube_at(from), @cube_at(to))
-  fraction = surface_between(here, next, @half())
-    else if @is_flat(from) { 0.0 } else { return none }
+  fraction = @crossing(here, next) else if @is_flat(from) { 0.0 } else { return none }
   (center, next_center) = (Cell.at(from).center(), Cell.at(to).center())
   distance = (center.mix(next_center, fraction) - origin).dot(direction)
   if distance >= 0.0 { return distance }
