@@ -11,7 +11,7 @@ import vectors { Vec3, vec3 }
 import cpu/simd512
 
 import ./core/ball { Ball }
-import ./core/cast { Probe }
+import ./core/cast { first_surface }
 import ./core/cube { Cube, Packed, full_level, has_weight, is_well_formed, level_of, weight_of }
 import ./core/fan { fans_of }
 import ./core/fusion { Fusion }
@@ -24,6 +24,7 @@ import ./core/ranking { Spot, limit_for }
 import ./core/ray { has_direction, unit }
 import ./core/relief { Relief }
 import ./core/storage { Storage }
+import ./core/stop { Probe }
 import ./core/strip { Strip }
 
 pub type Point = Vec3<F64>
@@ -244,7 +245,7 @@ pub fn SeabedMap.cast_ray(
 
   probe = @probe(origin, direction)
   found =
-    probe.first_surface(@blocks, @relief, max_range / @settings.cube_size) else return :unknown
+    first_surface(probe, @blocks, @relief, max_range / @settings.cube_size) else return :unknown
   distance = found * @settings.cube_size
   if distance <= max_range { :surface(distance) } else { :unknown }
 }

@@ -143,30 +143,6 @@ proof fn scaling_divides(weight: Size, from: Int, to: Int) {
   prove 0 <= left < 1 << 30
 }
 
-// Returns where a ray meets a surface between one cube's center and the next one's, as a fraction
-// of the way, or none if it's not known to.
-//
-// Usually that's where the sign changes. But a lone or a grazing beam may have observed only one
-// side. So a cube whose level is within `touching` of zero stops the ray too, unless the next one
-// comes as close or closer.
-pub inline fn surface_between(from: Cube, to: Cube, touching: Level) -> F64? {
-  spec changes_sign = to.weight > 0 and (from.level < 0 <= to.level or to.level < 0 <= from.level)
-  spec is_closest = Int(from.level).abs() <= touching
-    and (to.weight == 0 or Int(to.level).abs() > Int(from.level).abs())
-
-  claim (result is not none) == (from.weight > 0 and (changes_sign or is_closest))
-  claim if result is some(fraction) { 0.0 <= fraction <= 1.0 }
-
-  if not from.is_observed() { return none }
-  (here, next) = (Int(from.level), Int(to.level))
-  if to.is_observed() and (here < 0) != (next < 0) { return F64(here) / F64(here - next) }
-  if here.abs() <= touching and (not to.is_observed() or next.abs() > here.abs()) {
-    0.0
-  } else {
-    none
-  }
-}
-
 // Whether a cube is observed, and its level is no higher than a limit. The subtraction wraps for an
 // unobserved cube, which leaves it out.
 pub inline fn is_at_most(packed: Packed, limit: Level) -> Bool {
