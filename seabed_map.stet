@@ -6,25 +6,22 @@
 
 pub module
 
-import masks
-import vectors { Vec3, vec3 }
+import vectors { Vec3 }
 import cpu/simd512
 
 import ./core/ball { Ball }
 import ./core/cast { first_surface }
-import ./core/cube { Cube, Packed, full_level, has_weight, is_well_formed, level_of, weight_of }
+import ./core/cube { has_weight, is_well_formed }
 import ./core/fan { fans_of }
 import ./core/fusion { Fusion }
-import ./core/grid {
-  Address, Cell, CubeIndex, LayerNumber, address_in_block, block_key, block_side, cubes_per_layer,
-  index_in_block, is_in_reach, middle_of,
-}
+import ./core/grid { Address, Cell, CubeIndex, block_key, index_in_block, is_in_reach }
 import ./core/limits { Limits }
 import ./core/ranking { Spot, limit_for }
 import ./core/ray { has_direction, unit }
 import ./core/relief { Relief }
-import ./core/storage { Storage }
+import ./core/samples { each_sample_in, exports, holds, report, sample_of }
 import ./core/stop { Probe }
+import ./core/storage { Storage }
 import ./core/strip { Strip }
 
 pub type Point = Vec3<F64>
@@ -35,8 +32,8 @@ pub type CubeSize = F64 where 0.0 < it <= 1e300
 // A distance is kept in 16 bits, so a deeper band would leave it coarser than 1% of a cube.
 pub type Band = Int where 1 <= it <= 256
 
-// A weight is kept in 16 bits.
-pub type Weight = Int where 1 <= it <= 65_535
+// A whole number from 1 to 65,535.
+pub type Weight = cube.Weight
 
 // A block's place in memory is kept in 32 bits.
 pub type MaxBlocks = Int where 1 <= it < 1 << 32
@@ -216,11 +213,11 @@ pub fn SeabedMap.sample(self, point: Point) -> Sample? {
   spec cube = @address_of(point)
 
   claim (result is not none) == (cube is some(address) and @is_observed(address))
-  claim if result is some(sample) and cube is some(address) { @holds(address, sample) }
+  claim if result is some(sample) and cube is some(address) {
+    holds(@blocks, @settings, address, sample)
+  }
 
-  address = try @address_of(point)
-  home = try @blocks.find(block_key(address))
-  @sample_of(Cube.unpack(@blocks.get(home, index_in_block(address))))
+  sample_of(@blocks.look_up(try @address_of(point)), @settings)
 }
 
 // Returns the distance to the nearest known surface along a ray, whichever side of it the ray
@@ -252,10 +249,12 @@ pub fn SeabedMap.cast_ray(
 
 // Visits the center of every observed cube, in no particular order.
 pub simd fn SeabedMap.each_sample(self, visit: fn(Point, Sample)) {
-  claim before SeabedMap.report(_, address, center, sample, _) { @exports(address, center, sample) }
+  claim before report(address, center, sample, _) {
+    exports(@blocks, @settings, address, center, sample)
+  }
 
   simd512.enable()
-  @blocks.each_layer((key, z, layer) => @each_sample_in(key, z, layer, visit))
+  @blocks.each_layer((key, z, layer) => each_sample_in(@blocks, @settings, key, z, layer, visit))
 }
 
 // Moves to the store every block whose center is more than `radius` from the robot's position.
@@ -312,6 +311,8 @@ pub fn SeabedMap.usage(self) -> Usage {
   @blocks.usage()
 }
 
+// That's all of the public calls. These check and convert their arguments.
+
 inline fn SeabedMap.probe(self, origin: Point, direction: Point) -> Probe {
   Probe { origin, direction: unit(direction), limits: @limits }
 }
@@ -350,95 +351,7 @@ fn SeabedMap.flaw_in(self, origin: Point, reading: Reading) -> Flaw? {
   if is_in_reach(echo) { none } else { :out_of_reach }
 }
 
-inline fn SeabedMap.each_sample_in(
-  self,
-  key: Address,
-  z: LayerNumber,
-  layer: [Packed],
-  visit: fn(Point, Sample),
-) {
-  require layer.size == cubes_per_layer
-  claim before SeabedMap.report(_, address, center, sample, _) {
-    if @blocks.has_layer(key, z, layer) { @exports(address, center, sample) }
-  }
-
-  var observed = masks.bitmask_x64(k => has_weight(layer[k]))
-  if observed == 0 { return }
-
-  (corner, size) = (Cell.at(key), @settings.cube_size)
-  height = middle_of(corner.z + z) * size
-  var distances = [0.0; cubes_per_layer], xs = [0.0; block_side], ys = [0.0; block_side]
-  for k in 0..cubes_per_layer { distances[k] = @distance_of(level_of(layer[k])) }
-  for k in 0..block_side {
-    (xs[k], ys[k]) = (middle_of(corner.x + k) * size, middle_of(corner.y + k) * size)
-  }
-
-  prove every k in 0..cubes_per_layer { identical(distances[k], @distance_of(level_of(layer[k]))) }
-  prove every k in 0..block_side {
-    identical(xs[k], middle_of(corner.x + k) * size)
-      and identical(ys[k], middle_of(corner.y + k) * size)
-  }
-
-  // Most layers are full, and a plain loop lets the compiler vectorize `visit` too.
-  if observed == u64.max_value() {
-    for y in 0..block_side {
-      for x in 0..block_side {
-        k = y * block_side + x
-        prove (observed >> k) & 1 == 1
-        prove has_weight(layer[k])
-        sample = Sample { distance: distances[k], weight: weight_of(layer[k]) }
-        proof if grid.is_key(key) { grid.cubes_are_in_order(key, z, k) }
-        @report(
-          proof_only(address_in_block(key, z * cubes_per_layer + k)),
-          vec3(xs[x], ys[y], height),
-          sample,
-          visit,
-        )
-      }
-    }
-  } else {
-    while observed != 0 {
-      invariant every k in 0..cubes_per_layer {
-        if (observed >> k) & 1 == 1 { has_weight(layer[k]) }
-      }
-
-      k = masks.first_set_bit(observed)
-      prove has_weight(layer[k])
-      observed = masks.clear_first_set_bit(observed)
-      sample = Sample { distance: distances[k], weight: weight_of(layer[k]) }
-      proof if grid.is_key(key) { grid.cubes_are_in_order(key, z, k) }
-      @report(
-        proof_only(address_in_block(key, z * cubes_per_layer + k)),
-        vec3(xs[k % block_side], ys[k / block_side], height),
-        sample,
-        visit,
-      )
-    }
-  }
-}
-
-// An export has to call `visit` through this, since a claim can't name a callback's own calls. The
-// address says which cube it's for.
-inline fn SeabedMap.report(
-  self,
-  _address: ProofOnly<Address>,
-  center: Point,
-  sample: Sample,
-  visit: fn(Point, Sample),
-) {
-  visit(center, sample)
-}
-
-fn SeabedMap.sample_of(self, cube: Cube) -> Sample? {
-  claim (result is none) == (cube.weight == 0)
-
-  if not cube.is_observed() { return none }
-  Sample { distance: @distance_of(cube.level), weight: cube.weight }
-}
-
-inline fn SeabedMap.distance_of(self, level: i32) -> F64 {
-  F64(level) / F64(full_level) * (F64(@settings.band) * @settings.cube_size)
-}
+// The rest only define words for the claims above.
 
 // Whether it has the same blocks as before, wherever they're kept, and every cube is the same to
 // the last bit.
@@ -455,18 +368,6 @@ spec fn SeabedMap.is_observed(self, address: Address) -> Bool {
 
 spec fn SeabedMap.has_observed_cube(self, key: Address) -> Bool {
   any index: CubeIndex { has_weight(@blocks.cube(key, index)) }
-}
-
-// Whether a cube is observed, and has this sample's weight and distance.
-spec fn SeabedMap.holds(self, address: Address, sample: Sample) -> Bool {
-  cube = @blocks.cube_at(address)
-  has_weight(cube)
-    and sample.weight == weight_of(cube)
-    and identical(sample.distance, @distance_of(level_of(cube)))
-}
-
-spec fn SeabedMap.exports(self, address: Address, center: Point, sample: Sample) -> Bool {
-  @holds(address, sample) and identical(center, Cell.at(address).center() * @settings.cube_size)
 }
 
 spec fn SeabedMap.can_reach(self, position: Point) -> Bool {

@@ -6,6 +6,7 @@ pub const full_level = 32_767
 // A signed distance to the surface. It's positive in the water, and negative behind the surface.
 pub type Level = Int where -full_level <= it <= full_level
 
+// A weight is kept in 16 bits.
 pub type Weight = Int where 1 <= it <= 65_535
 
 // A weight of 0 means that no reading has reached the cube, and its level then means nothing.

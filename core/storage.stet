@@ -228,7 +228,7 @@ pub inline fn Storage.get(self, home: Home, index: CubeIndex) -> Packed {
 }
 
 // Reads one cube, wherever its block is, or if it has none.
-pub fn Storage.look_up(self, address: Address) -> Packed {
+pub inline fn Storage.look_up(self, address: Address) -> Packed {
   claim result == @cube_at(address)
 
   home = @find(block_key(address)) else return 0
