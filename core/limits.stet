@@ -1,5 +1,6 @@
 // The distances from a surface that decide where a ray stops. Fusing goes by them too, when it
 // tells the relief where a ray has to look.
+import ../seabed_map { Band }
 import ./cube { Level, Packed, full_level, has_weight, is_at_most, level_of }
 
 // A cube touches a surface that's within this many cubes of its center.
@@ -22,7 +23,9 @@ pub data Limits { touching: Level, close: Level, deep: Size, steep: Size }
 
 // `touching` is rounded up, so that a surface midway between two centers touches both. `deep` and
 // `steep` are multiples of it.
-pub fn Limits.new(band: Size) -> Limits {
+pub fn Limits.new(band: Band) -> Limits {
+  claim never panics
+
   per_cube = F64(full_level) / F64(band)
   touching = (touching_cubes * per_cube).ceil()
   Limits {
