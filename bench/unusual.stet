@@ -5,15 +5,9 @@ import vectors { vec3 }
 
 import seabed_map { Point, Reading, SeabedMap, Settings }
 
+import ../demo/directions { any_direction, down }
 import ../demo/wreck
 import ./job { Job }
-
-const down = vec3(0.0, 0.0, -1.0)
-
-fn any_direction(edit rng: Rng) -> Point {
-  raw = vec3(rng.normal(), rng.normal(), rng.normal())
-  raw / raw.length()
-}
 
 // Makes a map, and gives it one reading and one ray.
 fn tiny(max_blocks: Int) {

@@ -1,6 +1,7 @@
 import random { Rng }
 
-const one_degree = BeamWidths { across: 1.0, along: 1.0 }
+import ../demo/directions { any_direction, any_square_to }
+import ../tests/helpers { one_degree }
 
 // A beam that leans toward +y from straight down.
 fn beam(degrees: F64, range: F64) -> Reading {
@@ -71,20 +72,16 @@ test "a strip that's next to the sonar observes nothing at it or behind it" {
   expect strip.level_at(Cell { x: 0, y: 0, z: 1 }) is none
 }
 
-fn any_direction(edit rng: Rng) -> Vec3<F64> {
-  unit(vec3(rng.normal(), rng.normal(), rng.normal()))
-}
-
 // Returns two directions that are square to each other. Half of the time they're axes, where a
 // strip's box fits it most closely.
-fn any_plane(edit rng: Rng) -> (Vec3<F64>, Vec3<F64>) {
+fn any_two_directions(edit rng: Rng) -> (Vec3<F64>, Vec3<F64>) {
   if rng.below(2) == 0 {
     (axes, first) = ([vec3(1.0, 0.0, 0.0), vec3(0.0, -1.0, 0.0), vec3(0.0, 0.0, 1.0)], rng.below(3))
     return (axes[first], axes[(first + rng.between(1, 2)) % 3])
   }
 
   ahead = any_direction(edit rng)
-  (ahead, unit(ahead.cross(any_direction(edit rng))))
+  (ahead, any_square_to(ahead, edit rng))
 }
 
 // Returns a number from 0 to 1 that's usually one of the two, since the edges are what get lost.
@@ -92,7 +89,7 @@ fn any_share(edit rng: Rng) -> F64 { [0.0, 1.0, rng.float()][rng.below(3)] }
 
 test "a strip of any size lists each cube that it observes, right up to its edges" (seed: u32) {
   var rng = random.new(seed)
-  (ahead, aside) = any_plane(edit rng)
+  (ahead, aside) = any_two_directions(edit rng)
   widths = BeamWidths {
     across: [0.002, 1.0, 10.0][rng.below(3)],
     along: [0.002, 1.0, 10.0][rng.below(3)],

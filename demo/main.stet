@@ -5,10 +5,10 @@ import vectors { vec3 }
 
 import seabed_map { Point, SeabedMap, Settings, Sighting }
 
+import ./directions { down }
 import ./wreck
 
 const altitude = 7.0
-const down = vec3(0.0, 0.0, -1.0)
 
 fn survey(edit map: SeabedMap) {
   var rng = random.new(1)

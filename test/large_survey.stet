@@ -6,9 +6,8 @@ import vectors { vec3 }
 
 import seabed_map { Point, SeabedMap, Settings }
 
+import ../demo/directions { down }
 import ../demo/wreck
-
-const down = vec3(0.0, 0.0, -1.0)
 
 fn survey(max_blocks: Int) -> SeabedMap {
   var map = SeabedMap(Settings { max_blocks }), rng = random.new(1)

@@ -3,7 +3,8 @@ import vectors { vec3 }
 
 import seabed_map { Point, Reading, Refused, SeabedMap, Settings, Sighting }
 
-import ./helpers { any_direction, contents, east, origin, point_within, reading_of, scan_wall }
+import ../demo/directions { any_direction, down, east, north }
+import ./helpers { contents, origin, point_within, reading_of, scan_wall }
 import ./model { Average, Model }
 
 fn is_at(sighting: Sighting, expected: F64, tolerance: F64) -> Bool {
@@ -26,7 +27,7 @@ test "a ray stops at the nearest of two walls, from either side" {
   // These go away from the walls, past their edges, and along the band in front of one.
   expect map.cast_ray(origin, east * -1.0) == :unknown
   expect map.cast_ray(vec3(0.0, 0.8, 0.0), east) == :unknown
-  expect map.cast_ray(vec3(2.9, -2.0, 0.0), vec3(0.0, 1.0, 0.0)) == :unknown
+  expect map.cast_ray(vec3(2.9, -2.0, 0.0), north) == :unknown
 }
 
 test "a surface counts right up to both ends of a ray, and not beyond" {
@@ -172,11 +173,7 @@ test "a ray doesn't fall through a seabed that was scanned at a grazing angle" {
     List.filled_by(200, i => reading_of(sonar, vec3(0.01 * F64(i) - 1.0, 0.0, floor))),
   )
   for i in -10..10 {
-    expect is_at(
-      map.cast_ray(vec3(0.05 * F64(i), 0.0, 2.0), vec3(0.0, 0.0, -1.0)),
-      2.0 - floor,
-      0.025,
-    )
+    expect is_at(map.cast_ray(vec3(0.05 * F64(i), 0.0, 2.0), down), 2.0 - floor, 0.025)
   }
 }
 
@@ -184,9 +181,9 @@ test "a ray across a lone beam stops within 1.4 cubes of its echo, and at no oth
   // The beam is along the edge of its blocks, so one ray leaves it for open water.
   var map = SeabedMap(Settings { cube_size: 1.0 })
   map.fuse(origin, [Reading { direction: east, range: 20.3 }])
-  for north in [1.0, -1.0] {
+  for way in [1.0, -1.0] {
     for x in 14..27 {
-      sighting = map.cast_ray(vec3(F64(x) + 0.5, 0.5 - 9.0 * north, 0.5), vec3(0.0, north, 0.0))
+      sighting = map.cast_ray(vec3(F64(x) + 0.5, 0.5 - 9.0 * way, 0.5), north * way)
       expect sighting == if 19 <= x <= 21 { :surface(9.0) } else { :unknown }
     }
   }

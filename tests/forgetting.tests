@@ -4,11 +4,11 @@ import vectors { vec3 }
 
 import seabed_map { BeamWidths, Reading, Refused, SeabedMap, Settings }
 
+import ../demo/directions { any_direction, any_square_to, down, east, up }
 import ./helpers {
-  any_direction, center_of, contents, east, holds, origin, point_within, ray_gives, reading_of,
+  center_of, contents, holds, one_degree, origin, point_within, ray_gives, reading_of,
 }
 
-const down = vec3(0.0, 0.0, -1.0)
 const spot = vec3(0.125, 0.025, 0.0)
 
 // With room for one block, most of a map is in the store.
@@ -19,7 +19,7 @@ fn new_map(cube_size: F64 = 0.05) -> SeabedMap {
 fn fuse_the_swath(edit map: SeabedMap) {
   sonar = vec3(0.01, 0.01, 20.0)
   readings = [-0.14, 0.16].map(y => reading_of(sonar, vec3(0.01, y, 0.0)))
-  map.fuse_swath(sonar, readings, BeamWidths { across: 1.0, along: 1.0 })
+  map.fuse_swath(sonar, readings, one_degree)
 }
 
 fn swath_with_hole() -> SeabedMap {
@@ -41,7 +41,7 @@ test "the cubes in a ball become unknown, and the rest stay" {
 test "a ray goes through the hole from either side, and still stops beside it" {
   map = swath_with_hole()
   expect map.cast_ray(vec3(0.125, 0.025, 3.0), down) == :unknown
-  expect map.cast_ray(vec3(0.125, 0.025, -3.0), down * -1.0) == :unknown
+  expect map.cast_ray(vec3(0.125, 0.025, -3.0), up) == :unknown
   expect ray_gives(map, vec3(0.075, 0.075, 3.0), down, 3.0)
 }
 
@@ -134,7 +134,7 @@ test "the advised radius clears any fish, wherever it was in the beams" (seed: u
   (across, along) = (widths.across.to_radians(), widths.along.to_radians())
   (length, range) = ([0.02, 0.2, 1.0][rng.below(3)], 2.0 + 2.0 * rng.float() / (across + along))
   ahead = any_direction(edit rng)
-  aside = ahead.cross(any_direction(edit rng)).normalize_or_zero()
+  aside = any_square_to(ahead, edit rng)
 
   // A beam has an echo if any of the fish is within its widths, and that's recorded on its center
   // line. Half of the time, the fish is at the very edge of the fan.
@@ -156,9 +156,8 @@ test "the advised radius clears any fish, wherever it was in the beams" (seed: u
 
 test "a ball that's two cubes clear of a surface leaves it where it was" (seed: u32) {
   var rng = random.new(seed), map = SeabedMap(Settings { max_blocks: 64 })
-  (site, normal) =
-    (point_within(edit rng, 1.0), [down * -1.0, any_direction(edit rng)][rng.below(2)])
-  aside = normal.cross(any_direction(edit rng)).normalize_or_zero()
+  (site, normal) = (point_within(edit rng, 1.0), [up, any_direction(edit rng)][rng.below(2)])
+  aside = any_square_to(normal, edit rng)
   sonar = site + (normal + aside * (2.0 * rng.float())) * 20.0
   readings = [-0.3, 0.0, 0.3].map(offset => reading_of(sonar, site + aside * offset))
   map.fuse_swath(sonar, readings, BeamWidths { across: 1.0, along: 2.0 })

@@ -3,8 +3,10 @@ import vectors { vec3 }
 
 import seabed_map { BeamWidths, CubeSize, Flaw, Reading, Refused, SeabedMap, Settings }
 
+import ../demo/directions { down, east }
 import ./helpers {
-  Swath, any_swath, center_of, contents, east, holds, origin, point_within, ray_gives, reading_of,
+  Swath, any_swath, center_of, contents, holds, one_degree, origin, point_within, ray_gives,
+  reading_of,
 }
 import ./model { Model }
 
@@ -44,7 +46,7 @@ test "a cube at its largest weight still moves toward a new reading" {
 }
 
 test "a beam erases nothing that it passes through" {
-  (sonar, down) = (vec3(0.025, 0.025, 7.0), vec3(0.0, 0.0, -1.0))
+  sonar = vec3(0.025, 0.025, 7.0)
   var map = SeabedMap()
   map.fuse(sonar, [Reading { direction: down, range: 3.01 }])
   map.fuse(sonar, List.filled(1000, Reading { direction: down, range: 7.01 }))
@@ -95,7 +97,7 @@ test "a beam starts in the cube that it leads into, and observes none that's beh
     if rng.below(2) == 0 {
       map.fuse(position, readings)
     } else {
-      map.fuse_swath(position, readings, BeamWidths { across: 1.0, along: 1.0 })
+      map.fuse_swath(position, readings, one_degree)
     }
 
     first = List.filled_by(3, axis => (halves[axis] - Int(parts[axis] < 0.0)).floor_div(2))

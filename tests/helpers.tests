@@ -4,7 +4,7 @@ import vectors { vec3 }
 import seabed_map { BeamWidths, Point, Reading, Sample, SeabedMap }
 
 pub const origin = vec3(0.0, 0.0, 0.0)
-pub const east = vec3(1.0, 0.0, 0.0)
+pub const one_degree = BeamWidths { across: 1.0, along: 1.0 }
 
 pub type Key = (Int, Int, Int)
 
@@ -37,11 +37,6 @@ pub fn ray_gives(map: SeabedMap, from: Point, direction: Point, expected: F64) -
 
 pub fn point_within(edit rng: Rng, radius: F64) -> Point {
   vec3(rng.float() - 0.5, rng.float() - 0.5, rng.float() - 0.5) * (2.0 * radius)
-}
-
-pub fn any_direction(edit rng: Rng) -> Point {
-  raw = vec3(rng.normal(), rng.normal(), rng.normal())
-  raw / raw.length()
 }
 
 pub fn reading_of(position: Point, echo: Point) -> Reading {

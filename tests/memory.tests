@@ -3,8 +3,9 @@ import vectors { vec3 }
 
 import seabed_map { BeamWidths, Point, Reading, Refused, Residence, SeabedMap, Settings, Usage }
 
+import ../demo/directions { east }
 import ./helpers {
-  Key, Swath, any_swath, center_of, contents, east, key_of, origin, point_within, reading_of,
+  Key, Swath, any_swath, center_of, contents, key_of, origin, point_within, reading_of,
 }
 
 // With cubes of 1 m and a band of 1, an echo in the middle of a block touches no other.

@@ -16,7 +16,8 @@ fn any_vector(edit rng: Rng) -> Point {
   vec3(pick(edit rng, parts), pick(edit rng, parts), pick(edit rng, parts))
 }
 
-fn any_direction(edit rng: Rng) -> Point {
+// Its length needn't be 1.
+fn any_awkward_direction(edit rng: Rng) -> Point {
   loop {
     direction = any_vector(edit rng)
     if direction.length() > 0.1 { return direction }
@@ -26,13 +27,13 @@ fn any_direction(edit rng: Rng) -> Point {
 // Beams that are side by side, as a sonar's are, and now and then one that's astray. Lengths are
 // in cubes.
 fn any_fan(edit rng: Rng, range: F64, size: F64) -> List<Reading> {
-  var direction = any_direction(edit rng)
+  var direction = any_awkward_direction(edit rng)
   turn = any_vector(edit rng) * (pick(edit rng, [0.0, 0.02, 0.5, 3.0]) / max(range, 5.0))
   (noise, heaviest) = (pick(edit rng, [0.0, 0.3, 4.0]), pick(edit rng, [1, 1, 1, 9, 65_535]))
   List.filled_by(pick(edit rng, [1, 5, 16, 37, 64]), _ => {
     if (direction + turn).length() > 0.1 { direction += turn }
     Reading {
-      direction: if rng.below(100) == 0 { any_direction(edit rng) } else { direction },
+      direction: if rng.below(100) == 0 { any_awkward_direction(edit rng) } else { direction },
       range: (range + noise * rng.float()) * size,
       weight: rng.between(1, heaviest),
     }
@@ -105,7 +106,7 @@ fn any_echo(edit rng: Rng, position: Point, readings: [Reading]) -> Point {
 // Compares a ray that passes close to an echo.
 fn expect_same_ray(map: SeabedMap, plain: PlainMap, echo: Point, edit rng: Rng) {
   size = map.settings.cube_size
-  direction = any_direction(edit rng)
+  direction = any_awkward_direction(edit rng)
   back = pick(edit rng, [0.0, 1.0, 6.0, 90.0])
   from = echo + (any_vector(edit rng) - direction * back) * size
   reach = (back + 20.0) * pick(edit rng, [0.5, 1.0, 2.0]) * size

@@ -5,11 +5,8 @@ import vectors { vec3 }
 
 import seabed_map { BeamWidths, Point, Reading, SeabedMap, Settings }
 
-import ./helpers { any_direction, east, holds, point_within, ray_gives, reading_of }
-
-const up = vec3(0.0, 0.0, 1.0)
-const down = vec3(0.0, 0.0, -1.0)
-const one_degree = BeamWidths { across: 1.0, along: 1.0 }
+import ../demo/directions { any_direction, any_square_to, down, east, north, up }
+import ./helpers { holds, one_degree, point_within, ray_gives, reading_of }
 
 // Fuses a swath from (0, 0, `height`), whose echoes are all at one `z`.
 fn fuse_level(edit map: SeabedMap, height: F64, ys: [F64], z: F64) {
@@ -75,7 +72,7 @@ test "a level ray stops at the edge of a scan if it's just in front, or a little
 }
 
 test "a ray stops early at a 4 cm pole that's scanned from four sides" {
-  (pole, north) = (vec3(0.025, 0.025, 0.025), vec3(0.0, 1.0, 0.0))
+  pole = vec3(0.025, 0.025, 0.025)
   var map = SeabedMap()
   for side in [east, east * -1.0, north, north * -1.0] {
     map.fuse(pole + side * 5.0, [Reading { direction: side * -1.0, range: 4.98 }])
@@ -126,8 +123,8 @@ test "a plate that's surveyed from one side is found where it is, from above and
     expect stops_between(map, column + down * 2.98, up, 2.99, 3.01)
   }
 
-  expect map.cast_ray(vec3(0.825, -20.0, 0.13), vec3(0.0, 1.0, 0.0)) == :unknown
-  expect map.cast_ray(vec3(-3.0, 0.025, 0.13), vec3(1.0, 0.0, 0.0)) == :unknown
+  expect map.cast_ray(vec3(0.825, -20.0, 0.13), north) == :unknown
+  expect map.cast_ray(vec3(-3.0, 0.025, 0.13), east) == :unknown
 }
 
 // From here on cubes are 1 m wide, so every length is in cubes too. `normal` leads out of the
@@ -142,7 +139,7 @@ fn any_plate(edit rng: Rng) -> Plate {
   Plate {
     middle: if is_level and rng.below(2) == 0 { vec3(middle.x, middle.y, 0.0) } else { middle },
     normal,
-    across: normal.cross(any_direction(edit rng)).normalize_or_zero(),
+    across: any_square_to(normal, edit rng),
     thickness: 1.2 * rng.float(),
   }
 }

@@ -6,7 +6,8 @@ import vectors { vec3 }
 import seabed_map { BeamWidths, Point, Reading, SeabedMap, Settings, Sighting }
 
 import ../core/grid { Address, Cell }
-import ./helpers { Swath, any_swath, east, origin, point_within, reading_of }
+import ../demo/directions { down, east }
+import ./helpers { Swath, any_swath, origin, point_within, reading_of }
 import ./plain { PlainMap }
 
 // Cubes are 1 m wide, so every length here is in cubes too.
@@ -35,7 +36,7 @@ fn Maps.cast_ray(self, from: Point, direction: Point, range: F64) -> Sighting {
 }
 
 test "a ray finds a thin surface at every distance, where the relief can't rule anything out" {
-  direction = each(east, vec3(-0.6, 0.8, 0.0), vec3(0.48, -0.64, 0.6), vec3(0.0, 0.0, -1.0))
+  direction = each(east, vec3(-0.6, 0.8, 0.0), vec3(0.48, -0.64, 0.6), down)
   target = vec3(0.5, 0.5, 0.5)
 
   // With so little memory the relief is one tile, and the echoes all around make it tall.

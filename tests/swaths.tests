@@ -3,11 +3,10 @@ import vectors { vec3 }
 
 import seabed_map { BeamWidths, Reading, Refused, SeabedMap, Settings }
 
-import ./helpers { center_of, contents, holds, ray_gives, reading_of }
+import ../demo/directions { down, up }
+import ./helpers { center_of, contents, holds, one_degree, ray_gives, reading_of }
 
 const sonar = vec3(0.01, 0.01, 20.0)
-const down = vec3(0.0, 0.0, -1.0)
-const one_degree = BeamWidths { across: 1.0, along: 1.0 }
 
 // These beams are 0.859 degrees apart.
 const a = reading_of(sonar, vec3(0.01, -0.14, 0.0))
@@ -41,7 +40,7 @@ test "a strip fills in the cubes between two beams, and no others" {
 test "a ray finds a strip from above, from below and on a slant" {
   map = swath([a, b])
   expect ray_gives(map, vec3(0.125, 0.025, 3.0), down, 3.0)
-  expect ray_gives(map, vec3(0.125, 0.025, -3.0), down * -1.0, 3.0)
+  expect ray_gives(map, vec3(0.125, 0.025, -3.0), up, 3.0)
   expect ray_gives(map, vec3(4.125, 0.025, 3.0), vec3(-4.0, 0.0, -3.0), 5.0)
   expect map.cast_ray(vec3(0.225, 0.025, 3.0), down) == :unknown
 }
