@@ -1,9 +1,9 @@
 // Times loads that are unlike the survey in main.stet, so that tuning for that one doesn't slow
 // them unnoticed.
-import random { Rng }
+import random
 import vectors { vec3 }
 
-import seabed_map { Point, Reading, SeabedMap, Settings }
+import seabed_map { Reading, SeabedMap, Settings }
 
 import ../demo/directions { any_direction, down }
 import ../demo/wreck

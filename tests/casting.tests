@@ -1,15 +1,11 @@
 import random { Rng }
 import vectors { vec3 }
 
-import seabed_map { Point, Reading, Refused, SeabedMap, Settings, Sighting }
+import seabed_map { Point, Reading, Refused, SeabedMap, Settings }
 
 import ../demo/directions { any_direction, down, east, north }
-import ./helpers { contents, origin, point_within, reading_of, scan_wall }
+import ./helpers { contents, is_at, origin, point_within, reading_of, scan_wall }
 import ./model { Average, Model }
-
-fn is_at(sighting: Sighting, expected: F64, tolerance: F64) -> Bool {
-  sighting is :surface(distance) and distance.is_near(expected, tolerance)
-}
 
 test "a ray stops at the nearest of two walls, from either side" {
   var map = SeabedMap()
@@ -76,7 +72,7 @@ test "where the back of one band meets the front of another, a ray stops in the 
   var map = SeabedMap()
   map.fuse(sonar, [3.01, 3.46].map(range => Reading { direction: east, range }))
   for (x, distance) in [(0.0, 3.01), (3.3, 0.16), (3.13, 0.121)] {
-    expect is_at(map.cast_ray(sonar + east * x, east), distance, 0.001)
+    expect is_at(map.cast_ray(sonar + east * x, east), distance)
   }
 }
 

@@ -5,9 +5,7 @@ import vectors { vec3 }
 import seabed_map { BeamWidths, Reading, Refused, SeabedMap, Settings }
 
 import ../demo/directions { any_direction, any_square_to, down, east, up }
-import ./helpers {
-  center_of, contents, holds, one_degree, origin, point_within, ray_gives, reading_of,
-}
+import ./helpers { center_of, contents, holds, is_at, one_degree, origin, point_within, reading_of }
 
 const spot = vec3(0.125, 0.025, 0.0)
 
@@ -42,7 +40,7 @@ test "a ray goes through the hole from either side, and still stops beside it" {
   map = swath_with_hole()
   expect map.cast_ray(vec3(0.125, 0.025, 3.0), down) == :unknown
   expect map.cast_ray(vec3(0.125, 0.025, -3.0), up) == :unknown
-  expect ray_gives(map, vec3(0.075, 0.075, 3.0), down, 3.0)
+  expect is_at(map.cast_ray(vec3(0.075, 0.075, 3.0), down), 3.0)
 }
 
 test "a ball with no observed cube changes nothing" {
@@ -59,7 +57,7 @@ test "a forgotten cube starts afresh when it's observed again" {
   expect contents(map).size == 344
   expect holds(map, vec3(0.125, 0.025, 0.025), 0.025, 1)
   expect holds(map, vec3(0.125, 0.025, 0.075), 0.075, 2)
-  expect ray_gives(map, vec3(0.125, 0.025, 3.0), down, 3.0)
+  expect is_at(map.cast_ray(vec3(0.125, 0.025, 3.0), down), 3.0)
 }
 
 test "a ray reaches the seabed once a fish is forgotten, and a mast beside it stays" {
@@ -67,9 +65,9 @@ test "a ray reaches the seabed once a fish is forgotten, and a mast beside it st
   (over_fish, over_mast) = (vec3(0.025, 0.025, 7.0), vec3(0.375, 0.375, 7.0))
   map.fuse(over_fish, [3.01, 7.01].map(range => Reading { direction: down, range }))
   map.fuse(over_mast, [Reading { direction: down, range: 3.01 }])
-  expect ray_gives(map, over_fish, down, 3.01)
+  expect is_at(map.cast_ray(over_fish, down), 3.01)
   expect map.forget(vec3(0.025, 0.025, 4.0), 0.3) == 9
-  expect ray_gives(map, over_fish, down, 7.01) and ray_gives(map, over_mast, down, 3.01)
+  expect is_at(map.cast_ray(over_fish, down), 7.01) and is_at(map.cast_ray(over_mast, down), 3.01)
 }
 
 test "a center that's exactly at the radius is inside, and any positive radius will do" {

@@ -1,12 +1,11 @@
 import random
 import vectors { vec3 }
 
-import seabed_map { BeamWidths, CubeSize, Flaw, Reading, Refused, SeabedMap, Settings }
+import seabed_map { CubeSize, Flaw, Reading, Refused, SeabedMap, Settings }
 
 import ../demo/directions { down, east }
 import ./helpers {
-  Swath, any_swath, center_of, contents, holds, one_degree, origin, point_within, ray_gives,
-  reading_of,
+  Swath, any_swath, center_of, contents, holds, is_at, one_degree, origin, point_within, reading_of,
 }
 import ./model { Model }
 
@@ -42,7 +41,7 @@ test "a cube at its largest weight still moves toward a new reading" {
   var map = SeabedMap(Settings { cube_size: 1.0, max_weight: 3 })
   map.fuse(sonar, List.filled(5, Reading { direction: east, range: 20.25 }))
   map.fuse(sonar, [Reading { direction: east, range: 22.25 }])
-  expect holds(map, vec3(19.5, 0.5, 0.5), 1.25, 3) and ray_gives(map, sonar, east, 20.75)
+  expect holds(map, vec3(19.5, 0.5, 0.5), 1.25, 3) and is_at(map.cast_ray(sonar, east), 20.75)
 }
 
 test "a beam erases nothing that it passes through" {
@@ -50,7 +49,7 @@ test "a beam erases nothing that it passes through" {
   var map = SeabedMap()
   map.fuse(sonar, [Reading { direction: down, range: 3.01 }])
   map.fuse(sonar, List.filled(1000, Reading { direction: down, range: 7.01 }))
-  expect ray_gives(map, sonar, down, 3.01)
+  expect is_at(map.cast_ray(sonar, down), 3.01)
   expect holds(map, vec3(0.025, 0.025, 3.975), -0.015, 1)
   expect holds(map, vec3(0.025, 0.025, 0.025), 0.035, 1000)
 }

@@ -1,7 +1,7 @@
 import random { Rng }
 import vectors { vec3 }
 
-import seabed_map { BeamWidths, Point, Reading, Sample, SeabedMap }
+import seabed_map { BeamWidths, Point, Reading, Sample, SeabedMap, Sighting }
 
 pub const origin = vec3(0.0, 0.0, 0.0)
 pub const one_degree = BeamWidths { across: 1.0, along: 1.0 }
@@ -31,8 +31,9 @@ pub fn holds(map: SeabedMap, point: Point, distance: F64, weight: Int) -> Bool {
     and sample.weight == weight
 }
 
-pub fn ray_gives(map: SeabedMap, from: Point, direction: Point, expected: F64) -> Bool {
-  map.cast_ray(from, direction) is :surface(distance) and distance.is_near(expected, 0.001)
+// Whether a ray stopped near a distance. `early` gives it another tolerance for stopping short.
+pub fn is_at(sighting: Sighting, expected: F64, within: F64 = 0.001, early: F64? = none) -> Bool {
+  sighting is :surface(distance) and -(early else within) <= distance - expected <= within
 }
 
 pub fn point_within(edit rng: Rng, radius: F64) -> Point {

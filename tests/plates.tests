@@ -6,7 +6,7 @@ import vectors { vec3 }
 import seabed_map { BeamWidths, Point, Reading, SeabedMap, Settings }
 
 import ../demo/directions { any_direction, any_square_to, down, east, north, up }
-import ./helpers { holds, one_degree, point_within, ray_gives, reading_of }
+import ./helpers { holds, is_at, one_degree, point_within, reading_of }
 
 // Fuses a swath from (0, 0, `height`), whose echoes are all at one `z`.
 fn fuse_level(edit map: SeabedMap, height: F64, ys: [F64], z: F64) {
@@ -14,18 +14,14 @@ fn fuse_level(edit map: SeabedMap, height: F64, ys: [F64], z: F64) {
   map.fuse_swath(sonar, ys.map(y => reading_of(sonar, vec3(0.0, y, z))), one_degree)
 }
 
-fn stops_between(map: SeabedMap, from: Point, direction: Point, least: F64, most: F64) -> Bool {
-  map.cast_ray(from, direction) is :surface(distance) and least <= distance <= most
-}
-
 test "scanning the other side of a 4 cm plate doesn't erase it" {
   var map = SeabedMap()
   fuse_level(edit map, 20.0, [17.7, 18.0, 18.3], 0.02)
-  expect ray_gives(map, vec3(0.025, 18.125, 3.0), down, 2.98)
+  expect is_at(map.cast_ray(vec3(0.025, 18.125, 3.0), down), 2.98)
 
   fuse_level(edit map, -20.0, [17.7, 18.0, 18.3], -0.02)
-  expect stops_between(map, vec3(0.025, 18.125, 3.0), down, 2.73, 3.055)
-  expect stops_between(map, vec3(0.025, 18.125, -3.0), up, 2.73, 3.055)
+  expect is_at(map.cast_ray(vec3(0.025, 18.125, 3.0), down), 2.98, 0.075, early: 0.25)
+  expect is_at(map.cast_ray(vec3(0.025, 18.125, -3.0), up), 2.98, 0.075, early: 0.25)
   expect map.sample(vec3(0.025, 18.125, 0.025)) is some(sample)
     and sample.distance.is_near(-0.027, 0.001)
 }
@@ -36,17 +32,17 @@ test "scanning the other side of a 1 cm plate doesn't push it away" {
   fuse_level(edit map, -20.0, [-0.3, 0.0, 0.3], -0.01)
 
   above = vec3(0.075, 0.125, 3.0)
-  expect stops_between(map, above, down, 2.75, 3.075)
+  expect is_at(map.cast_ray(above, down), 3.0, 0.075, early: 0.25)
   expect map.cast_ray(above, down, max_range: 3.1) == map.cast_ray(above, down)
-  expect stops_between(map, vec3(0.075, 0.125, -3.0), up, 2.74, 3.065)
+  expect is_at(map.cast_ray(vec3(0.075, 0.125, -3.0), up), 2.99, 0.075, early: 0.25)
 }
 
 test "a ray finds a grazing strip beside a beam's echo, from above and below" {
   (z, y) = each((0.02, 20.075), (0.03, 19.925))
   var map = SeabedMap()
   fuse_level(edit map, 5.3, [19.0, 20.0, 21.0], z)
-  expect stops_between(map, vec3(0.025, y, 3.0), down, 2.94 - z, 3.06 - z)
-  expect stops_between(map, vec3(0.025, y, -3.0), up, 2.94 + z, 3.06 + z)
+  expect is_at(map.cast_ray(vec3(0.025, y, 3.0), down), 3.0 - z, 0.06)
+  expect is_at(map.cast_ray(vec3(0.025, y, -3.0), up), 3.0 + z, 0.06)
 }
 
 test "a ray stops at a thin plate that the beams graze from both sides, in every column" {
@@ -57,8 +53,8 @@ test "a ray stops at a thin plate that the beams graze from both sides, in every
   for x in -2..2 {
     for y in 390..410 {
       column = vec3(F64(x) + 0.5, F64(y) + 0.5, 0.0) * 0.05
-      expect stops_between(map, column + up * (3.0 + half), down, 2.9, 3.075)
-      expect stops_between(map, column + down * (3.0 + half), up, 2.9, 3.075)
+      expect is_at(map.cast_ray(column + up * (3.0 + half), down), 3.0, 0.075, early: 0.1)
+      expect is_at(map.cast_ray(column + down * (3.0 + half), up), 3.0, 0.075, early: 0.1)
     }
   }
 }
@@ -67,7 +63,10 @@ test "a level ray stops at the edge of a scan if it's just in front, or a little
   sonar = vec3(0.01, 0.01, 20.0)
   var map = SeabedMap()
   map.fuse_swath(sonar, [-0.14, 0.16].map(y => reading_of(sonar, vec3(0.01, y, 0.01))), one_degree)
-  for z in [0.075, -0.075, -0.125] { expect ray_gives(map, vec3(-3.0, 0.025, z), east, 2.875) }
+  for z in [0.075, -0.075, -0.125] {
+    expect is_at(map.cast_ray(vec3(-3.0, 0.025, z), east), 2.875)
+  }
+
   for z in [0.125, -0.175] { expect map.cast_ray(vec3(-3.0, 0.025, z), east) == :unknown }
 }
 
@@ -79,7 +78,7 @@ test "a ray stops early at a 4 cm pole that's scanned from four sides" {
   }
 
   for side in [east, east * -1.0, north * -1.0] {
-    expect ray_gives(map, pole + side * 3.0, side * -1.0, 2.8)
+    expect is_at(map.cast_ray(pole + side * 3.0, side * -1.0), 2.8)
   }
 
   expect holds(map, pole, -0.02, 4) and holds(map, vec3(0.125, 0.025, 0.025), -0.02, 2)
@@ -111,7 +110,7 @@ test "every ray stops near a plate that's surveyed from both sides" {
   survey_face(edit map, thickness, 1.0)
   survey_face(edit map, thickness, -1.0)
   for column in columns() {
-    expect stops_between(map, column + up * (3.0 + thickness / 2.0), down, 2.75, 3.075)
+    expect is_at(map.cast_ray(column + up * (3.0 + thickness / 2.0), down), 3.0, 0.075, early: 0.25)
   }
 }
 
@@ -119,8 +118,8 @@ test "a plate that's surveyed from one side is found where it is, from above and
   var map = SeabedMap()
   survey_face(edit map, 0.04, 1.0)
   for column in columns() {
-    expect stops_between(map, column + up * 3.02, down, 2.99, 3.01)
-    expect stops_between(map, column + down * 2.98, up, 2.99, 3.01)
+    expect is_at(map.cast_ray(column + up * 3.02, down), 3.0, 0.01)
+    expect is_at(map.cast_ray(column + down * 2.98, up), 3.0, 0.01)
   }
 
   expect map.cast_ray(vec3(0.825, -20.0, 0.13), north) == :unknown
@@ -213,7 +212,7 @@ test "a ray finds a joined strip through any of its cubes, however the beams gra
     spot = point_within(edit rng, 1.0)
     target = deck.middle + deck.across * (4.0 * spot.x) + deck.normal.cross(deck.across) * spot.y
     for direction in [deck.normal, deck.normal * -1.0] {
-      expect stops_between(map, target - direction * 30.0, direction, 28.5, 31.5)
+      expect is_at(map.cast_ray(target - direction * 30.0, direction), 30.0, 1.5)
     }
   }
 }

@@ -7,7 +7,7 @@ import seabed_map { BeamWidths, Point, Reading, SeabedMap, Settings, Sighting }
 
 import ../core/grid { Address, Cell }
 import ../demo/directions { down, east }
-import ./helpers { Swath, any_swath, origin, point_within, reading_of }
+import ./helpers { Swath, any_swath, is_at, origin, point_within, reading_of }
 import ./plain { PlainMap }
 
 // Cubes are 1 m wide, so every length here is in cubes too.
@@ -53,8 +53,7 @@ test "a ray finds a thin surface at every distance, where the relief can't rule 
   // That takes in the ends of its first three strides.
   for quarters in 4..2000 {
     back = F64(quarters) / 4.0
-    expect maps.tuned.cast_ray(target - direction * back, direction) is :surface(distance)
-      and distance.is_near(back + 0.1, 0.001)
+    expect is_at(maps.tuned.cast_ray(target - direction * back, direction), back + 0.1)
   }
 }
 

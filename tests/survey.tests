@@ -1,11 +1,11 @@
 // An ordinary survey of a flat seabed, whose beams are many cubes apart.
 import vectors { vec3 }
 
-import seabed_map { BeamWidths, Reading, SeabedMap, Settings }
+import seabed_map { Reading, SeabedMap, Settings }
 
 import ../demo/directions { down, north }
 import ../demo/wreck
-import ./helpers { contents, one_degree }
+import ./helpers { contents, is_at, one_degree }
 
 fn survey(settings: Settings) -> SeabedMap {
   var map = SeabedMap(settings)
@@ -26,7 +26,7 @@ test "swaths leave no hole in the seabed, however small memory is" {
     for y in -1360..=1360 {
       from = vec3(F64(x) / 40.0, F64(y) / 40.0, 3.0)
       sighting = roomy.cast_ray(from, down)
-      expect sighting is :surface(distance) and distance.is_near(3.0, 0.02)
+      expect is_at(sighting, 3.0, 0.02)
       expect cramped.cast_ray(from, down) == sighting
     }
   }
@@ -53,8 +53,7 @@ test "swaths close a container's side, and fill nothing in behind it" {
   for i in 0..=36 {
     x = 0.05 * F64(i)
     for k in 8..=44 {
-      expect map.cast_ray(vec3(x, 12.0, 0.05 * F64(k)), north) is :surface(distance)
-        and distance.is_near(3.0, 0.02)
+      expect is_at(map.cast_ray(vec3(x, 12.0, 0.05 * F64(k)), north), 3.0, 0.02)
     }
 
     // The sonar can't see the seabed from y = 17.4 to 20.

@@ -4,7 +4,7 @@ import vectors { vec3 }
 import seabed_map { BeamWidths, Reading, Refused, SeabedMap, Settings }
 
 import ../demo/directions { down, up }
-import ./helpers { center_of, contents, holds, one_degree, ray_gives, reading_of }
+import ./helpers { center_of, contents, holds, is_at, one_degree, reading_of }
 
 const sonar = vec3(0.01, 0.01, 20.0)
 
@@ -39,9 +39,9 @@ test "a strip fills in the cubes between two beams, and no others" {
 
 test "a ray finds a strip from above, from below and on a slant" {
   map = swath([a, b])
-  expect ray_gives(map, vec3(0.125, 0.025, 3.0), down, 3.0)
-  expect ray_gives(map, vec3(0.125, 0.025, -3.0), up, 3.0)
-  expect ray_gives(map, vec3(4.125, 0.025, 3.0), vec3(-4.0, 0.0, -3.0), 5.0)
+  expect is_at(map.cast_ray(vec3(0.125, 0.025, 3.0), down), 3.0)
+  expect is_at(map.cast_ray(vec3(0.125, 0.025, -3.0), up), 3.0)
+  expect is_at(map.cast_ray(vec3(4.125, 0.025, 3.0), vec3(-4.0, 0.0, -3.0)), 5.0)
   expect map.cast_ray(vec3(0.225, 0.025, 3.0), down) == :unknown
 }
 
@@ -72,7 +72,7 @@ test "readings that are just within each limit are joined" {
   expect not is_just_a_ping([a, b], BeamWidths { across: 0.855, along: 1.0 })
   expect not is_just_a_ping([a, b], BeamWidths { across: 1.0, along: 7.0 }, 0.01)
   ramp = swath([a, Reading { ..b, range: b.range - 1.1 }])
-  expect ray_gives(ramp, vec3(0.125, 0.025, 3.0), down, 2.378)
+  expect is_at(ramp.cast_ray(vec3(0.125, 0.025, 3.0), down), 2.378)
 }
 
 test "a center on the side of two strips is in both" {
