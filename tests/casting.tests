@@ -3,8 +3,8 @@ import vectors { vec3 }
 
 import seabed_map { Point, Reading, Refused, SeabedMap, Settings }
 
-import ../demo/directions { any_direction, down, east, north }
-import ./helpers { contents, is_at, origin, point_within, reading_of, scan_wall }
+import ../demo/directions { any_direction, any_square_to, down, east, north }
+import ./helpers { Plate, contents, is_at, origin, point_within, reading_of, scan_wall }
 import ./model { Average, Model }
 
 test "a ray stops at the nearest of two walls, from either side" {
@@ -185,23 +185,19 @@ test "a ray across a lone beam stops within 1.4 cubes of its echo, and at no oth
   }
 }
 
-// A plane through `point`, whose normal leads into the water. `u` and `v` lie along it.
-data Plane { point: Point, normal: Point, u: Point, v: Point }
-
-fn any_plane(edit rng: Rng) -> Plane {
+fn any_surface(edit rng: Rng) -> Plate {
   normal = if rng.below(4) == 0 { east } else { any_direction(edit rng) }
-  raw = normal.cross(any_direction(edit rng))
-  u = raw / raw.length()
-  Plane { point: point_within(edit rng, 8.0), normal, u, v: normal.cross(u) }
+  across = any_square_to(normal, edit rng)
+  Plate { middle: point_within(edit rng, 8.0), normal, across }
 }
 
-// The cubes are 1 m wide, and the beams are a third of that apart. They meet the plane at up to 45
-// degrees from its normal.
-fn Plane.scanned(self, edit rng: Rng) -> SeabedMap {
+// The cubes are 1 m wide, and the beams are a third of that apart. They meet the surface at up to
+// 45 degrees from its normal.
+fn scanned(surface: Plate, edit rng: Rng) -> SeabedMap {
   var map = SeabedMap(Settings { cube_size: 1.0, max_blocks: 64 })
-  sonar = @point + (@normal + @u * rng.float()) * 100.0
+  sonar = surface.middle + (surface.normal + surface.across * rng.float()) * 100.0
   map.fuse(sonar, List.filled_by(60 * 60, i => {
-    reading_of(sonar, @point + (@u * F64(i % 60 - 30) + @v * F64(i / 60 - 30)) / 3.0)
+    reading_of(sonar, surface.at(F64(i % 60 - 30) / 3.0, F64(i / 60 - 30) / 3.0))
   }))
 
   map
@@ -213,22 +209,22 @@ fn is_behind_a_surface(map: SeabedMap, point: Point) -> Bool {
 
 test "a ray from the water into a flat surface stops at it, however near it starts" (seed: u32) {
   var rng = random.new(seed)
-  plane = any_plane(edit rng)
-  map = plane.scanned(edit rng)
+  surface = any_surface(edit rng)
+  map = scanned(surface, edit rng)
   for _ in 0..200 {
     toward = any_direction(edit rng)
-    direction = if toward.dot(plane.normal) < 0.0 { toward } else { toward * -1.0 }
-    target = plane.point + plane.u * rng.float() + plane.v * rng.float()
+    direction = if toward.dot(surface.normal) < 0.0 { toward } else { toward * -1.0 }
+    target = surface.at(rng.float(), rng.float())
     from = target - direction * ([0.1, 1.0, 5.0][rng.below(3)] * rng.float())
 
     // A skimming ray may leave the scan before it's a whole cube deep.
-    if direction.dot(plane.normal) > -0.25 { continue }
+    if direction.dot(surface.normal) > -0.25 { continue }
 
     // The map can't tell this start from one that's behind the surface.
     if is_behind_a_surface(map, from) and is_behind_a_surface(map, from - direction) { continue }
 
     expect map.cast_ray(from, direction) is :surface(distance)
-      and (from + direction * distance - plane.point).dot(plane.normal).abs() < 1.5
+      and (from + direction * distance - surface.middle).dot(surface.normal).abs() < 1.5
   }
 }
 
@@ -236,15 +232,15 @@ test "a ray that leads away from a flat surface, from two cubes off either side,
   seed: u32,
 ) {
   var rng = random.new(seed)
-  plane = any_plane(edit rng)
-  map = plane.scanned(edit rng)
+  surface = any_surface(edit rng)
+  map = scanned(surface, edit rng)
   for _ in 0..200 {
     direction = any_direction(edit rng)
-    side = if direction.dot(plane.normal) < 0.0 { -1.0 } else { 1.0 }
-    from = plane.point + plane.normal * (side * (2.0 + rng.float()))
+    side = if direction.dot(surface.normal) < 0.0 { -1.0 } else { 1.0 }
+    from = surface.middle + surface.normal * (side * (2.0 + rng.float()))
 
     // A skimming ray is still in the band at the edge of the scan, where it may stop.
-    range = if direction.dot(plane.normal).abs() < 0.25 { 5.0 } else { F64.infinity() }
+    range = if direction.dot(surface.normal).abs() < 0.25 { 5.0 } else { F64.infinity() }
     expect map.cast_ray(from, direction, range) == :unknown
   }
 }

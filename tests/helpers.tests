@@ -51,6 +51,15 @@ pub fn scan_wall(edit map: SeabedMap, position: Point, at: F64) {
   }))
 }
 
+// A flat plate, or just a surface if it has no thickness. `normal` leads out of its front, and
+// `across` lies along it.
+pub data Plate { middle: Point, normal: Point, across: Point, thickness: F64 = 0.0 }
+
+// Returns a point that's midway between its faces: `x` across it, and `y` square to that.
+pub fn Plate.at(self, x: F64, y: F64) -> Point {
+  @middle + @across * x + @normal.cross(@across) * y
+}
+
 pub data Swath { position: Point, readings: List<Reading>, widths: BeamWidths }
 
 // A few beams that face any way, and end near a target. Most neighbors are joined, but some are too

@@ -6,7 +6,8 @@ import vectors { vec3 }
 import seabed_map { BeamWidths, Point, Reading, SeabedMap, Settings }
 
 import ../demo/directions { any_direction, any_square_to, down, east, north, up }
-import ./helpers { holds, is_at, one_degree, point_within, reading_of }
+import ../demo/wreck
+import ./helpers { Plate, holds, is_at, one_degree, point_within, reading_of }
 
 // Fuses a swath from (0, 0, `height`), whose echoes are all at one `z`.
 fn fuse_level(edit map: SeabedMap, height: F64, ys: [F64], z: F64) {
@@ -86,12 +87,8 @@ test "a ray stops early at a 4 cm pole that's scanned from four sides" {
 
 // Surveys the face of a level plate that's toward `side`. The plate is centered on z = 0.
 fn survey_face(edit map: SeabedMap, thickness: F64, side: F64) {
-  readings = List.filled_by(256, i => {
-    angle = (120.0 * F64(i) / 255.0 - 60.0).to_radians()
-    Reading {
-      direction: vec3(0.0, angle.sin(), -side * angle.cos()),
-      range: (10.0 - thickness / 2.0) / angle.cos(),
-    }
+  readings = wreck.bare_ping(10.0 - thickness / 2.0).map(reading => {
+    Reading { ..reading, direction: reading.direction * vec3(1.0, 1.0, side) }
   })
 
   for i in 0..16 {
@@ -126,9 +123,7 @@ test "a plate that's surveyed from one side is found where it is, from above and
   expect map.cast_ray(vec3(-3.0, 0.025, 0.13), east) == :unknown
 }
 
-// From here on cubes are 1 m wide, so every length is in cubes too. `normal` leads out of the
-// plate's front, and `across` lies along it.
-data Plate { middle: Point, normal: Point, across: Point, thickness: F64 }
+// From here on cubes are 1 m wide, so every length is in cubes too.
 
 // Half of these are level, and half of those are centered between two layers of cubes. That's where
 // the most is lost, since no cube is near.
@@ -159,7 +154,7 @@ fn Plate.scan(self, edit map: SeabedMap, side: F64, scan: Scan, edit rng: Rng) {
   (rise, run) = (scan.angle.to_radians().sin(), scan.angle.to_radians().cos())
   (gap, shift) = (4.0 / rise, rng.float())
   for step in -5..=5 {
-    spot = @middle + @normal * (side * @thickness / 2.0) + @normal.cross(@across) * F64(4 * step)
+    spot = @at(0.0, F64(4 * step)) + @normal * (side * @thickness / 2.0)
     sonar = spot + (@normal * (side * rise) + @across * run) * 400.0
     readings = List.filled_by(12, i => {
       exact = reading_of(sonar, spot + @across * ((F64(i - 6) + shift) * gap))
@@ -179,7 +174,7 @@ fn Plate.expect_stops(self, map: SeabedMap, edit rng: Rng, early: F64, late: F64
     if steepness < 0.4 { continue }
 
     spot = point_within(edit rng, 6.0)
-    target = @middle + @across * spot.x + @normal.cross(@across) * spot.y
+    target = @at(spot.x, spot.y)
     expect map.cast_ray(target - direction * 30.0, direction) is :surface(distance)
       and -early <= (distance - 30.0) * steepness + @thickness / 2.0 <= late
   }
@@ -201,7 +196,7 @@ test "a ray finds a joined strip through any of its cubes, however the beams gra
   deck = Plate { ..any_plate(edit rng), thickness: 0.0 }
   (angle, range) = ((14.8 + 3.0 * rng.float()).to_radians(), 200.0 + 300.0 * rng.float())
   sonar = deck.middle + (deck.normal * angle.sin() + deck.across * angle.cos()) * range
-  echoes = [-1.0, 0.0, 1.0].map(k => deck.middle + deck.across * (k * range / 25.0))
+  echoes = [-1.0, 0.0, 1.0].map(k => deck.at(k * range / 25.0, 0.0))
   map.fuse_swath(sonar, echoes.map(echo => reading_of(sonar, echo)), BeamWidths {
     across: 1.0,
     along: 3.0,
@@ -210,7 +205,7 @@ test "a ray finds a joined strip through any of its cubes, however the beams gra
   // The middle beam's own measurements are within 4 cubes of its echo.
   for _ in 0..300 {
     spot = point_within(edit rng, 1.0)
-    target = deck.middle + deck.across * (4.0 * spot.x) + deck.normal.cross(deck.across) * spot.y
+    target = deck.at(4.0 * spot.x, spot.y)
     for direction in [deck.normal, deck.normal * -1.0] {
       expect is_at(map.cast_ray(target - direction * 30.0, direction), 30.0, 1.5)
     }
