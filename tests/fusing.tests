@@ -126,7 +126,7 @@ test "every cube agrees with the plain model" (seed: u32, band: SmallBand, is_ca
     model.fuse(position, reading)
   }
 
-  expect_same_cubes(map, model)
+  expect_agrees_with_model(map, model)
 }
 
 test "every cube agrees with the plain model when swaths are mixed with pings" (
@@ -154,7 +154,7 @@ test "every cube agrees with the plain model when swaths are mixed with pings" (
     }
   }
 
-  expect_same_cubes(map, model)
+  expect_agrees_with_model(map, model)
 }
 
 test "every cube agrees with the plain model when balls are forgotten and observed again" (
@@ -171,11 +171,11 @@ test "every cube agrees with the plain model when balls are forgotten and observ
     model.fuse_swath(position, readings, widths)
     (point, radius) = (point_within(edit rng, 1.0), 0.01 + 3.0 * rng.float())
     expect map.forget(point, radius) == model.forget(point, radius)
-    expect_same_cubes(map, model)
+    expect_agrees_with_model(map, model)
   }
 }
 
-fn expect_same_cubes(map: SeabedMap, model: Model) {
+fn expect_agrees_with_model(map: SeabedMap, model: Model) {
   // Each reading can add one level of rounding.
   level = map.settings.cube_size * F64(map.settings.band) / 32_767.0
   expect contents(map).keys().sorted() == model.cubes.keys().sorted()

@@ -2,10 +2,10 @@
 import random { Rng }
 import vectors { vec3 }
 
-import seabed_map { Point, Reading, SeabedMap, Settings }
+import seabed_map { Point, Reading, Settings }
 
 import ./helpers { point_within, reading_of }
-import ./plain { PlainMap }
+import ./maps { Maps }
 
 fn pick<T: Copy + Owned>(edit rng: Rng, choices: [T]) -> T { choices[rng.below(choices.size)] }
 
@@ -54,22 +54,21 @@ test "every cube and every ray is exactly what the plain version gives" (seed: u
   settings = any_settings(edit rng)
   size = settings.cube_size
   site = any_vector(edit rng) * pick(edit rng, [0.0, 0.0, 500.0, 990_000.0])
-  var map = SeabedMap(settings), plain = PlainMap { settings }
+  var maps = Maps(settings)
   for _ in 0..4 {
     position = (site + any_vector(edit rng) * 8.0) * size
     range = pick(edit rng, [0.5, 3.0, 12.0, 12.0, 40.0, 700.0])
     readings = any_fan(edit rng, range, size)
-    map.fuse(position, readings)
-    plain.fuse(position, readings)
-    if rng.below(3) == 0 { map.move_out_beyond(position, 10.0 * size) }
-    if rng.below(3) == 0 { map.bring_back_within(position, 30.0 * size) }
+    maps.fuse(position, readings)
+    if rng.below(3) == 0 { maps.tuned.move_out_beyond(position, 10.0 * size) }
+    if rng.below(3) == 0 { maps.tuned.bring_back_within(position, 30.0 * size) }
 
     for _ in 0..8 {
-      expect_same_ray(map, plain, any_echo(edit rng, position, readings), edit rng)
+      maps.cast_ray_near(any_echo(edit rng, position, readings), edit rng)
     }
   }
 
-  expect plain.has_same_cubes_as(map)
+  maps.expect_same_cubes()
 }
 
 test "every cube and every ray is the same when balls are forgotten between pings" (seed: u32) {
@@ -78,23 +77,22 @@ test "every cube and every ray is the same when balls are forgotten between ping
   size = settings.cube_size
   position = any_vector(edit rng) * (pick(edit rng, [8.0, 500.0, 990_000.0]) * size)
   fans = List.filled_by(2, _ => any_fan(edit rng, pick(edit rng, [3.0, 12.0, 40.0]), size))
-  var map = SeabedMap(settings), plain = PlainMap { settings }
+  var maps = Maps(settings)
   for _ in 0..5 {
     readings = pick(edit rng, fans)
-    map.fuse(position, readings)
-    plain.fuse(position, readings)
-    if rng.below(3) == 0 { map.move_out_beyond(position, 10.0 * size) }
+    maps.fuse(position, readings)
+    if rng.below(3) == 0 { maps.tuned.move_out_beyond(position, 10.0 * size) }
 
     point = any_echo(edit rng, position, readings) + point_within(edit rng, size)
     radius = pick(edit rng, [1.0, 3.0, 10.0, 30.0, 1e4]) * (1.0 - 0.5 * rng.float()) * size
-    expect map.forget(point, radius) == plain.forget(point, radius)
-    if rng.below(3) == 0 { map.bring_back_within(position, 30.0 * size) }
+    maps.forget(point, radius)
+    if rng.below(3) == 0 { maps.tuned.bring_back_within(position, 30.0 * size) }
 
     for _ in 0..6 {
-      expect_same_ray(map, plain, any_echo(edit rng, position, readings), edit rng)
+      maps.cast_ray_near(any_echo(edit rng, position, readings), edit rng)
     }
 
-    expect plain.has_same_cubes_as(map)
+    maps.expect_same_cubes()
   }
 }
 
@@ -104,33 +102,25 @@ fn any_echo(edit rng: Rng, position: Point, readings: [Reading]) -> Point {
 }
 
 // Compares a ray that passes close to an echo.
-fn expect_same_ray(map: SeabedMap, plain: PlainMap, echo: Point, edit rng: Rng) {
-  size = map.settings.cube_size
+fn Maps.cast_ray_near(self, echo: Point, edit rng: Rng) {
+  size = @tuned.settings.cube_size
   direction = any_awkward_direction(edit rng)
   back = pick(edit rng, [0.0, 1.0, 6.0, 90.0])
   from = echo + (any_vector(edit rng) - direction * back) * size
   reach = (back + 20.0) * pick(edit rng, [0.5, 1.0, 2.0]) * size
-  expect map.cast_ray(from, direction, reach) == plain.cast_ray(from, direction, reach)
+  @cast_ray(from, direction, reach)
 }
 
 test "full layers are exported exactly too, from memory and from the store" {
   settings = Settings { cube_size: 0.25, max_blocks: 4 }
-  var map = SeabedMap(settings), plain = PlainMap { settings }
+  var maps = Maps(settings)
   (sonar, weight) = (vec3(0.0, 0.0, 30.0), each(1, 100))
   readings = List.filled_by(24 * 24, i => {
     Reading { ..reading_of(sonar, vec3(F64(i % 24), F64(i / 24), 0.0) * 0.2), weight }
   })
 
-  map.fuse(sonar, readings)
-  plain.fuse(sonar, readings)
-  expect plain.has_same_cubes_as(map)
-}
-
-fn expect_same_cubes(settings: Settings, position: Point, readings: [Reading]) {
-  var map = SeabedMap(settings), plain = PlainMap { settings }
-  map.fuse(position, readings)
-  plain.fuse(position, readings)
-  expect plain.has_same_cubes_as(map)
+  maps.fuse(sonar, readings)
+  maps.expect_same_cubes()
 }
 
 test "a cube is the same as it outgrows the quick way to blend, and as it reaches its cap" {
@@ -138,7 +128,9 @@ test "a cube is the same as it outgrows the quick way to blend, and as it reache
   var rng = random.new(1)
   direction = vec3(0.1, 0.2, -1.0)
   readings = List.filled_by(1100, _ => Reading { direction, range: 7.0 + 0.02 * rng.float() })
-  expect_same_cubes(settings, vec3(0.0, 0.0, 7.0), readings)
+  var maps = Maps(settings)
+  maps.fuse(vec3(0.0, 0.0, 7.0), readings)
+  maps.expect_same_cubes()
 }
 
 test "beams are the same on both sides of the longest range that's traced in floats" {
@@ -148,12 +140,16 @@ test "beams are the same on both sides of the longest range that's traced in flo
   })
 
   settings = Settings { cube_size: 1.0, max_blocks: 64 }
-  expect_same_cubes(settings, vec3(-999_000.3, -999_000.1, 999_000.7), readings)
+  var maps = Maps(settings)
+  maps.fuse(vec3(-999_000.3, -999_000.1, 999_000.7), readings)
+  maps.expect_same_cubes()
 }
 
 test "beams are the same in a band that only just fits in the window, or doesn't" {
   settings = Settings { cube_size: 1.0, max_blocks: 64, band: each(250, 256) }
   readings =
     List.filled_by(3, i => Reading { direction: vec3(1.0, 0.01 * F64(i), 0.1), range: 400.0 })
-  expect_same_cubes(settings, vec3(0.5, 0.5, 0.5), readings)
+  var maps = Maps(settings)
+  maps.fuse(vec3(0.5, 0.5, 0.5), readings)
+  maps.expect_same_cubes()
 }

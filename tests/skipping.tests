@@ -3,36 +3,16 @@
 import random { Rng }
 import vectors { vec3 }
 
-import seabed_map { BeamWidths, Point, Reading, SeabedMap, Settings, Sighting }
+import seabed_map { BeamWidths, Reading, SeabedMap, Settings }
 
 import ../core/grid { Address, Cell }
 import ../demo/directions { down, east }
 import ./helpers { Swath, any_swath, is_at, origin, point_within, reading_of }
-import ./plain { PlainMap }
+import ./maps { Maps }
 
 // Cubes are 1 m wide, so every length here is in cubes too.
-data Maps { tuned: SeabedMap, plain: PlainMap }
-
-fn Maps.new(max_blocks: Int, band: Int) -> Maps {
-  settings = Settings { max_blocks, band, cube_size: 1.0 }
-  Maps { tuned: SeabedMap(settings), plain: PlainMap { settings } }
-}
-
-fn Maps.fuse(edit self, position: Point, readings: [Reading]) {
-  @tuned.fuse(position, readings)
-  @plain.fuse(position, readings)
-}
-
-fn Maps.cast_ray(self, from: Point, direction: Point, range: F64) -> Sighting {
-  sighting = @tuned.cast_ray(from, direction, range)
-  expect sighting == @plain.cast_ray(from, direction, range)
-
-  // The rules for thin plates and bands never take a ray past a plainer surface.
-  if @plain.first_crossing(from, direction, range) is some(crossing) {
-    expect sighting is :surface(distance) and distance <= crossing
-  }
-
-  sighting
+fn new_maps(max_blocks: Int, band: Int) -> Maps {
+  Maps(Settings { max_blocks, band, cube_size: 1.0 })
 }
 
 test "a ray finds a thin surface at every distance, where the relief can't rule anything out" {
@@ -40,7 +20,7 @@ test "a ray finds a thin surface at every distance, where the relief can't rule 
   target = vec3(0.5, 0.5, 0.5)
 
   // With so little memory the relief is one tile, and the echoes all around make it tall.
-  var maps = Maps(max_blocks: 3, band: 1)
+  var maps = new_maps(max_blocks: 3, band: 1)
   for corner in [vec3(600.0, 600.0, 600.0), vec3(-600.0, -600.0, -600.0)] {
     maps.fuse(origin, [reading_of(origin, corner)])
   }
@@ -59,7 +39,7 @@ test "a ray finds a thin surface at every distance, where the relief can't rule 
 
 // Lone beams, whose echoes are far apart or all on one patch of ground.
 fn sparse_maps(edit rng: Rng) -> Maps {
-  var maps = Maps([1, 16, 1024][rng.below(3)], [1, 2, 4, 9][rng.below(4)])
+  var maps = new_maps([1, 16, 1024][rng.below(3)], [1, 2, 4, 9][rng.below(4)])
   (width, height) = ([4.0, 60.0, 300.0][rng.below(3)], [0.0, 0.05, 1.0][rng.below(3)])
   position = point_within(edit rng, 200.0)
   maps.fuse(position, List.filled_by(rng.between(1, 5), _ => {
@@ -79,16 +59,15 @@ test "a ray at any cube of a sparse map, from any side, stops where the plain on
 
 test "a ray at any cube of a swath, from any side, stops where the plain one does" (seed: u32) {
   var rng = random.new(seed)
-  var maps = Maps([1, 16, 1024][rng.below(3)], [1, 2, 4, 9][rng.below(4)])
+  var maps = new_maps([1, 16, 1024][rng.below(3)], [1, 2, 4, 9][rng.below(4)])
   site = point_within(edit rng, [10.0, 990_000.0][rng.below(2)])
   for _ in 0..rng.between(1, 2) {
     target = site + point_within(edit rng, 40.0)
     Swath { position, readings, widths } = any_swath(edit rng, target, 1.0)
-    maps.tuned.fuse_swath(position, readings, widths)
-    maps.plain.fuse_swath(position, readings, widths)
+    maps.fuse_swath(position, readings, widths)
   }
 
-  expect maps.plain.has_same_cubes_as(maps.tuned)
+  maps.expect_same_cubes()
   var addresses = maps.plain.cubes.keys()
   rng.shuffle(edit addresses)
   maps.cast_rays_at(addresses.first_items(100), edit rng)
