@@ -1,4 +1,5 @@
-// Small balls whose answers were worked out by hand.
+// Forgetting a ball: small cases whose answers were worked out by hand, and then README.md's advice
+// on removing a fish, with drawn fish and surfaces.
 import random
 import vectors { vec3 }
 
