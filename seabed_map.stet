@@ -311,7 +311,7 @@ pub fn SeabedMap.usage(self) -> Usage {
   @blocks.usage()
 }
 
-// That's all of the public calls. These check and convert their arguments.
+// The public calls end here. These helpers check and convert their arguments.
 
 inline fn SeabedMap.probe(self, origin: Point, direction: Point) -> Probe {
   Probe { origin, direction: unit(direction), limits: @limits }

@@ -191,8 +191,8 @@ fn Fusion.walk_beam(self, edit storage: Storage, origin: Vec3<F64>, fan: Fan, la
   }
 }
 
-// Blends in a strip, and gives the relief each cube that it measures at `close` or lower. No
-// other measurement can make a cube stop a ray.
+// Blends in a strip, and gives the relief each cube that it measures as solid, which is at `close`
+// or lower. No other measurement can make a cube stop a ray.
 pub fn Fusion.fuse_strip(
   edit self,
   edit storage: Storage,

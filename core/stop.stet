@@ -1,5 +1,5 @@
 // Decides where a ray stops. core/cast.stet takes it from cube to cube, and asks `Probe.stop` at
-// each step. Lengths are in cubes, and core/limits.stet says what "close", "deep" and "steep" are.
+// each step. Lengths are in cubes, and core/limits.stet defines close, solid, deep and steep.
 //
 // NOTES.md gives the rules in words, and each has a function here.
 //
