@@ -103,6 +103,7 @@ proof fn box_spans_ball(middle: Vec3<F64>, radius: F64) {
         and is_spanned(cell.z, middle.z, radius)
     }
   } by {
+    // A center that's within the radius is within it on each axis.
     offset = cell.center() - middle
     prove offset.x * offset.x <= radius * radius
     prove offset.y * offset.y <= radius * radius
